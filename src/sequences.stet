@@ -38,6 +38,7 @@ pub spec fn phase_after(codes: [Int]) -> Phase {
 proof fn ground_forgets(first: [Int], second: [Int]) {
   require phase_after(first) is :ground
   claim phase_after(first + second) == phase_after(second)
+
   if second.size > 0 { ground_forgets(first, second[..second.size - 1]) }
 }
 
@@ -74,6 +75,7 @@ pub fn Splitter.push(edit self, piece: Str) -> Whole {
     invariant if @phase is :ground { @held.is_empty() }
     invariant utf8_chars(text) + utf8_chars(@held) + utf8_chars(_rest)
       == utf8_chars(old @held) + utf8_chars(piece)
+
     proof utf8_push(@held, Int(c))
     @held.push_char(c)
     @phase = next_phase(@phase, Int(c))

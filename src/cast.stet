@@ -1,0 +1,136 @@
+// A recording, and its file format, asciicast version 2: a line of JSON for the header, and then
+// one for each event.
+import json
+import ./sequences { Splitter, Whole }
+import ./times { Micros }
+
+// Linux keeps a terminal's width and height in 16 bits.
+pub type Extent = Int where 1 <= it <= 0xffff
+pub data Dimensions { columns: Extent, rows: Extent }
+
+pub Dimensions is Shown, FromText {
+  fn text(self) -> Text { "{@columns}x{@rows}" }
+
+  fn read(text: Str) -> Dimensions? {
+    (columns, rows) = text.cut('x')
+    Dimensions {
+      columns: try Extent.of(try columns.to_int()),
+      rows: try Extent.of(try (try rows).to_int()),
+    }
+  }
+}
+
+// The title and the theme are passed on to the player as they are, so they're kept as JSON.
+pub data Header { size: Dimensions, title: Text? = none, theme: Text? = none }
+
+pub type Change = output(Whole) | resize(Dimensions) | marker(Text)
+pub data Event { time: Micros, change: Change }
+
+// The type of `output` lets a recording be cut between any two events.
+pub type Cast {
+  pub readonly header: Header,
+  pub readonly events: List<Event>,
+  pub readonly length: Micros,
+}
+  claim every i in 0..@events.size { @events[i].time <= @length }
+  claim every j in 0..@events.size {
+    every i in 0..j { @events[i].time <= @events[j].time }
+  }
+
+pub fn Cast.new(take header: Header) -> Cast { Cast { header, events: [], length: 0 } }
+
+// Lets time pass with nothing happening.
+pub fn Cast.wait_until(edit self, time: Micros) {
+  require time >= @length
+
+  @length = time
+}
+
+// Adds an event at the end.
+pub fn Cast.add(edit self, take change: Change) { @events.push(Event { time: @length, change }) }
+
+// The terminal type that takes are recorded for, and that the emulator follows.
+pub const terminal_type = "xterm-256color"
+
+pub fn Header.line(self) -> Text {
+  var line = `{"version":2,"width":` + "{@size.columns},\"height\":{@size.rows}"
+  if @title is some(title) { line.add(",\"title\":{title}") }
+  if @theme is some(theme) { line.add(",\"theme\":{theme}") }
+  line + ",\"env\":\{\"TERM\":\"{terminal_type}\"}}\n"
+}
+
+pub fn event_line(time: Micros, code: Str, text: Str) -> Text {
+  "[{times.decimal(time)},\"{code}\",{json.quote(text)}]\n"
+}
+
+pub fn Cast.write<E>(self, add: fn([u8]) fails E) {
+  add(@header.line())
+  for event in @events {
+    add(match event.change {
+      :output(whole) => event_line(event.time, "o", whole.text)
+      :resize(size) => event_line(event.time, "r", size.text())
+      :marker(label) => event_line(event.time, "m", label)
+    })
+  }
+
+  // A player stops at the last event, so a pause at the end needs an empty one.
+  if @events.last()?.time != @length { add(event_line(@length, "o", "")) }
+}
+
+pub table Damage | message: Str {
+  not_asciicast  | "expected the header of an asciicast version 2 file"
+  bad_size       | "a terminal's width and height have to be from 1 to 65535"
+  bad_event      | `expected an event, such as [1.5, "o", "text"]`
+  bad_time       | "the time is negative, or over 31 years"
+  out_of_order   | "this event is earlier than the one before it"
+}
+
+pub data Damaged { line: Int, damage: Damage }
+
+fn parse_header(line: [u8]) -> Header {
+  doc = json.parse(line) catch _ { fail Damage.not_asciicast }
+  if doc.at("version").as_int() != 2 { fail Damage.not_asciicast }
+  (some(width), some(height)) =
+    (doc.at("width").as_int(), doc.at("height").as_int()) else fail Damage.bad_size
+
+  columns = Extent.of(width) else fail Damage.bad_size
+  rows = Extent.of(height) else fail Damage.bad_size
+  Header {
+    size: Dimensions { columns, rows },
+    title: doc.root().get("title").map(node => node.json()),
+    theme: doc.root().get("theme").map(node => node.json()),
+  }
+}
+
+fn Cast.read_event(edit self, line: [u8], edit splitter: Splitter) {
+  doc = json.parse(line) catch _ { fail Damage.bad_event }
+  seconds = doc.root().item(0).as_float() else fail Damage.bad_event
+  code = doc.root().item(1).as_text() else fail Damage.bad_event
+  text = doc.root().item(2).as_text() else fail Damage.bad_event
+  time = times.from_seconds(seconds) else fail Damage.bad_time
+  if time < @length { fail Damage.out_of_order }
+  @wait_until(time)
+  match code {
+    "o" => {
+      whole = splitter.push(text)
+      if not whole.text.is_empty() { @add(:output(whole)) }
+    }
+    "r" => @add(:resize(Dimensions.read(text) else fail Damage.bad_size))
+    "m" => @add(:marker(text))
+    else => {}  // Keystrokes draw nothing, and may include a password.
+  }
+}
+
+// A control sequence that's spread over several events is moved to the one that finishes it.
+pub fn parse(file: [u8]) -> Cast {
+  (first, rest) = file.cut('\n')
+  header = parse_header(first) catch damage { fail Damaged { line: 1, damage } }
+  var cast = Cast.new(header), splitter = Splitter.new(), number = 1
+  for line in (rest else []).split('\n') {
+    number += 1
+    if line.trim().is_empty() { continue }
+    cast.read_event(line, edit splitter) catch damage { fail Damaged { line: number, damage } }
+  }
+
+  cast
+}

@@ -1,0 +1,28 @@
+// Helpers that the tests of several modules share.
+import ./cast { Cast, Dimensions, Header }
+import ./sequences { Whole }
+
+// In a test's output, ^ stands for ESC.
+pub fn escaped(output: Str) -> Text { output.replace("^", "\u{1b}") }
+
+pub fn whole(output: Str) -> Whole { Whole.of(escaped(output)) else panic("it isn't whole") }
+
+pub fn size(text: Str) -> Dimensions { Dimensions.read(text) else panic("it isn't a size") }
+
+// A take that prints one piece each second from 1s on, and ends a second after the last.
+pub fn take_of(pieces: [Str], dimensions: Str = "20x4") -> Cast {
+  var made = Cast.new(Header { size: size(dimensions) })
+  for piece in pieces {
+    made.wait_until(made.length + 1_000_000)
+    made.add(:output(whole(piece)))
+  }
+
+  made.wait_until(made.length + 1_000_000)
+  made
+}
+
+pub fn file_of(recording: Cast) -> Text {
+  var file = List<u8>()
+  recording.write(bytes => file.extend(bytes))
+  file.into_text() else panic("a recording is UTF-8")
+}
