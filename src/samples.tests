@@ -1,5 +1,6 @@
 // Helpers that the tests of several modules share.
 import ./cast { Cast, Dimensions, Header }
+import ./screen { Screen }
 import ./sequences { Whole }
 
 // In a test's output, ^ stands for ESC.
@@ -25,4 +26,10 @@ pub fn file_of(recording: Cast) -> Text {
   var file = List<u8>()
   recording.write(bytes => file.extend(bytes))
   file.into_text() else panic("a recording is UTF-8")
+}
+
+pub fn screen_after(output: Str, dimensions: Str = "20x4") -> Screen {
+  var screen = Screen.new(size(dimensions))
+  screen.feed(whole(output))
+  screen
 }
