@@ -11,8 +11,15 @@ fn Screen.perform(edit self, action: Action) {
       for _ in 0..csi.count() { @print(glyph) }
       @repeatable = none
     }
-    :csi(csi) => if csi.marker == "" { @perform_csi(csi) }
-    :osc(_) | :string(_) => {}
+    :csi(csi) if csi.command is "h" | "l" => for number in csi.numbers() {
+      @set_mode(csi.marker, number, csi.command == "h")
+    }
+    // With a question mark, an erase spares protected cells, which aren't emulated.
+    :csi(csi) => if csi.marker == "" or (csi.marker == "?" and csi.command is "J" | "K") {
+      @perform_csi(csi)
+    }
+    :osc(body) => @perform_osc(body)
+    :string(_) => {}
   }
 }
 
@@ -20,8 +27,13 @@ fn Screen.perform_control(edit self, code: Int) {
   match code {
     0x08 => @move_to_column(@column() - 1)
     0x09 => @tab_forward(1)
-    0x0a..=0x0c => @line_feed()
+    0x0a..=0x0c => {
+      @line_feed()
+      if @settings.is_on(:new_line) { @move_to_column(0) }
+    }
     0x0d => @move_to_column(0)
+    0x0e => @cursor.charsets.uses_second = true
+    0x0f => @cursor.charsets.uses_second = false
     else => {}
   }
 }
@@ -36,15 +48,55 @@ fn Screen.perform_escape(edit self, name: Str) {
     "H" => @tab_stops[@column()] = true
     "M" => @reverse_line_feed()
     "c" => self = Screen.new(@size)
+    "7" => @save_cursor()
+    "8" => @restore_cursor()
+    "=" | ">" => @settings.set(:keypad, name == "=")
+    _ if name.starts_with("(") => @cursor.charsets.first_draws = name == "(0"
+    _ if name.starts_with(")") => @cursor.charsets.second_draws = name == ")0"
     else => {}
   }
+}
+
+fn Screen.set_mode(edit self, marker: Str, number: Int, is_on: Bool) {
+  match (marker, number) {
+    ("?", 6) => {
+      @cursor.is_relative = is_on
+      @move_to(0, 0)
+    }
+    ("?", 47 | 1047) => if is_on { @enter_alternate() } else { @leave_alternate() }
+    ("?", 1048) => if is_on { @save_cursor() } else { @restore_cursor() }
+    ("?", 1049) if is_on => {
+      @save_cursor()
+      @enter_alternate()
+    }
+    ("?", 1049) => {
+      @leave_alternate()
+      @restore_cursor()
+    }
+    else => for mode in Mode.all {
+      if mode.marker == marker and mode.number == number { @settings.set(mode, is_on) }
+    }
+  }
+}
+
+fn Screen.perform_osc(edit self, body: Str) {
+  (head, rest) = body.cut(';')
+  number = head.to_int() else return
+  arguments = rest else ""
+  if number != 8 {
+    return @settings.apply_osc(number, arguments.split(';').list())
+  }
+
+  // A link without an address ends the one before it.
+  (_, some(address)) = arguments.cut(';') else return
+  @link = if address.is_empty() { "" } else { arguments }
 }
 
 fn Screen.perform_csi(edit self, csi: Csi) {
   count = csi.count()
   match csi.command {
     "m" => @cursor.pen.apply(csi.parameters)
-    "H" | "f" => @move_to(count - 1, csi.count(1) - 1)
+    "H" | "f" => @move_to(@origin() + count - 1, csi.count(1) - 1)
     "A" => @move_by_rows(-count)
     "B" | "e" => @move_by_rows(count)
     "C" | "a" => @move_to_column(@column() + count)
@@ -54,7 +106,7 @@ fn Screen.perform_csi(edit self, csi: Csi) {
       @move_to_column(0)
     }
     "G" | "`" => @move_to_column(count - 1)
-    "d" => @move_to(count - 1, @column())
+    "d" => @move_to(@origin() + count - 1, @column())
     "I" => @tab_forward(count)
     "Z" => @tab_back(count)
     "g" if csi.number(0) == 0 => @tab_stops[@column()] = false
@@ -71,6 +123,10 @@ fn Screen.perform_csi(edit self, csi: Csi) {
 
       @move_to_column(0)
     }
+    "s" => @save_cursor()
+    "u" => @restore_cursor()
+    "!p" => @soft_reset()
+    " q" => @settings.cursor_shape = csi.number(0)
     "S" => @scroll_up(@top, count)
     "T" => @scroll_down(@top, count)
     "r" => {
@@ -84,7 +140,8 @@ fn Screen.perform_csi(edit self, csi: Csi) {
 // Unlike xterm, the web players and tmux leave the last character alone while a wrap is pending.
 fn Screen.erase_in_row(edit self, part: Int) {
   match part {
-    0 => @erase(@cursor.row, @cursor.column, @size.columns)
+    0 if @settings.is_on(:wrap) => @erase(@cursor.row, @cursor.column, @size.columns)
+    0 => @erase(@cursor.row, @column(), @size.columns)
     1 => @erase(@cursor.row, 0, @cursor.column + 1)
     2 => @erase(@cursor.row, 0, @size.columns)
     else => {}

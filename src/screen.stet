@@ -4,17 +4,40 @@ part controls
 
 import unicode
 import ./cast { Dimensions }
+import ./modes { Mode, Settings }
 import ./pen { Pen }
 import ./rows { Cell, Row }
 import ./sequences { Action, Csi, Whole }
 
-// After a character is printed in the last column, `column` is one past it, and the next wraps.
-pub data Cursor { row: Size = 0, column: Size = 0, pen: Pen = Pen {} }
+// Either of two character sets can be the one that turns letters into the lines of boxes.
+pub data Charsets {
+  first_draws: Bool = false,
+  second_draws: Bool = false,
+  uses_second: Bool = false,
+}
+
+// All that ESC 7 saves.
+pub data Cursor {
+  row: Size = 0,
+  // After a character is printed in the last column, this is one past it, and the next one wraps.
+  column: Size = 0,
+  pen: Pen = Pen {},
+  charsets: Charsets = Charsets {},
+  // Whether positions count from the first scrolling row (origin mode).
+  is_relative: Bool = false,
+}
+
+// What the main screen had when a full-screen program switched to the alternate one.
+pub data Covered { rows: List<Row>, saved: Cursor }
 
 pub type Screen {
   pub readonly size: Dimensions,
   pub readonly rows: List<Row>,
   pub readonly cursor: Cursor = Cursor {},
+  pub readonly saved: Cursor = Cursor {},
+  pub readonly covered: Covered? = none,
+  pub readonly link: Text = "",
+  pub readonly settings: Settings = Settings.new(),
   // The rows from `top` up to but not including `bottom` are the ones that scroll.
   pub readonly top: Size = 0,
   pub readonly bottom: Size,
@@ -39,22 +62,62 @@ pub fn Screen.text(self) -> Text {
   @rows.map(row => copy row.text().trim_end()).join("\n").trim_end()
 }
 
-fn Screen.print(edit self, glyph: Char) {
-  width = unicode.char_width(glyph)
+// Crops or pads the screen as xterm does, without wrapping its lines again.
+pub fn Screen.resize(edit self, size: Dimensions) {
+  if size == @size { return }
+  fit(edit @rows, edit @cursor, size)
+  @saved.row = min(@saved.row, size.rows - 1)
+  @saved.column = min(@saved.column, size.columns - 1)
+  if edit @covered is some(main) { fit(edit main.rows, edit main.saved, size) }
+  @tab_stops = List.filled_by(size.columns, column => @tab_stops.get(column) else (column % 8 == 0))
+  @size = size
+  @top = 0
+  @bottom = size.rows
+  @repeatable = none
+}
+
+// Drops rows from the top only as far as it takes to keep the cursor's.
+fn fit(edit rows: List<Row>, edit cursor: Cursor, size: Dimensions) {
+  dropped = max(cursor.row + 1 - size.rows, 0)
+  rows.remove_range(0, dropped)
+  rows.truncate(size.rows)
+  rows.grow_to(size.rows, Row.new())
+  for edit row in rows { row.crop(size.columns) }
+  cursor.row -= dropped
+  cursor.column = min(cursor.column, size.columns - 1)
+}
+
+// What the characters from ` to ~ stand for in the set that draws lines.
+const line_drawing: List<Char> = "◆▒␉␌␍␊°±␤␋┘┐┌└┼⎺⎻─⎼⎽├┤┴┬│≤≥π≠£·".char_list()
+
+fn Charsets.translate(self, c: Char) -> Char {
+  draws = if @uses_second { @second_draws } else { @first_draws }
+  if draws and c is '`'..='~' { line_drawing[Int(c) - 0x60] } else { c }
+}
+
+fn Screen.print(edit self, c: Char) {
+  width = unicode.char_width(c)
   if width == 0 {
-    if @cursor.column > 0 { @rows[@cursor.row].add_mark(@cursor.column - 1, glyph) }
+    if @cursor.column > 0 { @rows[@cursor.row].add_mark(@cursor.column - 1, c) }
     return
   }
 
   if width > @size.columns { return }
   if @cursor.column + width > @size.columns {
-    @cursor.column = 0
-    @line_feed()
+    if @settings.is_on(:wrap) {
+      @cursor.column = 0
+      @line_feed()
+    } else {
+      @cursor.column = @size.columns - width
+    }
   }
 
-  @rows[@cursor.row].put(@cursor.column, Cell { glyph, width: u8(width), pen: @cursor.pen })
+  edit row = @rows[@cursor.row]
+  if @settings.is_on(:insert) { row.insert(@cursor.column, width, @size.columns, :usual) }
+  glyph = @cursor.charsets.translate(c)
+  row.put(@cursor.column, Cell { glyph, width: u8(width), pen: @cursor.pen, link: @link })
   @cursor.column += width
-  @repeatable = glyph
+  @repeatable = c
 }
 
 // The column that the cursor is shown in.
@@ -62,8 +125,18 @@ pub fn Screen.column(self) -> Size { min(@cursor.column, @size.columns - 1) }
 
 // A terminal stops the cursor at the screen's edges.
 fn Screen.move_to(edit self, row: Int, column: Int) {
-  @cursor.row = row.clamp(0, @size.rows - 1)
+  @cursor.row = if @cursor.is_relative {
+    row.clamp(@top, @bottom - 1)
+  } else {
+    row.clamp(0, @size.rows - 1)
+  }
+
   @cursor.column = column.clamp(0, @size.columns - 1)
+}
+
+// The row that positions count from.
+pub fn Screen.origin(self) -> Size {
+  if @cursor.is_relative { @top } else { 0 }
 }
 
 fn Screen.move_to_column(edit self, column: Int) { @move_to(@cursor.row, column) }
@@ -128,4 +201,34 @@ fn Screen.set_scrolling_rows(edit self, top: Size, bottom: Size) {
   @top = top
   @bottom = bottom
   @move_to(0, 0)
+}
+
+fn Screen.save_cursor(edit self) { @saved = Cursor { ..@cursor, column: @column() } }
+
+fn Screen.restore_cursor(edit self) {
+  @cursor = @saved
+  @move_to(@saved.row, @saved.column)
+}
+
+// As in tmux and the web players, the alternate screen starts out blank each time.
+fn Screen.enter_alternate(edit self) {
+  if @covered is not none { return }
+  main_rows = replace(edit @rows, List.filled(@size.rows, Row.new()))
+  @covered = Covered { rows: main_rows, saved: @saved }
+}
+
+fn Screen.leave_alternate(edit self) {
+  Covered { rows, saved } = @covered.take() else return
+  @rows = rows
+  @saved = saved
+}
+
+fn Screen.soft_reset(edit self) {
+  @cursor = Cursor { row: @cursor.row, column: @cursor.column }
+  @saved = Cursor {}
+  @top = 0
+  @bottom = @size.rows
+  for mode in [Mode.insert, :wrap, :show_cursor, :cursor_keys, :keypad] {
+    @settings.set(mode, mode.starts_on)
+  }
 }
