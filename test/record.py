@@ -1,0 +1,124 @@
+#!/usr/bin/env python3
+"""Records real programs on real pseudo-terminals with the built program, $PROGRAM."""
+import fcntl, json, os, pty, resource, select, signal, struct, subprocess, termios, time
+
+PROGRAM = os.environ["PROGRAM"]
+
+
+def events(name):
+    header, *rest = [json.loads(line) for line in open(name, encoding="utf-8")]
+    assert [event[0] for event in rest] == sorted(event[0] for event in rest)
+    return header, rest
+
+
+def output(name):
+    return "".join(text for _, code, text in events(name)[1] if code == "o")
+
+
+def record(name, script, keys=b"", flags=(), **options):
+    command = [PROGRAM, "record", name, *flags, "--", "sh", "-c", script]
+    return subprocess.run(command, input=keys, capture_output=True, timeout=60, **options)
+
+
+class Window:
+    """Runs the recorder on a terminal of its own, as a person would."""
+
+    def __init__(self, name, script):
+        self.master, self.slave = pty.openpty()
+        self.resize(50, 10)
+        self.modes = termios.tcgetattr(self.slave)
+        self.seen = b""
+        self.process = subprocess.Popen(
+            [PROGRAM, "record", name, "--", "sh", "-c", script],
+            stdin=self.slave, stdout=self.slave, stderr=self.slave, start_new_session=True,
+            preexec_fn=lambda: fcntl.ioctl(0, termios.TIOCSCTTY, 0))
+
+    def resize(self, columns, rows):
+        fcntl.ioctl(self.master, termios.TIOCSWINSZ, struct.pack("4H", rows, columns, 0, 0))
+
+    def wait_for(self, text):
+        while text not in self.seen:
+            assert select.select([self.master], [], [], 30)[0], (text, self.seen)
+            self.seen += os.read(self.master, 4096)
+
+
+def the_program_gets_a_terminal_and_its_timing_is_kept():
+    done = record("a.cast", "stty size; echo $TERM; sleep 0.3; echo late >/dev/tty; sleep 0.3; exit 7",
+                  flags=["--size", "40x7"])
+    header, found = events("a.cast")
+    assert done.returncode == 0 and (header["width"], header["height"]) == (40, 7), done
+    assert output("a.cast") == done.stdout.decode() == "7 40\r\nxterm-256color\r\nlate\r\n"
+    assert next(at for at, _, text in found if "late" in text) >= 0.25 and found[-1][0] >= 0.55
+
+
+def a_character_that_is_split_between_reads_stays_whole():
+    record("b.cast", r"printf 'a\346'; sleep 0.1; printf '\274'; sleep 0.1; printf '\242\377z\303'")
+    assert output("b.cast") == "a漢\ufffdz\ufffd"
+
+
+def nothing_is_lost_from_a_flood_in_both_directions():
+    lines = "".join(f"{number} é漢\n" for number in range(200_000))
+    record("c.cast", "seq 300000")
+    assert output("c.cast") == "".join(f"{number}\r\n" for number in range(1, 300_001))
+    record("d.cast", "tee copy", keys=lines.encode())
+    assert open("copy", encoding="utf-8").read() == lines
+
+
+def a_shell_ends_when_piped_input_does():
+    done = subprocess.run([PROGRAM, "record", "e.cast"], input=b"echo $((6 * 7))\n", timeout=60,
+                          capture_output=True, env={**os.environ, "SHELL": "/bin/bash", "HOME": "."})
+    assert done.returncode == 0 and "42\r\n" in output("e.cast")
+
+
+def a_process_that_is_left_behind_does_not_hold_the_take_open():
+    started = time.monotonic()
+    record("f.cast", "trap '' HUP; sleep 30 & echo $! >left; echo done")
+    assert output("f.cast") == "done\r\n" and time.monotonic() - started < 20
+    subprocess.run(["sh", "-c", "kill $(cat left) 2>/dev/null"])
+
+
+def keys_and_resizes_reach_the_program_and_the_terminal_is_restored():
+    window = Window("g.cast", "trap 'stty size' WINCH; trap 'echo stopped; exit' INT; stty size;"
+                              "while :; do sleep 0.05; done")
+    window.wait_for(b"10 50\r\n")
+    window.resize(60, 12)
+    window.wait_for(b"12 60\r\n")
+    os.write(window.master, b"\x03")
+    window.wait_for(b"stopped\r\n")
+    assert window.process.wait(30) == 0 and termios.tcgetattr(window.slave) == window.modes
+    assert [text for _, code, text in events("g.cast")[1] if code == "r"] == ["60x12"]
+
+
+def a_recorder_that_is_stopped_leaves_a_take():
+    for number in signal.SIGTERM, signal.SIGHUP, signal.SIGKILL:
+        name = f"h{number}.cast"
+        window = Window(name, "trap 'echo bye; exit' HUP; echo ready; read line")
+        window.wait_for(b"ready\r\n")
+        window.process.send_signal(number)
+        assert window.process.wait(30) == -number
+        if number == signal.SIGKILL:
+            assert output(name) == "ready\r\n"
+        else:
+            assert output(name) == "ready\r\nbye\r\n" and termios.tcgetattr(window.slave) == window.modes
+
+
+def a_file_that_cannot_grow_is_reported_and_keeps_whole_lines():
+    done = record("i.cast", "echo first; sleep 0.5; seq 100000",
+                  preexec_fn=lambda: resource.setrlimit(resource.RLIMIT_FSIZE, (20_000, 20_000)))
+    assert done.returncode == 1 and output("i.cast").startswith("first\r\n"), done.stderr
+
+
+def a_command_that_does_not_start_leaves_no_file():
+    done = subprocess.run([PROGRAM, "record", "j.cast", "no-such-program"], capture_output=True)
+    assert done.returncode == 1 and b"didn't start" in done.stderr and not os.path.exists("j.cast")
+
+
+the_program_gets_a_terminal_and_its_timing_is_kept()
+a_character_that_is_split_between_reads_stays_whole()
+nothing_is_lost_from_a_flood_in_both_directions()
+a_shell_ends_when_piped_input_does()
+a_process_that_is_left_behind_does_not_hold_the_take_open()
+keys_and_resizes_reach_the_program_and_the_terminal_is_restored()
+a_recorder_that_is_stopped_leaves_a_take()
+a_file_that_cannot_grow_is_reported_and_keeps_whole_lines()
+a_command_that_does_not_start_leaves_no_file()
