@@ -34,14 +34,15 @@ pub fn Mode.sequence(self, is_on: Bool) -> Text {
   "\u{1b}[{@marker}{@number}{if is_on { "h" } else { "l" }}"
 }
 
-// A color that a program can redefine: one of the 256, or by its OSC number the usual foreground
-// (10), the usual background (11) or the cursor's (12).
-pub type Swatch = indexed(u8) | special(Int)
+// A program can redefine the 256 numbered colors, and three more that come after them here: the
+// usual foreground, the usual background and the cursor's, which are set by OSC 10, 11 and 12.
+const numbered = 256
+const palette_size = numbered + 3
 
 pub type Settings {
   modes: List<Bool> = Mode.all.map(mode => mode.starts_on),
   pub cursor_shape: Parameter = 0,
-  pub readonly palette: Map<Swatch, Text> = Map(),
+  pub readonly palette: List<Text> = List.filled(palette_size, ""),  // empty if it's the usual
 }
 
 pub fn Settings.new() -> Settings { Settings {} }
@@ -52,24 +53,32 @@ pub fn Settings.set(edit self, mode: Mode, is_on: Bool) { @modes[Int(mode)] = is
 pub fn Settings.apply_osc(edit self, number: Int, arguments: [Str]) {
   match number {
     4 => for pair in arguments.chunks(2) {
-      if pair is [index, color] and indexed(index) is some(swatch) { @set_color(swatch, color) }
+      if pair is [name, color] and color_index(name) is some(index) { @set_color(index, color) }
     }
     10..=12 => for offset, color in arguments.first_items(13 - number) {
-      @set_color(:special(number + offset), color)
+      @set_color(numbered + number - 10 + offset, color)
     }
-    104 if arguments.all(index => index.is_empty()) =>
-      @palette.retain((swatch, _) => swatch is :special(_))
-    104 => for swatch in arguments.filter_map(indexed) { _ = @palette.swap_remove(swatch) }
-    110..=112 => _ = @palette.swap_remove(:special(number - 100))
+    104 if arguments.all(name => name.is_empty()) => for index in 0..numbered {
+      @palette[index] = ""
+    }
+    104 => for index in arguments.filter_map(color_index) { @palette[index] = "" }
+    110..=112 => @palette[numbered + number - 110] = ""
     else => {}
   }
 }
 
-fn indexed(index: Str) -> Swatch? { Swatch.indexed(try u8.of(try index.to_int())) }
+fn color_index(name: Str) -> Int? { Int(try u8.of(try name.to_int())) }
 
-fn Settings.set_color(edit self, swatch: Swatch, color: Str) {
+fn Settings.set_color(edit self, index: Int, color: Str) {
   // A question mark only asks what the color is.
-  if color != "?" and not color.is_empty() { @palette[swatch] = color }
+  if color != "?" and not color.is_empty() { @palette[index] = color }
+}
+
+table color_command(index: Int, color: Str) -> Text {
+  0..=255 | "" => "104;{index}"
+  0..=255 | _  => "4;{index};{color}"
+  _       | "" => "{110 + index - numbered}"
+  _       | _  => "{10 + index - numbered};{color}"
 }
 
 // Returns the output that changes these settings into the wanted ones.
@@ -84,20 +93,8 @@ pub fn Settings.changes_to(self, wanted: Settings) -> Text {
     }
   }
 
-  for swatch, _ in @palette {
-    if wanted.palette.has(swatch) { continue }
-    output.add(match swatch {
-      :indexed(index) => "\u{1b}]104;{index}\u{7}"
-      :special(number) => "\u{1b}]{100 + number}\u{7}"
-    })
-  }
-
-  for swatch, color in wanted.palette {
-    if @palette.get(swatch) == color { continue }
-    output.add(match swatch {
-      :indexed(index) => "\u{1b}]4;{index};{color}\u{7}"
-      :special(number) => "\u{1b}]{number};{color}\u{7}"
-    })
+  for index, color in wanted.palette {
+    if color != @palette[index] { output.add("\u{1b}]{color_command(index, color)}\u{7}") }
   }
 
   output

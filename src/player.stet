@@ -1,0 +1,55 @@
+// Finds what a recording shows at any of its moments.
+import ./cast { Cast, Change, Dimensions, Event }
+import ./screen { Screen }
+
+pub fn apply(edit screen: Screen, change: Change) {
+  match change {
+    :output(whole) => screen.feed(whole)
+    :resize(size) => screen.resize(size)
+    :marker(_) => {}
+  }
+}
+
+// The result is optional only so that claims can use it: to them, none is a call that panics.
+pub fn applied(screen: Screen, change: Change) -> Screen? {
+  var next = copy screen
+  apply(edit next, change)
+  next
+}
+
+// What a terminal of this size has after these events.
+pub spec fn replay(size: Dimensions, events: [Event]) -> Screen? {
+  last = events.last() else return blank(size)
+  applied(try replay(size, events[..events.size - 1]), last.change)
+}
+
+pub fn blank(size: Dimensions) -> Screen? { Screen.new(size) }
+
+// A recording, and its screen after the first `played` events.
+pub type Player { pub readonly cast: Cast, pub readonly screen: Screen, pub readonly played: Size }
+  claim @played <= @cast.events.size
+  claim replay(@cast.header.size, @cast.events[..@played]) == @screen
+
+pub fn Player.new(take recording: Cast) -> Player {
+  Player { screen: Screen.new(recording.header.size), cast: recording, played: 0 }
+}
+
+// Going forward costs only the events in between, and going back starts again.
+pub fn Player.seek(edit self, index: Size) {
+  require index <= @cast.events.size
+  claim @played == index and @cast == old @cast
+
+  if index < @played {
+    @screen = Screen.new(@cast.header.size)
+    @played = 0
+  }
+
+  while @played < index {
+    invariant replay(@cast.header.size, @cast.events[..@played]) == @screen
+
+    spec before = @screen
+    apply(edit @screen, @cast.events[@played].change)
+    prove applied(before, @cast.events[@played].change) == @screen
+    @played += 1
+  }
+}
