@@ -6,7 +6,8 @@ pub data Cell {
   marks: Text = "",  // accents and joiners, which take no room of their own
   width: u8 = 1,     // A wide character has 2, and the cell that it spills into has 0.
   pen: Pen = Pen {},
-  link: Text = "",  // the parameters and address of a hyperlink
+  link: Text = "",        // the parameters and address of a hyperlink
+  is_seen: Bool = false,  // set only by a search for text, on its own copy of the screen
 }
 
 const blank = Cell {}
@@ -53,6 +54,8 @@ pub fn Row.add_mark(edit self, column: Size, mark: Char) {
   @cells.grow_to(column + 1, blank)
   @cells[@start_of(column)].marks.push_char(mark)
 }
+
+pub fn Row.mark_seen(edit self, column: Size) { @cells[column].is_seen = true }
 
 pub fn Row.erase(edit self, from: Size, to: Size, background: Color) {
   if from >= to { return }

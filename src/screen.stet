@@ -62,6 +62,8 @@ pub fn Screen.text(self) -> Text {
   @rows.map(row => copy row.text().trim_end()).join("\n").trim_end()
 }
 
+pub fn Screen.mark_seen(edit self, row: Size, column: Size) { @rows[row].mark_seen(column) }
+
 // Crops or pads the screen as xterm does, without wrapping its lines again.
 pub fn Screen.resize(edit self, size: Dimensions) {
   if size == @size { return }

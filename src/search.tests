@@ -1,0 +1,47 @@
+import ./samples { screen_after, whole }
+
+fn needle(text: Str) -> Needle { Needle.of(text) else panic("it can be looked for") }
+fn is_found(text: Str, output: Str) -> Bool { needle(text).is_on(screen_after(output, "6x3")) }
+
+test is_found {
+  "git", "g^[1mi^[mt"      => true
+  "git", "gti\u{8}\u{8}it" => true
+  "gti", "gti\u{8}\u{8}it" => false
+  "$ ", "$"                => true
+  "$ ", "$x"               => false
+  " 0", "10"               => false
+  " 0", "0"                => true
+  "efgh", "abcdefgh"       => true
+  "ab", "a\r\nb"           => false
+  "e漢x", "abcde漢x"       => true
+  " x", "漢x"              => false
+  "❤", "❤\u{fe0f}"         => true
+  "e\u{301}", "e"          => false
+  "word", "^[8mword"       => false
+  "shell", "shell^[?1049h" => false
+  "xy", "^[3;6Hx"          => false
+}
+
+test "some text can't be looked for" {
+  expect Needle.of(each("", "  ", "a\nb", "\u{301}a")) is none
+}
+
+test "a new prompt is told from old ones, as they scroll away or are cleared" {
+  var screen = screen_after("", "6x2")
+  steps = [
+    ("$ ", true),
+    ("ls", false),
+    ("\r\n", false),
+    ("$ ", true),
+    ("\r\n$ ", true),
+    ("^[K", false),
+    ("^[H^[2J$ ", true),
+    ("^[?1049h", false),
+    ("^[?1049l", false),
+  ]
+
+  for (output, is_new) in steps {
+    screen.feed(whole(output))
+    expect needle("$ ").is_newly_on(edit screen) == is_new
+  }
+}
