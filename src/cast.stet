@@ -49,6 +49,28 @@ pub fn Cast.wait_until(edit self, time: Micros) {
 // Adds an event at the end.
 pub fn Cast.add(edit self, take change: Change) { @events.push(Event { time: @length, change }) }
 
+// A moment of a recording, and a place to cut it: this time, when `index` events have happened.
+// The time alone can't say which side of an event is meant.
+pub data Point { index: Size = 0, time: Micros = 0 }
+
+pub fn Point.is_at_or_before(self, other: Point) -> Bool {
+  @index <= other.index and @time <= other.time
+}
+
+pub fn Cast.has(self, point: Point) -> Bool {
+  point.index <= @events.size
+    and point.time <= @length
+    and (point.index == 0 or @events[point.index - 1].time <= point.time)
+    and (point.index == @events.size or point.time <= @events[point.index].time)
+}
+
+pub fn Cast.end(self) -> Point { Point { index: @events.size, time: @length } }
+
+// An event at exactly this time has happened.
+pub fn Cast.point_at(self, time: Micros) -> Point {
+  Point { index: @events.partition_point(event => event.time <= time), time }
+}
+
 // The terminal type that takes are recorded for, and that the emulator follows.
 pub const terminal_type = "xterm-256color"
 

@@ -37,7 +37,7 @@ pub fn Player.new(take recording: Cast) -> Player {
 // Going forward costs only the events in between, and going back starts again.
 pub fn Player.seek(edit self, index: Size) {
   require index <= @cast.events.size
-  claim @played == index and @cast == old @cast
+  claim @played == index and identical(@cast, old @cast)
 
   if index < @played {
     @screen = Screen.new(@cast.header.size)

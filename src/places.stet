@@ -1,0 +1,141 @@
+// How a person names a moment of a take, by time or by visible text, and how it's found.
+import ./cast { Point }
+import ./player { Player }
+import ./search { Needle }
+import ./times { Micros }
+import ./words { Mistake, Words }
+
+pub type Count = Int where it >= 1
+
+pub type Anchor =
+  | start
+  | end
+  | here
+  | time(Micros)
+  | drawn(Needle, Count)   // just after the text is drawn for the nth time
+  | before(Needle, Count)  // just before that
+  | gone(Needle)           // just after it's no longer anywhere on the screen
+
+pub type Offset = Int where -times.max_time <= it <= times.max_time
+pub data Place { anchor: Anchor, offset: Offset = 0 }
+
+pub fn parse(edit words: Words) -> Place {
+  anchor = parse_anchor(edit words)
+  if words.eat("+") { return Place { anchor, offset: parse_time(edit words) } }
+  if words.eat("-") { return Place { anchor, offset: -parse_time(edit words) } }
+  Place { anchor }
+}
+
+pub fn parse_time(edit words: Words) -> Micros {
+  words.bare_as(times.parse) else fail words.expected("a time, such as 1.5s")
+}
+
+fn parse_anchor(edit words: Words) -> Anchor {
+  if words.eat("start") { return :start }
+  if words.eat("end") { return :end }
+  if words.eat("here") { return :here }
+  if words.bare_as(times.parse) is some(time) { return :time(time) }
+  if words.eat("gone") { return :gone(parse_needle(edit words, "text in quotes")) }
+
+  is_before = words.eat("before")
+  count = words.bare_as(ordinal)
+  wanted = if is_before or count is not none {
+    "text in quotes"
+  } else {
+    "a time or text in quotes"
+  }
+
+  needle = parse_needle(edit words, wanted)
+  if is_before { :before(needle, count else 1) } else { :drawn(needle, count else 1) }
+}
+
+// Reads "2nd" and the like.
+fn ordinal(word: Str) -> Count? {
+  digits = try ["st", "nd", "rd", "th"].filter_map(ending => word.strip_suffix(ending)).first()
+  Count.of(try digits.to_int())
+}
+
+fn parse_needle(edit words: Words, wanted: Str) -> Needle {
+  text = words.next_as(word => if word.is_quoted { copy word.text } else { none })
+    else fail words.expected(wanted)
+
+  Needle.of(text) else fail Mistake { message: "\"{text}\" isn't text that a screen can show" }
+}
+
+// Text is looked for from `here` on, and a place that's earlier than `here` is a mistake.
+pub fn locate(edit source: Player, here: Point, place: Place) -> Point {
+  require source.cast.has(here)
+  claim identical(source.cast, old source.cast)
+  claim if succeeds { source.cast.has(result) and here.is_at_or_before(result) }
+
+  anchor = match place.anchor {
+    :start => Point {}
+    :end => source.cast.end()
+    :here => here
+    :time(time) => at_time(source, time)
+    :drawn(needle, count) => past_event(before_drawn(edit source, here, needle, count))
+    :before(needle, count) => before_drawn(edit source, here, needle, count)
+    :gone(needle) => past_event(before_gone(edit source, here, needle))
+  }
+
+  point = if place.offset == 0 { anchor } else { at_time(source, anchor.time + place.offset) }
+  if not here.is_at_or_before(point) {
+    fail Mistake {
+      message: "{times.text(point.time)} is earlier than the edits have reached, at {times.text(here.time)}",
+    }
+  }
+
+  point
+}
+
+fn at_time(source: Player, time: Int) -> Point {
+  length = source.cast.length
+  if not (0 <= time <= length) {
+    fail Mistake { message: "that's outside the take, which runs from 0s to {times.text(length)}" }
+  }
+
+  source.cast.point_at(time)
+}
+
+fn before_event(source: Player, index: Size) -> Point {
+  Point { index, time: source.cast.events[index].time }
+}
+
+fn past_event(before: Point) -> Point { Point { ..before, index: before.index + 1 } }
+
+fn before_drawn(edit source: Player, here: Point, needle: Needle, count: Count) -> Point {
+  source.seek(here.index)
+  var screen = copy source.screen, found = 0
+  was_showing = needle.is_newly_on(edit screen)
+  for index in here.index..source.cast.events.size {
+    player.apply(edit screen, source.cast.events[index].change)
+    if needle.is_newly_on(edit screen) { found += 1 }
+    if found == count { return before_event(source, index) }
+  }
+
+  since = times.text(here.time)
+  why = if found > 0 {
+    "is drawn only {found.with_noun("time", "times")} after {since}"
+  } else if was_showing {
+    "is already on the screen at {since}, and isn't drawn again; `here` names that moment"
+  } else {
+    "isn't on the screen after {since}"
+  }
+
+  fail Mistake { message: "\"{needle.text}\" {why}" }
+}
+
+fn before_gone(edit source: Player, here: Point, needle: Needle) -> Point {
+  source.seek(here.index)
+  var screen = copy source.screen
+  var has_shown = needle.is_on(screen)
+  for index in here.index..source.cast.events.size {
+    player.apply(edit screen, source.cast.events[index].change)
+    is_showing = needle.is_on(screen)
+    if has_shown and not is_showing { return before_event(source, index) }
+    has_shown = is_showing
+  }
+
+  why = if has_shown { "never leaves" } else { "isn't on" }
+  fail Mistake { message: "\"{needle.text}\" {why} the screen after {times.text(here.time)}" }
+}

@@ -1,0 +1,49 @@
+import ./samples { take_of }
+
+// Returns the number of events that have happened at the place and its time, or else the mistake.
+fn found(here_seconds: Int, written: Str) -> Text {
+  pieces = ["$ ", "gti", "\u{8}\u{8}^[K", "it", "\r\nok\r\n$ ", "git", "\r\nok\r\n$ "]
+  var source = Player.new(take_of(pieces, "20x3"))
+  here = source.cast.point_at(here_seconds * times.second)
+  {
+    var line = Words.of(written)
+    place = parse(edit line)
+    line.expect_end()
+    point = locate(edit source, here, place)
+    "{point.index} at {times.text(point.time)}"
+  } catch mistake {
+    mistake.message
+  }
+}
+
+test found {
+  0, "start"               => "0 at 0s"
+  0, "end"                 => "7 at 8s"
+  0, "2s"                  => "2 at 2s"
+  0, "1999ms"              => "1 at 1.999s"
+  3, "here + 1.5s"         => "4 at 4.5s"
+  0, "end - 1s  # comment" => "7 at 7s"
+  0, `"gti"`               => "2 at 2s"
+  0, "before 'gti'"        => "1 at 2s"
+  0, "gone 'gti'"          => "3 at 3s"
+  0, "'git' - 500ms"       => "3 at 3.5s"
+  4, "'git'"               => "6 at 6s"
+  0, "3rd '$ '"            => "7 at 7s"
+  0, "before 2nd 'ok'"     => "6 at 7s"
+
+  0, "9s"                  => "that's outside the take, which runs from 0s to 8s"
+  0, "'$' - 2s"            => "that's outside the take, which runs from 0s to 8s"
+  3, "2s"                  => "2s is earlier than the edits have reached, at 3s"
+  3, "'gti'"               => `"gti" isn't on the screen after 3s`
+  0, "3rd 'ok'"            => `"ok" is drawn only 2 times after 0s`
+  7, "'ok'"                => "\"ok\" is already on the screen at 7s, and isn't drawn again; `here` names that moment"
+  5, "gone 'ok'"           => `"ok" never leaves the screen after 5s`
+  0, "gone 'no'"           => `"no" isn't on the screen after 0s`
+  0, "gti"                 => "expected a time or text in quotes, but found `gti`"
+  0, "0th 'ok'"            => "expected a time or text in quotes, but found `0th`"
+  0, "before 2s"           => "expected text in quotes, but found `2s`"
+  0, "end -"               => "expected a time, such as 1.5s, but found nothing"
+  0, "end 'x'"             => "expected the end of the line, but found `x`"
+  0, "' '"                 => `" " isn't text that a screen can show`
+  0, "'ok"                 => "a quote isn't closed"
+}
