@@ -1,0 +1,47 @@
+import ./samples { take_of }
+
+fn sample(name: Str) -> Cast {
+  match name {
+    "a" => take_of(["$ ", "gti", "\u{8}\u{8}^[K", "it", "\r\nok\r\n$ "])
+    "take b" => take_of(["$ ", "make"])
+    else => fail Mistake { message: "no {name}" }
+  }
+}
+
+// A slash stands for a new line. Each clip is given with its line, and the events that it keeps.
+fn clips(list: Str) -> Text {
+  made = plan(list.replace("/", "\n"), sample) catch mistake { return mistake.message }
+  made.clips
+    .map(clip => {
+      hold = if clip.hold > 0 { " +{times.text(clip.hold)}" } else { "" }
+      span = "{times.text(clip.from.time)}-{times.text(clip.to.time)}"
+      "{clip.line}: {made.names[clip.source]} {span} {clip.from.index}..{clip.to.index}{hold}"
+    })
+    .join(", ")
+}
+
+test clips {
+  "# all of it//take a"                    => "3: a 0s-6s 0..5"
+  "take a from '$ '"                       => "1: a 1s-6s 1..5"
+  "take a/cut from before 'gti' to gone 'gti'" => "1: a 0s-2s 0..1, 2: a 3s-6s 3..5"
+  "take a/hold 2s at 'ok'"                 => "1: a 0s-5s 0..5 +2s, 1: a 5s-6s 5..5"
+  "take a/hold 2s at 'ok'/cut from here to end" => "1: a 0s-5s 0..5 +2s"
+  "take a/cut from start to 4s/hold 1s at here" => "2: a 4s-4s 4..4 +1s, 2: a 4s-6s 4..5"
+  "take a/cut from 1s to 2s/cut from here to 4s" => "1: a 0s-1s 0..1, 3: a 4s-6s 4..5"
+  "take a/splice at end into 'take b'"     => "1: a 0s-6s 0..5, 2: take b 0s-3s 0..2"
+  "take a/splice at 4s into a from '$'"    => "1: a 0s-4s 0..4, 2: a 1s-6s 1..5"
+
+  ""                                       => "the list keeps nothing"
+  "take a/cut from start to end"           => "the list keeps nothing"
+  "take c"                                 => "line 1: no c"
+  "take"                                   => "line 1: expected a take's file, but found nothing"
+  "take a 1s"                              => "line 1: expected `from`, but found `1s`"
+  "take a/trim"                            => "line 2: expected `take`, `cut`, `hold` or `splice`, but found `trim`"
+  "take a/cut from 1s"                     => "line 2: expected `to`, but found nothing"
+  "take a/hold 1s at 2s 3s"                => "line 2: expected the end of the line, but found `3s`"
+  "take a/splice at 1s a"                  => "line 2: expected `into`, but found `a`"
+  "take a/cut from 3s to 2s"               => "line 2: 2s is earlier than the edits have reached, at 3s"
+  "take a/cut from 1s to 3s/hold 1s at 2s" => "line 3: 2s is earlier than the edits have reached, at 3s"
+  "take a/take a"                          => "line 2: a list starts with one `take`, and goes on to others with `splice`"
+  "hold 1s at 0s"                          => "line 1: a list starts with one `take`, and goes on to others with `splice`"
+}
