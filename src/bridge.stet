@@ -12,26 +12,15 @@ const leave_alternate = "\u{1b}[?1049l"
 // Returns output after which a terminal that had `from` has `to`, and so goes on as `to` would. It
 // redraws only the rows that differ. If the sizes differ, resize the terminal to `to`'s first.
 pub fn between(from: Screen, to: Screen) -> Whole {
-  claim played(from, to, result) == to
-
-  bridge = Whole.of(propose(from, to)) else panic("a bridge ends inside a control sequence")
-  if played(from, to, bridge) != to { panic("a bridge doesn't lead to the screen that it should") }
-  bridge
+  Whole.of(drawing(from, to)) else panic("a bridge ends inside a control sequence")
 }
 
-fn played(from: Screen, to: Screen, bridge: Whole) -> Screen {
-  var screen = copy from
-  screen.resize(to.size)
-  screen.feed(bridge)
-  screen
-}
-
-fn propose(from: Screen, to: Screen) -> Text {
+fn drawing(from: Screen, to: Screen) -> Text {
   if from == to { return "" }
 
   // Terminals don't agree on what a resize leaves behind, so start again from a blank screen.
   if from.size != to.size {
-    return "{release(from)}{esc}c{propose(Screen.new(to.size), to)}"
+    return "{release(from)}{esc}c{drawing(Screen.new(to.size), to)}"
   }
 
   var painter = Painter { link: from.link }

@@ -3,6 +3,13 @@ import ./pieces { Piece, output_of, random_output }
 import ./samples { escaped, screen_after, size }
 import ./sequences { Splitter }
 
+fn played(from: Screen, to: Screen, bridge: Whole) -> Screen {
+  var screen = copy from
+  screen.resize(to.size)
+  screen.feed(bridge)
+  screen
+}
+
 fn bridge_text(from: Str, to: Str) -> Text {
   between(screen_after(from), screen_after(to)).text.replace(escaped("^"), "^")
 }
@@ -24,7 +31,6 @@ test "a cut into a full-screen program paints the shell behind it too" {
   expect screen.text() == "$ vi\n$"
 }
 
-// `between` panics if its bridge is wrong, so these show that it finds a right one.
 test "any screen can be bridged to any other" (before: List<Piece>, after: List<Piece>) {
   from = screen_after(output_of(before), each("5x4", "1x1"))
   to = screen_after(output_of(after), each("5x4", "1x1", "12x2"))

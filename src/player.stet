@@ -1,6 +1,7 @@
 // Finds what a recording shows at any of its moments.
 import ./cast { Cast, Change, Dimensions, Event }
 import ./screen { Screen }
+import ./times { Micros }
 
 pub fn apply(edit screen: Screen, change: Change) {
   match change {
@@ -53,3 +54,7 @@ pub fn Player.seek(edit self, index: Size) {
     @played += 1
   }
 }
+
+// A recording can be added to while it's being played.
+pub fn Player.wait_until(edit self, time: Micros) { @cast.wait_until(time) }
+pub fn Player.add(edit self, take change: Change) { @cast.add(change) }

@@ -1,0 +1,104 @@
+import random
+import ./pieces { random_output }
+import ./samples { file_of, size, take_of }
+import ./sequences { Splitter }
+
+fn edited(list: Str, takes: [Cast]) -> Film {
+  plan = edits.plan(list, name => copy takes[name.to_int() else panic("takes are named by number")])
+  assemble(plan.sources, plan.clips)
+}
+
+test "a take with no edits comes out as it went in" {
+  source = take_of(["$ ", "^[1mgit"])
+  expect edited("take 0", [source]).cast == source
+}
+
+test "a cut between equal screens adds no drawing" {
+  film = edited("take 0\ncut from 1s to 3s", [take_of(["$ ^[K", "gti", "\r$ ^[K", "git"])])
+  expect film.cast == take_of(["$ ^[K", "git"])
+}
+
+test "a hold delays what follows, and markers are kept only in kept spans" {
+  var source = take_of(["a"])
+  source.add(:marker("cut"))
+  source.wait_until(3_000_000)
+  source.add(:marker("kept"))
+  film = edited("take 0\nhold 250ms at 1s\ncut from 1.5s to 2.5s", [source])
+  expect film.cast.events.map(event => event.time) == [1_000_000, 2_250_000]
+  expect film.cast.events[1].change == :marker("kept")
+}
+
+test "a recording that would be too long is refused" {
+  expect edited("take 0\nhold 1000000000s at 0s", [take_of(["a"])]) fails Mistake { .. }
+}
+
+// The model works in ticks of a second, on files, and knows nothing of clips or bridges.
+const ticks = 12
+
+// Output that's split at any character, as a pseudo-terminal splits it, with several pieces at some
+// ticks and none at others.
+data RawTake { size: Text, pieces: List<(Int, Text)> }
+
+fn random_take(edit rng: random.Rng) -> RawTake {
+  var pieces = List<(Int, Text)>(), tick = 0, piece = ""
+  for c in random_output(edit rng, 50).chars {
+    piece.push_char(c)
+    if rng.below(10) > 0 { continue }
+    pieces.push((tick, replace(edit piece, "")))
+    tick = min(tick + rng.below(2), ticks)
+  }
+
+  RawTake { size: if rng.below(4) == 0 { "9x3" } else { "6x4" }, pieces }
+}
+
+fn RawTake.loaded(self) -> Cast {
+  lines = @pieces.map(((tick, piece)) => cast.event_line(tick * times.second, "o", piece))
+  end = cast.event_line(ticks * times.second, "o", "")
+  cast.parse(Header { size: size(@size) }.line() + lines.join("") + end)
+}
+
+fn RawTake.screen_at(self, tick: Int) -> Screen {
+  var screen = Screen.new(size(@size)), splitter = Splitter.new()
+  screen.feed(
+    splitter.push(@pieces.filter(piece => piece.0 <= tick).map(piece => copy piece.1).join(""))
+  )
+  screen
+}
+
+test "every second of a film shows the screen that the edit list calls for" (seed: u64) {
+  var rng = random.new(seed)
+  takes = [random_take(edit rng), random_take(edit rng)]
+  var list = "take 0\n", expected = List<Screen>(), current = 0, tick = 0
+  while tick < ticks and expected.size < 40 {
+    match rng.below(8) {
+      0 if tick < ticks - 1 => {
+        to = tick + rng.below(ticks - tick)
+        list.add("cut from {tick}s to {to}s\n")
+        tick = to
+      }
+      1 => {
+        list.add("hold 2s at {tick}s\n")
+        expected.grow_by(2, takes[current].screen_at(tick))
+      }
+      2 => {
+        from = rng.below(ticks)
+        current = rng.below(2)
+        list.add("splice at {tick}s into {current} from {from}s\n")
+        tick = from
+      }
+      else => {
+        expected.push(takes[current].screen_at(tick))
+        tick += 1
+      }
+    }
+  }
+
+  list.add("cut from {tick}s to end")
+  file = file_of(edited(list, takes.map(raw => raw.loaded())).cast)
+  var viewer = Player.new(cast.parse(file))
+  expect viewer.cast.length == expected.size * times.second
+  for second, screen in expected {
+    viewer.seek(viewer.cast.point_at(second * times.second).index)
+    expect viewer.screen == screen
+  }
+}
