@@ -2,7 +2,10 @@ stet 55 sha384:26ddffcae810c9e652173bd82c143449b901fbec22662ef3d37be99e9c436ea6b
 
 // All that this program may access. If its code needs more, stet check says what to add.
 limits src/main.stet
-  may edit args
+  // An edit list may name a take in any folder.
+  may read anything
+  only src/files may use system.any_path
+  may edit $--out, $-o
   // `record` runs whichever command its user names.
   may run anything
   only src/main may use exec.any_program

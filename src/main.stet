@@ -4,39 +4,77 @@ import exec
 import io
 import sockets
 import system
-import ./cast { Dimensions }
+import ./cast { Dimensions, Point }
+import ./files
+import ./film
+import ./places
+import ./player { Player }
 import ./recorder
+import ./times
+import ./words { Words }
 
 // Records terminal sessions, and cuts and splices them into one recording.
 type Takes =
   // record a take of a command, or of your shell
-  | record(file: cli.File, command: List<Text>, Record)
+  | record(command: List<Text>, Record)
+  | show(file: cli.File, place: Text?)  // print the time and the screen at a place, or at the end
+  | edit(list: cli.File, Edit)          // apply an edit list, and write the finished recording
+
+data Edit {
+  out: cli.File,  // where to write the finished recording
+}
 
 data Record {
+  out: cli.File,      // where to write the take, which has to be a new file
   size: Dimensions?,  // the terminal's size, in place of the window's
 }
 
 Takes is cli.Cli
-Record is cli.Cli { size as "--size COLUMNSxROWS" }
+Edit is cli.Cli { out as "-o --out FILE" }
+Record is cli.Cli { out as "-o --out FILE", size as "--size COLUMNSxROWS" }
 
-fn record(file: cli.File, words: [Text], options: Record) {
-  command = if words.first() is some(program) {
-    exec.any_program(program, words[1..])
+fn record(arguments: [Text], options: Record) {
+  command = if arguments.first() is some(program) {
+    exec.any_program(program, arguments[1..])
   } else {
     exec.any_program(Env.get("SHELL") else "/bin/sh")
   }
 
   (_, signal) = sockets.until_signal([:term, :int, :hup, :quit], 5s, () => {
-    recorder.record(file.path(), command, options.size)
+    recorder.record(options.out.path(), command, options.size)
   })
 
-  io.print_error("takes: recorded {file.text()}")
+  io.print_error("takes: recorded {options.out.text()}")
   if signal is some(received) { Signals.exit_with_signal(received) }
+}
+
+fn show(file: cli.File, written: Str) {
+  var line = Words.of(written)
+  place = places.parse(edit line)
+  line.expect_end()
+  var source = Player.new(files.load_take(file.path(), file.text()))
+  point = places.locate(edit source, Point {}, place)
+  source.seek(point.index)
+  Console.print("--- {times.text(point.time)} of {times.text(source.cast.length)} ---")
+  Console.print(source.screen.text())
+}
+
+fn apply_edits(list: cli.File, options: Edit) {
+  plan = files.load_plan(list)
+  made = film.assemble(take plan.sources, plan.clips)
+  files.save_film(made.cast, options.out.path(), list, plan.names)
+  kept = times.text(plan.clips.sum(clip => clip.span()))
+  held = times.text(plan.clips.sum(clip => clip.hold))
+  Console.print(
+    "wrote {options.out.text()}: {times.text(made.cast.length)} = {kept} kept + {held} held"
+  )
 }
 
 fn run(command: Takes) -> u8 {
   match command {
-    :record(file, words, options) => record(file, words, options)
+    :record(arguments, options) => record(arguments, options)
+    :show(file, place) => show(file, place else "end")
+    :edit(list, options) => apply_edits(list, options)
   }
 
   0

@@ -1,22 +1,98 @@
 // These tests run the real main on a simulated machine. Recording needs a real pseudo-terminal, so
 // most of it is tested by test/record.py.
-import server/scenarios { CommandResult, read_file, run_command }
+import server/scenarios { CommandResult, check_all_or_nothing, read_file, run_command, write_file }
+import ./samples { file_of, take_of }
+
+const fumbled: [Str] = ["$ ", "gti", "\u{8}\u{8}^[K", "it", "\r\n^[32mclean^[m\r\n$ ", "mkae"]
+const retake: [Str] = ["^[1m$ ", "make", "\r\ndone"]
+
+const list = """
+  take first.cast
+  cut from before "gti" to gone "gti"
+  hold 1.5s at "clean"
+  splice at before "mkae" into ../retake.cast from "$ "
+  """
 
 fn with_tool(scene: fn()) {
-  scenarios.run(main, autostart: false, files: [("old.cast", "kept")], scene)
+  first = file_of(take_of(fumbled))
+  second = file_of(take_of(retake))
+  start_files: [(Str, [u8])] = [
+    ("old.cast", "kept"),
+    ("demo/list", list),
+    ("demo/first.cast", first),
+    ("retake.cast", second),
+  ]
+  scenarios.run(main, autostart: false, files: start_files, scene)
+}
+
+fn refusal(message: Str) -> CommandResult {
+  CommandResult { exit_code: 1, stderr: "takes: {message}\n" }
+}
+
+test "shows the screen at a place" with scenarios {
+  with_tool(() => {
+    expect run_command("show retake.cast")
+      == CommandResult { stdout: "--- 4s of 4s ---\n$ make\ndone\n" }
+    expect run_command(`show demo/first.cast '"gti" + 0.5s'`).stdout
+      == "--- 2.5s of 7s ---\n$ gti\n"
+    expect run_command("show retake.cast 1m")
+      == refusal("that's outside the take, which runs from 0s to 4s")
+  })
+}
+
+test "cuts, holds and splices" with scenarios {
+  with_tool(() => {
+    expect run_command("edit demo/list -o old.cast")
+      == CommandResult { stdout: "wrote old.cast: 9.5s = 8s kept + 1.5s held\n" }
+    expect run_command("show old.cast 5.4s").stdout == "--- 5.4s of 9.5s ---\n$ git\nclean\n$\n"
+    expect run_command("show old.cast").stdout == "--- 9.5s of 9.5s ---\n$ make\ndone\n"
+    expect not (read_file("old.cast") else panic("it was written")).contains("mkae")
+  })
+}
+
+test "an edit that fails says where, and leaves the last recording" with scenarios {
+  with_tool(() => {
+    for (lines, message) in [
+      ("take retake.cast\nhold 1s at 'oops'", `bad: line 2: "oops" isn't on the screen after 0s`),
+      ("take gone.cast", "bad: line 1: ./gone.cast: no such file or folder"),
+      (
+        "take old.cast",
+        "bad: line 1: old.cast: line 1: expected the header of an asciicast version 2 file",
+      ),
+    ] {
+      write_file("bad", lines)
+      expect run_command("edit bad -o old.cast") == refusal(message)
+      expect read_file("old.cast") == "kept"
+    }
+  })
+}
+
+test "an edit never overwrites its list or a take" with scenarios {
+  with_tool(() => {
+    out = each("demo/list", "demo/first.cast", "retake.cast")
+    before = read_file(out)
+    expect run_command("edit demo/list -o {out}")
+      == refusal("the output would overwrite the edit list or one of its takes")
+    expect read_file(out) == before
+  })
+}
+
+test "whatever fails, the finished recording is the old one or the new one" with scenarios {
+  with_tool(() => check_all_or_nothing("edit demo/list -o old.cast"))
 }
 
 test "recording never overwrites a take" with scenarios {
   with_tool(() => {
-    expect run_command("record old.cast sh")
-      == CommandResult { exit_code: 1, stderr: "takes: \"old.cast\": it already exists\n" }
+    expect run_command("record -o old.cast sh") == refusal(`"old.cast": it already exists`)
     expect read_file("old.cast") == "kept"
   })
 }
 
 test "a wrong command line exits with 2" with scenarios {
   with_tool(() => {
-    expect run_command(each("", "record", "record a.cast --size 0x5")).exit_code == 2
+    expect run_command(
+      each("", "record", "record -o a.cast --size 0x5", "edit demo/list")
+    ).exit_code == 2
     expect run_command("--help").stdout.contains("usage")
   })
 }

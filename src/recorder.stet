@@ -40,7 +40,7 @@ type Tape {
   file: io.File,
   started: MonotonicTime,
   // How much of the file is whole lines.
-  written: Size = 0,
+  written: Size,
   // Output that isn't written yet. Between reads, that's only the start of a character.
   unwritten: List<u8> = [],
 }
@@ -80,15 +80,16 @@ fn Tape.finish(edit self) {
 // With no `fixed_size`, the take follows the size of the window. Fails if the file exists.
 pub fn record(path: Path, command: Command, fixed_size: Dimensions?) {
   size = fixed_size else window_size() else usual_size
-  file = io.create_new(path, replacing: none)
+  header = Header { size }.line()
+  io.save_new(path, header)
+  file = io.open_to_write(path, create: false)
   child = start(command, size) catch e {
     io.remove(path)
     fail e
   }
 
   terminal = Exec.stream(child, :input) else panic("the child has a terminal")
-  var tape = Tape { file, started: Clock.monotonic() }
-  tape.add_line(Header { size }.line())
+  var tape = Tape { file, started: Clock.monotonic(), written: header.size }
   io.print_error("takes: recording at {size}, until the program ends")
   with_raw_keys(
     () => sockets.receive_signals(if fixed_size is none { [:winch] } else { [] }, resizes => {
@@ -105,8 +106,6 @@ pub fn record(path: Path, command: Command, fixed_size: Dimensions?) {
     // The take is safe by now, and there may be nobody left to show this to.
     tasks.limit_waits(1s, () => io.write_stdout(rest)) catch _ {}
   })
-
-  io.sync_parent(path)
 }
 
 fn start(command: Command, size: Dimensions) -> exec.Child {

@@ -16,7 +16,7 @@ def output(name):
 
 
 def record(name, script, keys=b"", flags=(), **options):
-    command = [PROGRAM, "record", name, *flags, "--", "sh", "-c", script]
+    command = [PROGRAM, "record", "-o", name, *flags, "--", "sh", "-c", script]
     return subprocess.run(command, input=keys, capture_output=True, timeout=60, **options)
 
 
@@ -29,7 +29,7 @@ class Window:
         self.modes = termios.tcgetattr(self.slave)
         self.seen = b""
         self.process = subprocess.Popen(
-            [PROGRAM, "record", name, "--", "sh", "-c", script],
+            [PROGRAM, "record", "-o", name, "--", "sh", "-c", script],
             stdin=self.slave, stdout=self.slave, stderr=self.slave, start_new_session=True,
             preexec_fn=lambda: fcntl.ioctl(0, termios.TIOCSCTTY, 0))
 
@@ -65,7 +65,7 @@ def nothing_is_lost_from_a_flood_in_both_directions():
 
 
 def a_shell_ends_when_piped_input_does():
-    done = subprocess.run([PROGRAM, "record", "e.cast"], input=b"echo $((6 * 7))\n", timeout=60,
+    done = subprocess.run([PROGRAM, "record", "-o", "e.cast"], input=b"echo $((6 * 7))\n", timeout=60,
                           capture_output=True, env={**os.environ, "SHELL": "/bin/bash", "HOME": "."})
     assert done.returncode == 0 and "42\r\n" in output("e.cast")
 
@@ -109,7 +109,7 @@ def a_file_that_cannot_grow_is_reported_and_keeps_whole_lines():
 
 
 def a_command_that_does_not_start_leaves_no_file():
-    done = subprocess.run([PROGRAM, "record", "j.cast", "no-such-program"], capture_output=True)
+    done = subprocess.run([PROGRAM, "record", "-o", "j.cast", "no-such-program"], capture_output=True)
     assert done.returncode == 1 and b"didn't start" in done.stderr and not os.path.exists("j.cast")
 
 

@@ -1,0 +1,41 @@
+// Reads takes and edit lists from the disk, and saves what's made of them.
+import cli
+import io
+import system
+import ./cast { Cast }
+import ./edits { Plan }
+import ./words { Mistake }
+
+pub fn load_take(path: Path, name: Str) -> Cast {
+  contents = io.read(path) catch e { fail Mistake { message: e.unquoted() } }
+  cast.parse(contents) catch e {
+    fail Mistake { message: "{name}: line {e.line}: {e.damage.message}" }
+  }
+}
+
+// An edit list is its user's own, so it may name a take anywhere. A relative name starts from the
+// list's folder.
+fn take_path(list: cli.File, name: Str) -> Path {
+  system.any_path(
+    if name.starts_with("/") { name } else { "{list.setting().parent_folder()}/{name}" }
+  )
+}
+
+pub fn load_plan(list: cli.File) -> Plan {
+  edits.plan(
+    io.read_text(list.path()),
+    name => load_take(take_path(list, name), name),
+  ) catch Mistake(mistake) {
+    fail Mistake { message: "{list.text()}: {mistake.message}" }
+  }
+}
+
+// Saves all of the film or none of it, and never over what it was made from.
+pub fn save_film(film: Cast, out: Path, list: cli.File, take_names: [Text]) {
+  if io.is_same_file(out, list.path())
+      or take_names.any(name => io.is_same_file(out, take_path(list, name))) {
+    fail Mistake { message: "the output would overwrite the edit list or one of its takes" }
+  }
+
+  io.save_with(out, add => film.write(add))
+}
