@@ -22,6 +22,10 @@ pub data Clip {
 
 pub fn Clip.span(self) -> Int { @to.time - @from.time }
 
+pub fn Clip.continues(self, previous: Clip) -> Bool {
+  @source == previous.source and @from == previous.to
+}
+
 pub fn Clip.lies_in(self, source: Cast) -> Bool {
   source.has(@from) and source.has(@to) and @from.is_at_or_before(@to)
 }

@@ -2,12 +2,17 @@
 import ./bridge
 import ./cast { Cast, Header, Point }
 import ./edits { Clip }
+import ./jumps { Jump }
 import ./player { Player }
 import ./screen { Screen }
 import ./times { Micros }
 import ./words { Mistake }
 
-pub data Film { cast: Cast }
+// Where the film goes on from another moment than the one that it had reached. `line` is the edit
+// that did that.
+pub data Join { time: Micros, line: Int, jump: Jump }
+
+pub data Film { cast: Cast, joins: List<Join> }
 
 pub fn assemble(take sources: List<Player>, clips: [Clip]) -> Film {
   require not clips.is_empty()
@@ -18,7 +23,8 @@ pub fn assemble(take sources: List<Player>, clips: [Clip]) -> Film {
   edit opening = sources[clips[0].source]
   opening.seek(clips[0].from.index)
   var film = Player.new(Cast.new(Header { ..opening.cast.header, size: opening.screen.size }))
-  for clip in clips {
+  var joins = List<Join>()
+  for number, clip in clips {
     if film.cast.length + clip.span() + clip.hold > times.max_time {
       fail Mistake { message: "the finished recording would be over 31 years long" }
     }
@@ -26,11 +32,16 @@ pub fn assemble(take sources: List<Player>, clips: [Clip]) -> Film {
     edit source = sources[clip.source]
     source.seek(clip.from.index)
     film.seek(film.cast.events.size)
+    if number > 0 and not clip.continues(clips[number - 1]) {
+      jump = jumps.measure(film.screen, source.screen)
+      joins.push(Join { time: film.cast.length, line: clip.line, jump })
+    }
+
     bridge_to(edit film, source.screen)
     copy_clip(edit film, source.cast, clip)
   }
 
-  Film { cast: film.cast }
+  Film { cast: film.cast, joins }
 }
 
 // A bridge takes no time. It's played before it's trusted, so a wrong one is never written.

@@ -28,6 +28,14 @@ test "a hold delays what follows, and markers are kept only in kept spans" {
   expect film.cast.events[1].change == :marker("kept")
 }
 
+test "each cut and splice is a join, but the opening, a hold and a cut at the end aren't" {
+  list =
+    "take 0 from 1s\nhold 1s at 1.5s\ncut from 2s to 3s\nsplice at end into 1\ncut from 1s to end"
+  film = edited(list, [take_of(["a", "b", "c"]), take_of(["x"])])
+  expect film.joins.map(join => (join.time, join.line, join.jump.cells))
+    == [(2_000_000, 3, 1), (3_000_000, 4, 3)]
+}
+
 test "a recording that would be too long is refused" {
   expect edited("take 0\nhold 1000000000s at 0s", [take_of(["a"])]) fails Mistake { .. }
 }

@@ -1,4 +1,5 @@
-// The command line. It exits with 1 if a command fails, and with 2 if its arguments are wrong.
+// The command line. It exits with 1 if a command fails, with 2 if its arguments are wrong, and with
+// 3 if `edit --strict` flags anything.
 import cli
 import exec
 import io
@@ -7,6 +8,7 @@ import system
 import ./cast { Dimensions, Point }
 import ./files
 import ./film
+import ./jumps
 import ./places
 import ./player { Player }
 import ./recorder
@@ -22,6 +24,9 @@ type Takes =
 
 data Edit {
   out: cli.File,  // where to write the finished recording
+  // flag a join that changes more cells, or moves the cursor further
+  tolerance: Size = jumps.usual_tolerance,
+  strict: Bool,  // exit with 3 if anything is flagged
 }
 
 data Record {
@@ -30,7 +35,7 @@ data Record {
 }
 
 Takes is cli.Cli
-Edit is cli.Cli { out as "-o --out FILE" }
+Edit is cli.Cli { out as "-o --out FILE", tolerance as "--tolerance CELLS" }
 Record is cli.Cli { out as "-o --out FILE", size as "--size COLUMNSxROWS" }
 
 fn record(arguments: [Text], options: Record) {
@@ -59,22 +64,34 @@ fn show(file: cli.File, written: Str) {
   Console.print(source.screen.text())
 }
 
-fn apply_edits(list: cli.File, options: Edit) {
+fn apply_edits(list: cli.File, options: Edit) -> u8 {
   plan = files.load_plan(list)
   made = film.assemble(take plan.sources, plan.clips)
   files.save_film(made.cast, options.out.path(), list, plan.names)
+  var flagged = 0
+  for join in made.joins {
+    is_jump = join.jump.is_noticeable(options.tolerance)
+    if is_jump { flagged += 1 }
+    label = if is_jump { "JUMP" } else { "join" }
+    Console.print(
+      "{label} at {times.text(join.time)} (line {join.line}): {join.jump.description()}"
+    )
+  }
+
   kept = times.text(plan.clips.sum(clip => clip.span()))
   held = times.text(plan.clips.sum(clip => clip.hold))
   Console.print(
     "wrote {options.out.text()}: {times.text(made.cast.length)} = {kept} kept + {held} held"
   )
+
+  if options.strict and flagged > 0 { 3 } else { 0 }
 }
 
 fn run(command: Takes) -> u8 {
   match command {
     :record(arguments, options) => record(arguments, options)
     :show(file, place) => show(file, place else "end")
-    :edit(list, options) => apply_edits(list, options)
+    :edit(list, options) => return apply_edits(list, options)
   }
 
   0

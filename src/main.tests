@@ -42,11 +42,24 @@ test "shows the screen at a place" with scenarios {
 
 test "cuts, holds and splices" with scenarios {
   with_tool(() => {
-    expect run_command("edit demo/list -o old.cast")
-      == CommandResult { stdout: "wrote old.cast: 9.5s = 8s kept + 1.5s held\n" }
+    report = """
+      join at 2s (line 2): 1 cell changes in row 1, the cursor moves 1 cell
+      JUMP at 6.5s (line 4): 10 cells change in rows 1-3, the cursor moves 40 cells
+      wrote old.cast: 9.5s = 8s kept + 1.5s held
+
+      """
+    expect run_command("edit demo/list -o old.cast") == CommandResult { stdout: report }
     expect run_command("show old.cast 5.4s").stdout == "--- 5.4s of 9.5s ---\n$ git\nclean\n$\n"
     expect run_command("show old.cast").stdout == "--- 9.5s of 9.5s ---\n$ make\ndone\n"
     expect not (read_file("old.cast") else panic("it was written")).contains("mkae")
+  })
+}
+
+test "a strict edit exits with 3 if a join is over the tolerance" with scenarios {
+  with_tool(() => {
+    expect run_command("edit demo/list -o new.cast --strict --tolerance 39").exit_code == 3
+    expect read_file("new.cast") is not none
+    expect run_command("edit demo/list -o new.cast --strict --tolerance 40").exit_code == 0
   })
 }
 
