@@ -3,6 +3,7 @@
 import cli
 import exec
 import io
+import printf
 import sockets
 import system
 import ./cast { Dimensions, Point }
@@ -12,6 +13,7 @@ import ./jumps
 import ./places
 import ./player { Player }
 import ./recorder
+import ./report { Report }
 import ./times
 import ./words { Words }
 
@@ -66,17 +68,12 @@ fn show(file: cli.File, written: Str) {
 
 fn apply_edits(list: cli.File, options: Edit) -> u8 {
   plan = files.load_plan(list)
+  var report = Report {}
+  report.add_warnings(plan)
   made = film.assemble(take plan.sources, plan.clips)
   files.save_film(made.cast, options.out.path(), list, plan.names)
-  var flagged = 0
-  for join in made.joins {
-    is_jump = join.jump.is_noticeable(options.tolerance)
-    if is_jump { flagged += 1 }
-    label = if is_jump { "JUMP" } else { "join" }
-    Console.print(
-      "{label} at {times.text(join.time)} (line {join.line}): {join.jump.description()}"
-    )
-  }
+  report.add_joins(made, options.tolerance)
+  for line in report.lines { Console.print(printf.replace_control_chars(line)) }
 
   kept = times.text(plan.clips.sum(clip => clip.span()))
   held = times.text(plan.clips.sum(clip => clip.hold))
@@ -84,7 +81,7 @@ fn apply_edits(list: cli.File, options: Edit) -> u8 {
     "wrote {options.out.text()}: {times.text(made.cast.length)} = {kept} kept + {held} held"
   )
 
-  if options.strict and flagged > 0 { 3 } else { 0 }
+  if options.strict and report.flags > 0 { 3 } else { 0 }
 }
 
 fn run(command: Takes) -> u8 {

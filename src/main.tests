@@ -63,6 +63,19 @@ test "a strict edit exits with 3 if a join is over the tolerance" with scenarios
   })
 }
 
+test "drawing that can't be bridged is flagged, unless it comes after all that's kept"
+    with scenarios {
+  with_tool(() => {
+    write_file("a.cast", file_of(take_of(["a", "^Pq~^\\", "b"])))
+    write_file("list", "take a.cast\ncut from 1s to 2s")
+    flagged = run_command("edit list -o new.cast --strict")
+    expect flagged.exit_code == 3
+    expect flagged.stdout.starts_with("UNSURE: a.cast at 2s draws a picture, so check the joins")
+    write_file("list", "take a.cast\ncut from 1s to end")
+    expect run_command("edit list -o new.cast --strict").exit_code == 0
+  })
+}
+
 test "an edit that fails says where, and leaves the last recording" with scenarios {
   with_tool(() => {
     for (lines, message) in [

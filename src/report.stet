@@ -1,0 +1,36 @@
+// What the editor tells its user about a film.
+import ./edits { Plan }
+import ./film { Film }
+import ./times
+import ./unsupported
+
+// `flags` counts the lines that need a look before the film is published.
+pub data Report { lines: List<Text> = [], flags: Size = 0 }
+
+fn Report.flag(edit self, take line: Text) {
+  @lines.push(line)
+  @flags += 1
+}
+
+// What a take does after the last moment that's kept of it doesn't matter.
+pub fn Report.add_warnings(edit self, plan: Plan) {
+  for number, source in plan.sources {
+    own_clips = plan.clips.filter(clip => clip.source == number)
+    last = own_clips.max_by(clip => clip.to.index) else continue
+    for found in unsupported.find(source.cast.events[..last.to.index]) {
+      what = "{plan.names[number]} at {times.text(found.time)} {found.feature.description}"
+      @flag("UNSURE: {what}, so check the joins after that by eye")
+    }
+  }
+}
+
+pub fn Report.add_joins(edit self, made: Film, tolerance: Size) {
+  for join in made.joins {
+    details = "at {times.text(join.time)} (line {join.line}): {join.jump.description()}"
+    if join.jump.is_noticeable(tolerance) {
+      @flag("JUMP {details}")
+    } else {
+      @lines.push("join {details}")
+    }
+  }
+}
