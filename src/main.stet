@@ -12,6 +12,7 @@ import ./film
 import ./jumps
 import ./places
 import ./player { Player }
+import ./preview
 import ./recorder
 import ./report { Report }
 import ./times
@@ -22,7 +23,8 @@ type Takes =
   // record a take of a command, or of your shell
   | record(command: List<Text>, Record)
   | show(file: cli.File, place: Text?)  // print the time and the screen at a place, or at the end
-  | edit(list: cli.File, Edit)          // apply an edit list, and write the finished recording
+  | edit(list: cli.File, Edit)  // apply an edit list, and write the finished recording
+  | play(file: cli.File)  // play a recording in this terminal, until it ends or you press q
 
 data Edit {
   out: cli.File,  // where to write the finished recording
@@ -47,11 +49,13 @@ fn record(arguments: [Text], options: Record) {
     exec.any_program(Env.get("SHELL") else "/bin/sh")
   }
 
-  (_, signal) = sockets.until_signal([:term, :int, :hup, :quit], 5s, () => {
-    recorder.record(options.out.path(), command, options.size)
-  })
-
+  until_stopped(() => recorder.record(options.out.path(), command, options.size))
   io.print_error("takes: recorded {options.out.text()}")
+}
+
+// A signal cancels the work, and ends the program once that has put the terminal back.
+fn until_stopped<E>(work: fn() fails E) {
+  (_, signal) = sockets.until_signal([:term, :int, :hup, :quit], 5s, work)
   if signal is some(received) { Signals.exit_with_signal(received) }
 }
 
@@ -89,6 +93,10 @@ fn run(command: Takes) -> u8 {
     :record(arguments, options) => record(arguments, options)
     :show(file, place) => show(file, place else "end")
     :edit(list, options) => return apply_edits(list, options)
+    :play(file) => {
+      recording = files.load_take(file.path(), file.text())
+      until_stopped(() => preview.play(recording))
+    }
   }
 
   0

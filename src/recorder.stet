@@ -7,33 +7,15 @@ import net
 import sockets
 import system
 import tasks
-import ./cast { Dimensions, Extent, Header }
+import ./cast { Dimensions, Header }
 import ./times { Micros }
+import ./window
 
 const usual_size = Dimensions { columns: 80, rows: 24 }
 const read_size = 64 << 10
 
 // More than the kernel ever holds for a pseudo-terminal.
 const most_buffered = 1 << 20
-
-// Returns the size of the window that this program runs in, if there is one.
-pub fn window_size() -> Dimensions? {
-  :ok(columns, rows) = Terminal.size(:output) else return none
-  Dimensions { columns: try Extent.of(columns), rows: try Extent.of(rows) }
-}
-
-// Runs `f` with keys arriving as they're typed, unchanged and without an echo.
-pub fn with_raw_keys<R: Owned, E>(f: fn() -> R fails E | error.Error) -> R {
-  if not Terminal.is_terminal(:input) { return f() }
-  :done(previous) = Terminal.set_input_mode(:raw) else fail error.other("can't set up the terminal")
-  outcome = f() catch e {
-    _ = Terminal.set_input_mode(previous)
-    fail e
-  }
-
-  _ = Terminal.set_input_mode(previous)
-  outcome
-}
 
 // A take that's being written.
 type Tape {
@@ -79,7 +61,7 @@ fn Tape.finish(edit self) {
 
 // With no `fixed_size`, the take follows the size of the window. Fails if the file exists.
 pub fn record(path: Path, command: Command, fixed_size: Dimensions?) {
-  size = fixed_size else window_size() else usual_size
+  size = fixed_size else window.size() else usual_size
   header = Header { size }.line()
   io.save_new(path, header)
   file = io.open_to_write(path, create: false)
@@ -91,7 +73,7 @@ pub fn record(path: Path, command: Command, fixed_size: Dimensions?) {
   terminal = Exec.stream(child, :input) else panic("the child has a terminal")
   var tape = Tape { file, started: Clock.monotonic(), written: header.size }
   io.print_error("takes: recording at {size}, until the program ends")
-  with_raw_keys(
+  window.with_raw_keys(
     () => sockets.receive_signals(if fixed_size is none { [:winch] } else { [] }, resizes => {
       tasks.cancel_when(() => relay(edit tape, child, terminal, resizes), () => pass_keys(terminal))
     })
@@ -149,7 +131,7 @@ fn relay(edit tape: Tape, child: exec.Child, terminal: net.ConnId, resizes: sock
     tape.add_output(bytes)
     io.write_stdout(bytes) catch _ { return }
     if ending is not :timed_out { return }
-    if signal is not none and window_size() is some(size) {
+    if signal is not none and window.size() is some(size) {
       if Exec.resize(terminal, size.rows, size.columns) is :done {
         tape.add_event("r", size.text())
       }
