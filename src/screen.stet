@@ -212,11 +212,12 @@ fn Screen.restore_cursor(edit self) {
   @move_to(@saved.row, @saved.column)
 }
 
-// As in tmux and the web players, the alternate screen starts out blank each time.
+// As in tmux and the web players, the alternate screen starts out blank each time. It has a
+// saved cursor of its own.
 fn Screen.enter_alternate(edit self) {
   if @covered is not none { return }
   main_rows = replace(edit @rows, List.filled(@size.rows, Row.new()))
-  @covered = Covered { rows: main_rows, saved: @saved }
+  @covered = Covered { rows: main_rows, saved: replace(edit @saved, Cursor {}) }
 }
 
 fn Screen.leave_alternate(edit self) {

@@ -39,6 +39,7 @@ test drawn {
   "a^(0^7^(B^[3;3Hq^8q"          => "a─//  q @0,2"
   "ab^[?1049hc"                  => "  c @0,3"
   "ab^[?1049h^[3;1H^7c^[?1049ld" => "abd @0,3"
+  "ab^[?1049h^8c"                => "c @0,1"
   "^[?47ha^[?47l^[?47h"          => " @0,1"
   "ab^[2;3r^cx"                  => "x @0,1"
 }
