@@ -1,0 +1,50 @@
+#!/usr/bin/env python3
+"""Edits a take far longer than any website's clip, and one with the largest screen that a file can ask for."""
+import json, os, subprocess, time
+
+PROGRAM = os.environ["PROGRAM"]
+COMMANDS = int(os.environ.get("COMMANDS", "2000"))
+
+
+def run(*arguments):
+    started = time.monotonic()
+    done = subprocess.run([PROGRAM, *arguments], capture_output=True, text=True, timeout=120)
+    assert done.returncode == 0, done.stderr
+    print(f"{' '.join(arguments)}: {time.monotonic() - started:.2f}s")
+    return done.stdout
+
+
+def write_take(name, columns, rows, events):
+    with open(name, "w") as file:
+        print(json.dumps({"version": 2, "width": columns, "height": rows}), file=file)
+        for at, text in events:
+            print(json.dumps([at, "o", text]), file=file)
+
+
+def screen(name, place):
+    return run("show", name, place).split("\n", 1)[1]
+
+
+def session():
+    """Ten seconds for each command: a typo that's rubbed out, and then a hundred colored lines."""
+    for number in range(COMMANDS):
+        start = number * 10
+        yield from [(start, "$ "), (start + 1, "mkae"), (start + 2, "\b\b\b\b\x1b[K"), (start + 3, "make\r\n")]
+        for line in range(100):
+            yield start + 4 + line / 100, f"\x1b[3{line % 8}mcompiling\x1b[m 漢 {number}-{line} {'.' * 60}\r\n"
+    yield COMMANDS * 10, ""
+
+
+write_take("long.cast", 120, 40, session())
+with open("list", "w") as file:
+    file.write("take long.cast\n" + 'cut from before "mkae" to gone "mkae"\nhold 250ms at "-99 "\n' * COMMANDS)
+report = run("edit", "list", "-o", "film.cast", "--strict", "--tolerance", "0").splitlines()
+assert len(report) == COMMANDS + 1
+assert report[-1] == f"wrote film.cast: {COMMANDS * 37 // 4}s = {COMMANDS * 9}s kept + {COMMANDS // 4}s held"
+assert "mkae" not in open("film.cast", encoding="utf-8").read()
+assert screen("film.cast", "end") == screen("long.cast", "end")
+
+write_take("huge.cast", 65535, 65535, [(1, "a"), (2, "\x1b[65535;65535Hb\r\n\x1b[?1049h"), (3, "\x1b[?1049lc"), (4, "")])
+open("list", "w").write("take huge.cast\ncut from 1s to 2s\n")
+assert run("edit", "list", "-o", "film.cast").startswith("JUMP at 1s")
+assert screen("film.cast", "end") == screen("huge.cast", "end")
