@@ -68,6 +68,9 @@ pub fn Cast.end(self) -> Point { Point { index: @events.size, time: @length } }
 
 // An event at exactly this time has happened.
 pub fn Cast.point_at(self, time: Micros) -> Point {
+  claim result.time == time
+  claim every i in 0..@events.size { (i < result.index) == (@events[i].time <= time) }
+
   Point { index: @events.partition_point(event => event.time <= time), time }
 }
 
