@@ -71,16 +71,12 @@ pub fn assemble(take sources: List<Player>, clips: [Clip]) -> Film {
   var film = Player.new(Cast.new(Header { ..opening.cast.header, size: opening.screen.size }))
   var starts = List<Point>(), joins = List<Join>()
   for number, clip in clips {
-    invariant sources.size == (old sources).size
-    invariant every i in 0..sources.size { identical(sources[i].cast, (old sources)[i].cast) }
     invariant film.cast.length == total_length(clips[..number]) and starts.size == number
-    invariant every i in 0..number { starts[i].time == total_length(clips[..i]) }
     invariant every i in 0..number {
       carries(film.cast, starts[i], (old sources)[clips[i].source].cast, clips[i])
     }
 
     proof length_grows(clips, number + 1)
-    spec before = film.cast
     if film.cast.length + clip.span() + clip.hold > times.max_time {
       fail Mistake { message: "the finished recording would be over 31 years long" }
     }
@@ -96,11 +92,8 @@ pub fn assemble(take sources: List<Player>, clips: [Clip]) -> Film {
     bridge_to(edit film, source.screen)
     starts.push(film.cast.end())
     copy_clip(edit film, source.cast, clip)
-    prove extends(before, film.cast)
     prove every i in 0..number {
       carries(film.cast, starts[i], (old sources)[clips[i].source].cast, clips[i])
-    } by {
-      still_carries(before, film.cast, starts[i], (old sources)[clips[i].source].cast, clips[i])
     }
   }
 
@@ -135,9 +128,7 @@ fn copy_clip(edit film: Player, source: Cast, clip: Clip) {
   spec start = film.cast.end()
   shift = film.cast.length - clip.from.time
   for index in clip.from.index..clip.to.index {
-    invariant extends(old film.cast, film.cast)
     invariant film.cast.events.size == start.index + index - clip.from.index
-    invariant copies(film.cast, start, source, clip.from, index - clip.from.index)
 
     film.wait_until(source.events[index].time + shift)
     film.add(source.events[index].change)

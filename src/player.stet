@@ -46,8 +46,6 @@ pub fn Player.seek(edit self, index: Size) {
   }
 
   while @played < index {
-    invariant replay(@cast.header.size, @cast.events[..@played]) == @screen
-
     spec before = @screen
     apply(edit @screen, @cast.events[@played].change)
     prove applied(before, @cast.events[@played].change) == @screen

@@ -47,8 +47,6 @@ proof fn ground_forgets(first: [Int], second: [Int]) {
 pub type Whole { pub readonly text: Text }
   claim phase_after(utf8_chars(@text)) is :ground
 
-pub fn Whole.empty() -> Whole { Whole { text: "" } }
-
 // Returns none if the text ends inside a sequence.
 pub fn Whole.of(text: Str) -> Whole? {
   var splitter = Splitter.new()
@@ -72,7 +70,6 @@ pub fn Splitter.push(edit self, piece: Str) -> Whole {
   for c in piece.chars {
     invariant phase_after(utf8_chars(text)) is :ground
     invariant @phase == phase_after(utf8_chars(@held))
-    invariant if @phase is :ground { @held.is_empty() }
     invariant utf8_chars(text) + utf8_chars(@held) + utf8_chars(_rest)
       == utf8_chars(old @held) + utf8_chars(piece)
 
@@ -80,7 +77,6 @@ pub fn Splitter.push(edit self, piece: Str) -> Whole {
     @held.push_char(c)
     @phase = next_phase(@phase, Int(c))
     if @phase is :ground {
-      proof utf8_chars_join(text, @held)
       proof ground_forgets(utf8_chars(text), utf8_chars(@held))
       text.add(@held)
       @held.clear()

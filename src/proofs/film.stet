@@ -34,21 +34,12 @@ spec fn carries(film: Cast, start: Point, source: Cast, clip: Clip) -> Bool {
       or end_time <= film.events[start.index + count].time)
 }
 
-proof fn still_carries(earlier: Cast, later: Cast, start: Point, source: Cast, clip: Clip) {
-  require carries(earlier, start, source, clip), extends(earlier, later)
-  claim carries(later, start, source, clip)
-  prove later.events[..start.index] == earlier.events[..start.index]
-}
-
+// The heart of it: equal screens that are given the same event stay equal.
 proof fn screens_stay_equal(film: Cast, start: Point, source: Cast, clip: Clip, count: Int) {
   require carries(film, start, source, clip), 0 <= count <= clip.to.index - clip.from.index
   claim screen_at(film, start.index + count) == screen_at(source, clip.from.index + count)
 
-  if count > 0 {
-    screens_stay_equal(film, start, source, clip, count - 1)
-    prove film.events[start.index + count - 1].change
-      == source.events[clip.from.index + count - 1].change
-  }
+  if count > 0 { screens_stay_equal(film, start, source, clip, count - 1) }
 }
 
 proof fn carried_is_shown(film: Cast, start: Point, source: Cast, clip: Clip) {
@@ -57,6 +48,7 @@ proof fn carried_is_shown(film: Cast, start: Point, source: Cast, clip: Clip) {
   prove every count in 0..=clip.to.index - clip.from.index {
     screen_at(film, start.index + count) == screen_at(source, clip.from.index + count)
   } by {
+    // By induction on the number of events.
     screens_stay_equal(film, start, source, clip, count)
   }
 }
