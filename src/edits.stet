@@ -69,10 +69,18 @@ fn parse_source(edit words: Words) -> (Text, Place) {
 }
 
 // `here` is where the edits have reached, and where the next clip starts.
-type Editor { plan: Plan = Plan {}, source: Size = 0, here: Point = Point {}, line: Int = 0 }
+type Editor {
+  plan: Plan = Plan {},
+  source: Size = 0,
+  here: Point = Point {},
+  line: Int = 0,
+  // Whether `here` was named by what's on the screen there.
+  is_at_text: Bool = false,
+}
 
 fn Editor.skip_to(edit self, place: Place) {
   @here = places.locate(edit @plan.sources[@source], @here, place)
+  @is_at_text = place.anchor is :drawn(_, _) | :gone(_)
 }
 
 fn Editor.keep_until(edit self, place: Place, hold: Micros) {
@@ -121,6 +129,20 @@ fn Editor.follow(edit self, written: Str, line: Int, load: fn(Str) -> Cast fails
   if step is not :hold(_, _) { @line = line }
 }
 
+// Keeps the rest of the take. Even if that's only its last instant, someone who skipped to some
+// text wants to see it, which someone who cut to the end doesn't.
+fn Editor.finish(edit self) {
+  clip = Clip {
+    source: @source,
+    from: @here,
+    to: @plan.sources[@source].cast.end(),
+    hold: 0,
+    line: @line,
+  }
+
+  if clip.from != clip.to or @is_at_text { @plan.clips.push(clip) }
+}
+
 // `load` is called once for each take that the list names. The plan has at least one clip.
 pub fn plan(list: Str, load: fn(Str) -> Cast fails Mistake) -> Plan {
   var editor = Editor {}
@@ -130,7 +152,7 @@ pub fn plan(list: Str, load: fn(Str) -> Cast fails Mistake) -> Plan {
     }
   }
 
-  if not editor.plan.sources.is_empty() { editor.keep_until(Place { anchor: :end }, 0) }
+  if not editor.plan.sources.is_empty() { editor.finish() }
   if editor.plan.clips.is_empty() { fail Mistake { message: "the list keeps nothing" } }
   editor.plan
 }

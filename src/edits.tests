@@ -4,6 +4,11 @@ fn sample(name: Str) -> Cast {
   match name {
     "a" => take_of(["$ ", "gti", "\u{8}\u{8}^[K", "it", "\r\nok\r\n$ "])
     "take b" => take_of(["$ ", "make"])
+    "abrupt" => cast.parse(
+      `{"version":2,"width":9,"height":2}` + "\n" + `[2, "o", "done"]`
+    ) catch _ {
+      panic("it's valid")
+    }
     else => fail Mistake { message: "no {name}" }
   }
 }
@@ -30,6 +35,8 @@ test clips {
   "take a/cut from 1s to 2s/cut from here to 4s" => "1: a 0s-1s 0..1, 3: a 4s-6s 4..5"
   "take a/splice at end into 'take b'"     => "1: a 0s-6s 0..5, 2: take b 0s-3s 0..2"
   "take a/splice at 4s into a from '$'"    => "1: a 0s-4s 0..4, 2: a 1s-6s 1..5"
+  "take abrupt/cut from 1s to 'done'"      => "1: abrupt 0s-1s 0..0, 2: abrupt 2s-2s 1..1"
+  "take abrupt/cut from 1s to end"         => "1: abrupt 0s-1s 0..0"
 
   ""                                       => "the list keeps nothing"
   "take a/cut from start to end"           => "the list keeps nothing"
