@@ -80,6 +80,23 @@ test "drawing that can't be bridged is flagged, unless it comes after all that's
   })
 }
 
+test "the first take's title and theme are kept, and another theme or size is flagged"
+    with scenarios {
+  with_tool(() => {
+    header = `{"version":2,"width":9,"height":2,"title":"Demo","theme":{"bg":"#fff"}`
+    write_file("a.cast", header + `}` + "\n" + `[1, "o", "a"]`)
+    write_file("list", "take a.cast\nsplice at end into retake.cast")
+    expect run_command("edit list -o new.cast").stdout.lines() == [
+      "UNSURE: retake.cast has a theme of its own, but is shown in the first take's",
+      "JUMP at 1s (line 2): the size changes",
+      "wrote new.cast: 5s = 5s kept + 0s held",
+    ]
+
+    written = read_file("new.cast") else panic("it was written")
+    expect written.starts_with(header) and written.contains(`[1.000000,"r","20x4"]`)
+  })
+}
+
 test "an edit that fails says where, and leaves the last recording" with scenarios {
   with_tool(() => {
     for (lines, message) in [

@@ -14,9 +14,14 @@ fn Report.flag(edit self, take line: Text) {
 
 // What a take does after the last moment that's kept of it doesn't matter.
 pub fn Report.add_warnings(edit self, plan: Plan) {
+  theme = plan.sources[plan.clips[0].source].cast.header.theme
   for number, source in plan.sources {
     own_clips = plan.clips.filter(clip => clip.source == number)
     last = own_clips.max_by(clip => clip.to.index) else continue
+    if source.cast.header.theme != theme {
+      @flag("UNSURE: {plan.names[number]} has a theme of its own, but is shown in the first take's")
+    }
+
     for found in unsupported.find(source.cast.events[..last.to.index]) {
       what = "{plan.names[number]} at {times.text(found.time)} {found.feature.description}"
       @flag("UNSURE: {what}, so check the joins after that by eye")
