@@ -73,7 +73,7 @@ pub fn record(path: Path, command: Command, fixed_size: Dimensions?) {
   terminal = Exec.stream(child, :input) else panic("the child has a terminal")
   var tape = Tape { file, started: Clock.monotonic(), written: header.size }
   io.print_error("takes: recording at {size}, until the program ends")
-  window.with_raw_keys(
+  echo_error = window.with_raw_keys(
     () => sockets.receive_signals(if fixed_size is none { [:winch] } else { [] }, resizes => {
       tasks.cancel_when(() => relay(edit tape, child, terminal, resizes), () => pass_keys(terminal))
     })
@@ -88,6 +88,10 @@ pub fn record(path: Path, command: Command, fixed_size: Dimensions?) {
     // The take is safe by now, and there may be nobody left to show this to.
     tasks.limit_waits(1s, () => io.write_stdout(rest)) catch _ {}
   })
+
+  if echo_error is some(cause) and not tasks.is_canceled() {
+    fail error.other("the take is saved, but ends early, as its output can't be shown: {cause}")
+  }
 }
 
 fn start(command: Command, size: Dimensions) -> exec.Child {
@@ -112,8 +116,14 @@ fn start(command: Command, size: Dimensions) -> exec.Child {
   }
 }
 
-// Returns when the program ends, when this task is canceled, or when nobody is watching any more.
-fn relay(edit tape: Tape, child: exec.Child, terminal: net.ConnId, resizes: sockets.SignalQueue) {
+// Returns when the program ends, when this task is canceled, or with the reason why its output
+// can't be shown any more.
+fn relay(
+  edit tape: Tape,
+  child: exec.Child,
+  terminal: net.ConnId,
+  resizes: sockets.SignalQueue,
+) -> io.Error? {
   var is_open = true
   while not tasks.is_canceled() {
     var bytes = List<u8>()
@@ -129,14 +139,16 @@ fn relay(edit tape: Tape, child: exec.Child, terminal: net.ConnId, resizes: sock
 
     if outcome is :closed | :malformed { is_open = false }
     tape.add_output(bytes)
-    io.write_stdout(bytes) catch _ { return }
-    if ending is not :timed_out { return }
+    io.write_stdout(bytes) catch e { return e }
+    if ending is not :timed_out { break }
     if signal is not none and window.size() is some(size) {
       if Exec.resize(terminal, size.rows, size.columns) is :done {
         tape.add_event("r", size.text())
       }
     }
   }
+
+  none
 }
 
 // Returns what the program printed just before it ended. A process that it left behind can keep the

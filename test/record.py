@@ -108,6 +108,12 @@ def a_file_that_cannot_grow_is_reported_and_keeps_whole_lines():
     assert done.returncode == 1 and output("i.cast").startswith("first\r\n"), done.stderr
 
 
+def a_take_that_ends_early_because_nobody_is_watching_says_so():
+    done = subprocess.run([PROGRAM, "record", "-o", "k.cast", "--", "sh", "-c", "echo first; read line"],
+                          stdin=pty.openpty()[1], stdout=open("/dev/full", "w"), stderr=subprocess.PIPE, timeout=60)
+    assert done.returncode == 1 and b"ends early" in done.stderr and output("k.cast").startswith("first"), done
+
+
 def a_command_that_does_not_start_leaves_no_file():
     done = subprocess.run([PROGRAM, "record", "-o", "j.cast", "no-such-program"], capture_output=True)
     assert done.returncode == 1 and b"didn't start" in done.stderr and not os.path.exists("j.cast")
@@ -121,4 +127,5 @@ a_process_that_is_left_behind_does_not_hold_the_take_open()
 keys_and_resizes_reach_the_program_and_the_terminal_is_restored()
 a_recorder_that_is_stopped_leaves_a_take()
 a_file_that_cannot_grow_is_reported_and_keeps_whole_lines()
+a_take_that_ends_early_because_nobody_is_watching_says_so()
 a_command_that_does_not_start_leaves_no_file()
