@@ -6,6 +6,7 @@ fn changes(from: Str, to: Str) -> Text {
 }
 
 test changes {
+  "^=", "^>"                                       => "^>"
   "^[?25l^[?25h", ""                               => ""
   "", "^[?25;7l^[4h^="                             => "^[?7l^[?25l^[4h^="
   "^[?1003h", "^[?1000h^[5 q"                      => "^[5 q^[?1003l^[?1000h"

@@ -40,6 +40,8 @@ test drawn {
   "ab^[?1049hc"                  => "  c @0,3"
   "ab^[?1049h^[3;1H^7c^[?1049ld" => "abd @0,3"
   "ab^[?1049h^8c"                => "c @0,1"
+  "a^[s^Db^[uc^Ed"               => "ac/db @1,1"
+  "a^[?1048h^[3;3H^[?1048lb"     => "ab @0,2"
   "^[?47ha^[?47l^[?47h"          => " @0,1"
   "ab^[2;3r^cx"                  => "x @0,1"
 }
