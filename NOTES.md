@@ -2,17 +2,43 @@
 
 ## Open questions about the spec
 - **Which format is "playable"?** Takes and finished recordings are asciicast version 2, which the
-  asciinema web player reads.
+  asciinema web player reads. Other versions are refused.
 - **Which terminal's screen is meant?** Terminals disagree in a few corners. The editor follows
-  xterm, except where the web players and tmux agree on something else.
+  xterm, except that erasing spares the last column while a wrap is pending, a saved cursor forgets
+  that wrap, and the alternate screen always starts blank. A player that differs in such a corner, or
+  over the width of an emoji, may differ after a join too. Scrollback and the window's title aren't
+  part of the screen, and aren't bridged.
 - **What is a "character"?** One Unicode code point. An accent that a take draws later than its
   letter is a moment of its own, so a cut may fall between the two, and the bridge allows for that.
-- **When does a picture jump "noticeably"?** When it changes by more than a few keystrokes would.
+- **When does a picture jump "noticeably"?** When it changes by more than three keystrokes would.
 
 ## Rules that must always hold
 1. After a join, every kept moment shows exactly the screen that it showed in its source take.
 2. No cut lands inside a character or a control sequence.
 3. The finished length equals the kept spans plus the added holds.
 4. Every join where the picture jumps is flagged.
-5. A take is never overwritten, and an edit that fails leaves the last finished recording as it was.
-6. A take has everything that the program printed, in order, even if the recorder is stopped.
+5. Recording never overwrites a file, and an edit never overwrites its own list or takes. An edit
+   that fails leaves the last finished recording as it was.
+6. A take has everything that the program printed, in order, up to when the recorder was stopped.
+
+## Other rules that a user would notice
+- At a time, whatever happened at exactly that time has happened. `start` is before all of it.
+- A sequence that a take prints in several pieces takes effect at the time of the last piece, along
+  with any control character inside it.
+- Text that's already showing is found only when it's drawn again, even in the same place. Text that
+  is drawn and removed within one piece of output was never visible, and isn't found. Several copies
+  that are drawn in one piece count as one.
+- A place that's earlier than the edits have reached, or outside the take, is an error.
+- A take that starts partway opens with its screen already drawn, which isn't a join.
+- The result has the title and theme of the first take that it shows, and the markers of kept spans.
+  It has no keystrokes, and no limit on idle time, which would shorten the holds.
+- Splicing takes of different sizes resizes the player at the join.
+- The recorded program gets TERM=xterm-256color, and no COLUMNS or LINES. Without `--size` it follows
+  the window's size, or has 80x24 if there's no window.
+- Keystrokes aren't recorded, and bytes that aren't UTF-8 are recorded as U+FFFD.
+- When piped input ends, the recorded program gets Ctrl-D twice a second.
+- A take ends when its program does, even if that leaves processes behind, and `record` exits with 0
+  whatever the program's own code was. If the recorder is told to stop, the program gets SIGHUP, and
+  is killed a second later.
+- `play` clears the screen first, doesn't resize the window, and resets the terminal's modes at the
+  end. It passes a recording's sequences on as they are, so play only recordings that you trust.

@@ -59,6 +59,19 @@ test "cuts, holds and splices" with scenarios {
   })
 }
 
+const demo = embed "../demo/"
+
+test "the demo gives the report that README.md shows" with scenarios {
+  with_tool(() => {
+    for (name, contents) in demo { write_file("demo/{name}", contents) }
+    expect run_command("edit demo/hello.edits -o hello.cast --strict").stdout.lines() == [
+      "join at 0.677323s (line 2): nothing changes",
+      "join at 4.482399s (line 4): nothing changes",
+      "wrote hello.cast: 6.837383s = 3.837383s kept + 3s held",
+    ]
+  })
+}
+
 test "a strict edit exits with 3 if a join is over the tolerance" with scenarios {
   with_tool(() => {
     expect run_command("edit demo/list -o new.cast --strict --tolerance 39").exit_code == 3
