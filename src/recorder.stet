@@ -70,14 +70,17 @@ pub fn record(path: Path, command: Command, fixed_size: Dimensions?) {
     fail e
   }
 
-  terminal = Exec.stream(child, :input) else panic("the child has a terminal")
   var tape = Tape { file, started: Clock.monotonic(), written: header.size }
   io.print_error("takes: recording at {size}, until the program ends")
-  echo_error = window.with_raw_keys(
-    () => sockets.receive_signals(if fixed_size is none { [:winch] } else { [] }, resizes => {
-      tasks.cancel_when(() => relay(edit tape, child, terminal, resizes), () => pass_keys(terminal))
-    })
-  )
+  window.with_raw_keys(() => attend(edit tape, child, follows_window: fixed_size is none))
+}
+
+// Connects the program to this terminal and to the tape, and ends both together.
+fn attend(edit tape: Tape, child: exec.Child, follows_window: Bool) {
+  terminal = Exec.stream(child, :input) else panic("the child has a terminal")
+  echo_error = sockets.receive_signals(if follows_window { [:winch] } else { [] }, resizes => {
+    tasks.cancel_when(() => relay(edit tape, child, terminal, resizes), () => pass_keys(terminal))
+  })
 
   tasks.uncanceled(forever, () => {
     _ = exec.stop(child, :hup, 1s)

@@ -99,6 +99,7 @@ def a_recorder_that_is_stopped_leaves_a_take():
         if number == signal.SIGKILL:
             assert output(name) == "ready\r\n"
         else:
+            window.wait_for(b"bye\r\n")  # Even the last output is shown unchanged.
             assert output(name) == "ready\r\nbye\r\n" and termios.tcgetattr(window.slave) == window.modes
 
 
