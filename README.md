@@ -64,9 +64,9 @@ recording and exits with 3 if there's any `JUMP` or `UNSURE`.
 - The spans follow one another in order. If a span starts on its take's screen, then every moment of
   it, and of its hold, has the screen that it had in the take. That start is **checked on every
   join**: the bridge is played, and if the screen is wrong the program stops and writes nothing.
-- Every piece of output, and every bridge, ends between characters and outside any control sequence.
-  Cuts fall only between pieces. Regrouping a take into such pieces loses and reorders nothing,
-  though a sequence that the take never finishes is left out.
+- Every piece of output ends between characters and outside any control sequence, and cuts fall only
+  between pieces. Regrouping a take into such pieces loses and reorders nothing, though a sequence
+  that the take never finishes is left out. That a bridge is such a piece is checked on every join.
 
 "Screen" and "control sequence" there mean what this program's own emulator and parser make of them.
 
