@@ -1,26 +1,30 @@
-// What each control character and sequence does to a screen. One that isn't here does nothing.
+// What each control character and sequence does to a screen.
 part of screen
 
-fn Screen.perform(edit self, action: Action) {
+// Returns false if the emulator doesn't know all that the action does, so that a real terminal may
+// now have another screen.
+pub fn Screen.perform(edit self, action: Action) -> Bool {
   previous = @repeatable.take()
   match action {
     :print(glyph) => @print(glyph)
     :control(code) => @perform_control(code)
-    :escape(name) => @perform_escape(name)
+    :escape(name) => return @perform_escape(name)
+    :csi(csi) if csi.marker == "" and csi.command == "m" => return @cursor.pen.apply(csi.parameters)
+    :csi(csi) if csi.parameters.has(':') => return false
     :csi(csi) if csi.marker == "" and csi.command == "b" => if previous is some(glyph) {
       for _ in 0..csi.count() { @print(glyph) }
       @repeatable = none
     }
-    :csi(csi) if csi.command is "h" | "l" => for number in csi.numbers() {
-      @set_mode(csi.marker, number, csi.command == "h")
-    }
+    :csi(csi) if csi.command is "h" | "l" => return @set_modes(csi)
     // With a question mark, an erase spares protected cells, which aren't emulated.
-    :csi(csi) => if csi.marker == "" or (csi.marker == "?" and csi.command is "J" | "K") {
-      @perform_csi(csi)
-    }
-    :osc(body) => @perform_osc(body)
-    :string(_) => {}
+    :csi(csi) if csi.marker == "" or (csi.marker == "?" and csi.command is "J" | "K") =>
+      return @perform_csi(csi)
+    :csi(csi) => return harmless.is_csi(csi)
+    :osc(body) => return @perform_osc(body)
+    :string(body) => return harmless.is_string(body)
   }
+
+  true
 }
 
 fn Screen.perform_control(edit self, code: Int) {
@@ -38,7 +42,7 @@ fn Screen.perform_control(edit self, code: Int) {
   }
 }
 
-fn Screen.perform_escape(edit self, name: Str) {
+fn Screen.perform_escape(edit self, name: Str) -> Bool {
   match name {
     "D" => @line_feed()
     "E" => {
@@ -51,13 +55,30 @@ fn Screen.perform_escape(edit self, name: Str) {
     "7" => @save_cursor()
     "8" => @restore_cursor()
     "=" | ">" => @settings.set(:keypad, name == "=")
-    _ if name.starts_with("(") => @cursor.charsets.first_draws = name == "(0"
-    _ if name.starts_with(")") => @cursor.charsets.second_draws = name == ")0"
-    else => {}
+    _ if name.starts_with("(") => {
+      @cursor.charsets.first_draws = name == "(0"
+      return name is "(0" | "(B"
+    }
+    _ if name.starts_with(")") => {
+      @cursor.charsets.second_draws = name == ")0"
+      return name is ")0" | ")B"
+    }
+    else => return harmless.is_escape(name)
   }
+
+  true
 }
 
-fn Screen.set_mode(edit self, marker: Str, number: Int, is_on: Bool) {
+fn Screen.set_modes(edit self, csi: Csi) -> Bool {
+  var knows_all = true
+  for number in csi.numbers() {
+    if not @set_mode(csi.marker, number, csi.command == "h") { knows_all = false }
+  }
+
+  knows_all
+}
+
+fn Screen.set_mode(edit self, marker: Str, number: Int, is_on: Bool) -> Bool {
   match (marker, number) {
     ("?", 6) => {
       @cursor.is_relative = is_on
@@ -73,29 +94,35 @@ fn Screen.set_mode(edit self, marker: Str, number: Int, is_on: Bool) {
       @leave_alternate()
       @restore_cursor()
     }
-    else => for mode in Mode.all {
-      if mode.marker == marker and mode.number == number { @settings.set(mode, is_on) }
+    else => {
+      mode = Mode.all.first_where(mode => mode.marker == marker and mode.number == number)
+        else return harmless.is_mode(marker, number, is_on)
+
+      @settings.set(mode, is_on)
     }
   }
+
+  true
 }
 
-fn Screen.perform_osc(edit self, body: Str) {
+fn Screen.perform_osc(edit self, body: Str) -> Bool {
   (head, rest) = body.cut(';')
-  number = head.to_int() else return
+  number = head.to_int() else return false
   arguments = rest else ""
   if number != 8 {
     return @settings.apply_osc(number, arguments.split(';').list())
+      or harmless.is_osc(number, arguments)
   }
 
   // A link without an address ends the one before it.
-  (_, some(address)) = arguments.cut(';') else return
+  (_, some(address)) = arguments.cut(';') else return false
   @link = if address.is_empty() { "" } else { arguments }
+  true
 }
 
-fn Screen.perform_csi(edit self, csi: Csi) {
+fn Screen.perform_csi(edit self, csi: Csi) -> Bool {
   count = csi.count()
   match csi.command {
-    "m" => @cursor.pen.apply(csi.parameters)
     "H" | "f" => @move_to(@origin() + count - 1, csi.count(1) - 1)
     "A" => @move_by_rows(-count)
     "B" | "e" => @move_by_rows(count)
@@ -111,8 +138,8 @@ fn Screen.perform_csi(edit self, csi: Csi) {
     "Z" => @tab_back(count)
     "g" if csi.number(0) == 0 => @tab_stops[@column()] = false
     "g" if csi.number(0) == 3 => @tab_stops.fill(false)
-    "J" => @erase_in_screen(csi.number(0))
-    "K" => @erase_in_row(csi.number(0))
+    "J" if csi.number(0) <= 3 => @erase_in_screen(csi.number(0))
+    "K" if csi.number(0) <= 2 => @erase_in_row(csi.number(0))
     "@" | "P" | "X" => @edit_cells(csi.command, count)
     "L" | "M" => if @top <= @cursor.row < @bottom {
       if csi.command == "L" {
@@ -128,13 +155,16 @@ fn Screen.perform_csi(edit self, csi: Csi) {
     "!p" => @soft_reset()
     " q" => @settings.cursor_shape = csi.number(0)
     "S" => @scroll_up(@top, count)
-    "T" => @scroll_down(@top, count)
+    // With more parameters, it's about the mouse.
+    "T" if not csi.parameters.has(';') => @scroll_down(@top, count)
     "r" => {
       bottom = if csi.number(1) == 0 { @size.rows } else { min(csi.number(1), @size.rows) }
       @set_scrolling_rows(count - 1, bottom)
     }
-    else => {}
+    else => return harmless.is_csi(csi)
   }
+
+  true
 }
 
 // Unlike xterm, the web players and tmux leave the last character alone while a wrap is pending.

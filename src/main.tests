@@ -93,6 +93,16 @@ test "drawing that can't be bridged is flagged, unless it comes after all that's
   })
 }
 
+test "a cut over a sequence that clears some terminals is flagged" with scenarios {
+  with_tool(() => {
+    write_file("a.cast", file_of(take_of(["$ ", "abc^[?3l", "", "x"])))
+    write_file("list", "take a.cast\ncut from 1.5s to 3s")
+    flagged = run_command("edit list -o new.cast --strict")
+    expect flagged.exit_code == 3
+    expect flagged.stdout.starts_with("UNSURE: a.cast at 2s chooses 80 or 132 columns")
+  })
+}
+
 test "the first take's title and theme are kept, and another theme or size is flagged"
     with scenarios {
   with_tool(() => {

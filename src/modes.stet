@@ -49,8 +49,8 @@ pub fn Settings.new() -> Settings { Settings {} }
 pub fn Settings.is_on(self, mode: Mode) -> Bool { @modes[Int(mode)] }
 pub fn Settings.set(edit self, mode: Mode, is_on: Bool) { @modes[Int(mode)] = is_on }
 
-// Applies an OSC sequence, if it's about the palette.
-pub fn Settings.apply_osc(edit self, number: Int, arguments: [Str]) {
+// Applies an OSC sequence, or returns false if it isn't about the palette.
+pub fn Settings.apply_osc(edit self, number: Int, arguments: [Str]) -> Bool {
   match number {
     4 => for pair in arguments.chunks(2) {
       if pair is [name, color] and color_index(name) is some(index) { @set_color(index, color) }
@@ -63,8 +63,10 @@ pub fn Settings.apply_osc(edit self, number: Int, arguments: [Str]) {
     }
     104 => for index in arguments.filter_map(color_index) { @palette[index] = "" }
     110..=112 => @palette[numbered + number - 110] = ""
-    else => {}
+    else => return false
   }
+
+  true
 }
 
 fn color_index(name: Str) -> Int? { Int(try u8.of(try name.to_int())) }

@@ -22,40 +22,51 @@ pub data Pen {
   overline: Bool = false,
 }
 
-// Applies the parameters of ESC [ … m.
-pub fn Pen.apply(edit self, parameters: Str) {
+// Applies the parameters of ESC [ … m. Returns false if it had to ignore any of them.
+pub fn Pen.apply(edit self, parameters: Str) -> Bool {
   parts = parameters.split(';').list()
-  var at = 0
+  var at = 0, knows_all = true
   while at < parts.size {
     (head, tail) = parts[at].cut(':')
     code = parameter_value(head)
     at += 1
-    if code is 38 | 48 | 58 {
+    is_known = if code is 38 | 48 | 58 {
       if tail is some(joined) {
         @set_color(code, joined.split(':').map(parameter_value))
       } else {
         // The older form, 38;5;N or 38;2;R;G;B, takes up the parameters that follow.
         wanted = if parts.get(at).map(parameter_value) == 2 { 4 } else { 2 }
         numbers = parts[at..].first_items(wanted).map(parameter_value)
-        @set_color(code, numbers)
         at += numbers.size
+        @set_color(code, numbers)
       }
     } else if code == 4 and tail is some(style) {
-      if Underline.all.get(parameter_value(style)) is some(known) { @underline = known }
+      @set_underline(parameter_value(style))
     } else {
-      @apply_simple(code)
+      tail is none and @apply_simple(code)
     }
+
+    if not is_known { knows_all = false }
   }
+
+  knows_all
+}
+
+fn Pen.set_underline(edit self, style: Parameter) -> Bool {
+  @underline = Underline.all.get(style) else return false
+  true
 }
 
 // A terminal ignores a color that's incomplete or out of range.
-fn Pen.set_color(edit self, code: Parameter, numbers: [Parameter]) {
-  color = extended_color(numbers) else return
+fn Pen.set_color(edit self, code: Parameter, numbers: [Parameter]) -> Bool {
+  color = extended_color(numbers) else return false
   match code {
     38 => @foreground = color
     48 => @background = color
     else => @underline_color = color
   }
+
+  true
 }
 
 fn extended_color(numbers: [Parameter]) -> Color? {
@@ -67,7 +78,7 @@ fn extended_color(numbers: [Parameter]) -> Color? {
   }
 }
 
-fn Pen.apply_simple(edit self, code: Parameter) {
+fn Pen.apply_simple(edit self, code: Parameter) -> Bool {
   match code {
     0 => self = Pen {}
     1 => @bold = true
@@ -95,8 +106,11 @@ fn Pen.apply_simple(edit self, code: Parameter) {
     59 => @underline_color = :usual
     90..=97 => @foreground = :basic(u8(code - 90 + 8))
     100..=107 => @background = :basic(u8(code - 100 + 8))
-    else => {}
+    10 => {}  // the usual font
+    else => return false
   }
+
+  true
 }
 
 // `base` is 30 for the foreground and 40 for the background.

@@ -2,7 +2,7 @@ import ./samples { escaped, whole }
 
 fn after(parameters: Str) -> Pen {
   var pen = Pen {}
-  pen.apply(parameters)
+  _ = pen.apply(parameters)
   pen
 }
 
@@ -28,7 +28,7 @@ type Setting = simple(Code) | indexed(Code, u8) | rgb(Code, u8) | underline(u8)
 fn pen_of(settings: [Setting]) -> Pen {
   var pen = Pen {}
   for setting in settings {
-    pen.apply(match setting {
+    _ = pen.apply(match setting {
       :simple(code) => "{code}"
       :indexed(code, index) => "{38 + code % 3 * 10};5;{index}"
       :rgb(code, red) => "{38 + code % 3 * 10};2;{red};0;255"
@@ -42,7 +42,7 @@ fn pen_of(settings: [Setting]) -> Pen {
 test "a pen's sequence turns any pen into it" (before: List<Setting>, wanted: List<Setting>) {
   var pen = pen_of(before)
   whole(pen_of(wanted).sequence()).each_action(action => {
-    if action is :csi(csi) { pen.apply(csi.parameters) }
+    if action is :csi(csi) { expect pen.apply(csi.parameters) }
   })
 
   expect pen == pen_of(wanted)

@@ -22,7 +22,7 @@ pub fn Report.add_warnings(edit self, plan: Plan) {
       @flag("UNSURE: {plan.names[number]} has a theme of its own, but is shown in the first take's")
     }
 
-    for found in unsupported.find(source.cast.events[..last.to.index]) {
+    for found in unsupported.find(source.cast.header.size, source.cast.events[..last.to.index]) {
       what = "{plan.names[number]} at {times.text(found.time)} {found.feature.description}"
       @flag("UNSURE: {what}, so check the joins after that by eye")
     }

@@ -4,6 +4,7 @@ part controls
 
 import unicode
 import ./cast { Dimensions }
+import ./harmless
 import ./modes { Mode, Settings }
 import ./pen { Pen }
 import ./rows { Cell, Row }
@@ -55,7 +56,9 @@ pub fn Screen.new(size: Dimensions) -> Screen {
   }
 }
 
-pub fn Screen.feed(edit self, output: Whole) { output.each_action(action => @perform(action)) }
+pub fn Screen.feed(edit self, output: Whole) {
+  output.each_action(action => { _ = @perform(action) })
+}
 
 // Returns the characters that a viewer can read, with a line for each row up to the last in use.
 pub fn Screen.text(self) -> Text {

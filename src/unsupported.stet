@@ -1,6 +1,7 @@
 // Finds drawing that the emulator doesn't follow. A bridge can't be trusted once a take has used
 // any, so the editor says so.
-import ./cast { Change, Event }
+import ./cast { Change, Dimensions, Event }
+import ./screen { Screen }
 import ./sequences { Action, Csi }
 import ./times { Micros }
 
@@ -13,15 +14,17 @@ pub table Feature | description: Str {
   extra_charset   | "uses a third character set"
   reverse_wrap    | "lets the cursor wrap backward"
   resize          | "is resized, after which a player may wrap its lines differently"
+  column_mode     | "chooses 80 or 132 columns, which clears some terminals"
+  unknown         | "sends a sequence that the editor doesn't know"
 }
 
 pub data Use { feature: Feature, time: Micros }
 
 // Returns the first use of each feature.
-pub fn find(events: [Event]) -> List<Use> {
-  var uses_found = List<Use>()
+pub fn find(size: Dimensions, events: [Event]) -> List<Use> {
+  var screen = Screen.new(size), uses_found = List<Use>()
   for event in events {
-    each_feature(event.change, feature => {
+    each_feature(edit screen, event.change, feature => {
       if uses_found.all(found => found.feature != feature) {
         uses_found.push(Use { feature, time: event.time })
       }
@@ -31,18 +34,22 @@ pub fn find(events: [Event]) -> List<Use> {
   uses_found
 }
 
-fn each_feature(change: Change, note: fn(Feature)) {
+fn each_feature(edit screen: Screen, change: Change, note: fn(Feature)) {
   match change {
     :output(whole) =>
-      whole.each_action(action => if of_action(action) is some(feature) { note(feature) })
-    :resize(_) => note(:resize)
+      whole.each_action(action => if not screen.perform(action) { note(of_action(action)) })
+    :resize(size) => {
+      note(:resize)
+      screen.resize(size)
+    }
     :marker(_) => {}
   }
 }
 
 const sixel_parameters = ascii_set("0123456789;")
 
-fn of_action(action: Action) -> Feature? {
+// Names an action that the emulator doesn't follow.
+fn of_action(action: Action) -> Feature {
   match action {
     :csi(csi) => of_csi(csi)
     :escape("#3" | "#4" | "#6" | "#8") => :line_size
@@ -51,16 +58,17 @@ fn of_action(action: Action) -> Feature? {
     :string(body) if body.starts_with("_G") => :picture
     :string(body) if body.starts_with("P") and body.get(body.skip(1, sixel_parameters)) == 'q' =>
       :picture
-    else => none
+    else => :unknown
   }
 }
 
-fn of_csi(csi: Csi) -> Feature? {
+fn of_csi(csi: Csi) -> Feature {
   match (csi.marker, csi.command) {
     ("?", "h") if csi.numbers().has(69) => :side_margins
     ("?", "h") if csi.numbers().has(45) => :reverse_wrap
+    ("?", "h" | "l") if csi.numbers().has(3) => :column_mode
     ("", "$r" | "$t" | "$v" | "$x" | "$z" | "$\{" | "'}" | "'~" | " @" | " A") => :block_edit
     ("", "\"q") if csi.number(0) == 1 => :protection
-    else => none
+    else => :unknown
   }
 }
