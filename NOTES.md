@@ -5,9 +5,21 @@
   asciinema web player reads. Other versions are refused.
 - **Which terminal's screen is meant?** Terminals disagree in a few corners. The editor follows
   xterm, except that erasing spares the last column while a wrap is pending, a saved cursor forgets
-  that wrap, and the alternate screen always starts blank. A player that differs in such a corner, or
-  over the width of an emoji, may differ after a join too. Scrollback and the window's title aren't
-  part of the screen, and aren't bridged.
+  that wrap, and the alternate screen always starts blank. A player that differs in those three, or
+  over the width of an emoji, may differ after a join too, with no warning. Scrollback and the
+  window's title aren't part of the screen, and aren't bridged. Where tmux is known to differ from
+  the editor, a take gets an `UNSURE` line, even if the site's player would have shown it right:
+  - while a wrap is pending: a backspace, a bare line feed, a move to the left or to a row, an edit
+    of characters or tab stops, or a change of screen or of wrapping
+  - a backspace at the left edge, below the first row
+  - a repeat or an insert that reaches the right edge, and there a wide character or an accent with
+    wrapping off
+  - a wrap that scrolls while there's a background color
+  - inserting or deleting lines away from the left edge, or outside the scrolling rows
+  - setting the scrolling rows in origin mode
+  - switching screens out of turn, or with a saved cursor, a character set or origin mode to bring back
+  - changing half of a wide character
+  - controls that tmux lacks, such as a soft reset, new-line mode and the one-byte controls
 - **What is a "character"?** One Unicode code point. An accent that a take draws later than its
   letter is a moment of its own, so a cut may fall between the two, and the bridge allows for that.
 - **When does a picture jump "noticeably"?** When it changes by more than three keystrokes would.

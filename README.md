@@ -53,7 +53,8 @@ A line starts with `JUMP` if more than 3 cells change, if the cursor moves more 
 the size or the color scheme changes. `--tolerance CELLS` replaces the 3. A line starts with `UNSURE`
 if a take has something that a join can't carry over: pictures, side margins, block edits, protected
 cells, double-size lines, a third character set, reverse wrapping, a resize, another theme, or any
-sequence that the editor neither follows nor knows to be harmless.
+sequence that the editor neither follows nor knows to be harmless. So does one for a take that does
+something on which terminals differ, which NOTES.md lists.
 
 It exits with 1 if it fails, and with 2 for a wrong command line. With `--strict`, it writes the
 recording and exits with 3 if there's any `JUMP` or `UNSURE`.

@@ -47,8 +47,10 @@ fn Painter.paint_screen(edit self, from: Screen, to: Screen) {
   switches = from.covered != to.covered
   if switches and from.covered is not none { @output.add(leave_alternate) }
 
+  // With wrapping off, some terminals put an accent in the last column on the letter before.
   var settings = copy to.settings
   settings.set(:insert, false)
+  settings.set(:wrap, true)
   @output.add(from.settings.changes_to(settings))
   @output.add("{esc}[r")
   @reset_cursor()
@@ -67,6 +69,7 @@ fn Painter.paint_screen(edit self, from: Screen, to: Screen) {
 
   if switches or from.saved != to.saved { @save_cursor(to.saved, "") }
   if to.top > 0 or to.bottom < to.size.rows { @output.add("{esc}[{to.top + 1};{to.bottom}r") }
+  if not to.settings.is_on(:wrap) { @output.add(Mode.wrap.sequence(false)) }
   @place_cursor(to)
 }
 

@@ -24,6 +24,12 @@ test "only the rows that differ are drawn" {
   expect not output.contains("same") and not output.contains("before")
 }
 
+test "rows are painted with wrapping on, even if the take has it off" {
+  (before, some(after)) =
+    bridge_text("^[?7l", "^[?7le\u{301}\r").cut_text("e\u{301}") else panic("the row is painted")
+  expect before.contains("^[?7h") and after.contains("^[?7l")
+}
+
 test "a cut into a full-screen program paints the shell behind it too" {
   to = screen_after("$ vi\r\n^[?1049h^[H~ text")
   var screen = played(Screen.new(to.size), to, between(Screen.new(to.size), to))

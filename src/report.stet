@@ -23,7 +23,7 @@ pub fn Report.add_warnings(edit self, plan: Plan) {
     }
 
     for found in unsupported.find(source.cast.header.size, source.cast.events[..last.to.index]) {
-      what = "{plan.names[number]} at {times.text(found.time)} {found.feature.description}"
+      what = "{plan.names[number]} at {times.text(found.time)} {found.doubt.description()}"
       @flag("UNSURE: {what}, so check the joins after that by eye")
     }
   }

@@ -1,6 +1,7 @@
 // Finds drawing that the emulator doesn't follow. A bridge can't be trusted once a take has used
 // any, so the editor says so.
 import ./cast { Change, Dimensions, Event }
+import ./disputes { Dispute, History }
 import ./screen { Screen }
 import ./sequences { Action, Csi }
 import ./times { Micros }
@@ -18,15 +19,24 @@ pub table Feature | description: Str {
   unknown         | "sends a sequence that the editor doesn't know"
 }
 
-pub data Use { feature: Feature, time: Micros }
+pub type Doubt = feature(Feature) | dispute(Dispute)
 
-// Returns the first use of each feature.
+pub fn Doubt.description(self) -> Text {
+  match self {
+    :feature(feature) => feature.description
+    :dispute(dispute) => "{dispute.description}, where terminals differ"
+  }
+}
+
+pub data Use { doubt: Doubt, time: Micros }
+
+// Returns the first use of each feature or disputed corner.
 pub fn find(size: Dimensions, events: [Event]) -> List<Use> {
-  var screen = Screen.new(size), uses_found = List<Use>()
+  var screen = Screen.new(size), history = History.new(), uses_found = List<Use>()
   for event in events {
-    each_feature(edit screen, event.change, feature => {
-      if uses_found.all(found => found.feature != feature) {
-        uses_found.push(Use { feature, time: event.time })
+    each_doubt(edit screen, edit history, event.change, doubt => {
+      if uses_found.all(found => found.doubt != doubt) {
+        uses_found.push(Use { doubt, time: event.time })
       }
     })
   }
@@ -34,12 +44,17 @@ pub fn find(size: Dimensions, events: [Event]) -> List<Use> {
   uses_found
 }
 
-fn each_feature(edit screen: Screen, change: Change, note: fn(Feature)) {
+fn each_doubt(edit screen: Screen, edit history: History, change: Change, note: fn(Doubt)) {
   match change {
-    :output(whole) =>
-      whole.each_action(action => if not screen.perform(action) { note(of_action(action)) })
+    :output(whole) => {
+      if disputes.has_short_control(whole) { note(:dispute(:rare)) }
+      whole.each_action(action => {
+        if history.check(screen, action) is some(dispute) { note(:dispute(dispute)) }
+        if not screen.perform(action) { note(:feature(of_action(action))) }
+      })
+    }
     :resize(size) => {
-      note(:resize)
+      note(:feature(:resize))
       screen.resize(size)
     }
     :marker(_) => {}

@@ -1,7 +1,14 @@
-import ./samples { size, take_of }
+import ./bridge
+import ./pieces { Piece, output_of }
+import ./samples { screen_after, size, take_of }
 
 fn uses_in(pieces: [Str]) -> List<Use> { find(size("20x4"), take_of(pieces).events) }
-fn feature_in(output: Str) -> Feature? { uses_in([output]).first()?.feature }
+
+fn feature_in(output: Str) -> Feature? {
+  uses_in([output])
+    .filter_map(found => if found.doubt is :feature(feature) { feature } else { none })
+    .first()
+}
 
 test feature_in {
   "^P0;1q#0~^\\"           => some(:picture)
@@ -55,12 +62,24 @@ test "whatever the emulator ignores is flagged, unless it's known to be harmless
 
 test "a resize is flagged" {
   expect find(size("20x4"), [Event { time: 5, change: :resize(size("9x9")) }])
-    == [Use { feature: :resize, time: 5 }]
+    == [Use { doubt: :feature(:resize), time: 5 }]
 }
 
 test "gives only the first use of each" {
   expect uses_in(["a", "^#6", "^#6^[?69h"]) == [
-    Use { feature: :line_size, time: 2_000_000 },
-    Use { feature: :side_margins, time: 3_000_000 },
+    Use { doubt: :feature(:line_size), time: 2_000_000 },
+    Use { doubt: :feature(:side_margins), time: 3_000_000 },
   ]
+}
+
+test "a dispute depends on what earlier events left on the screen" {
+  expect uses_in(["\n", "^[20Gx", "\n", "\u{9b}m"]) == [
+    Use { doubt: :dispute(:pending_wrap), time: 3_000_000 },
+    Use { doubt: :dispute(:rare), time: 4_000_000 },
+  ]
+}
+
+test "a bridge sends only what the emulator knows" (before: List<Piece>, after: List<Piece>) {
+  drawing = bridge.between(screen_after(output_of(before)), screen_after(output_of(after)))
+  expect feature_in(drawing.text) is none
 }

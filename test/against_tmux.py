@@ -143,8 +143,9 @@ def random_piece(rng):
 
 def generated_take(name, rng):
     # Unlike xterm, tmux has one saved cursor for both screens, and doesn't bring the character sets
-    # back with the main screen. So each switch sets those again.
-    switches = ["\x1b7", "\r\x1b[?1049h\x1b7", "\x1b[?1049l\x1b(B\x1b)B\x0f\x1b7"]
+    # back with the main screen. So each switch has the same sets, and saves the cursor again.
+    sets = rng.choice(["\x1b(B\x1b)B\x0f", "\x1b(0\x1b)B\x0f", "\x1b(B\x1b)0\x0e"])
+    switches = ["\x1b7", f"\r{sets}\x1b[?1049h\x1b7", f"\r{sets}\x1b[?1049l\x1b7"]
     output = "".join(switches[which] + "".join(random_piece(rng) for _ in range(30)) for which in (0, 1, 2, 1, 2))
     ends = sorted(rng.sample(range(len(output)), 60)) + [len(output)]
     with open(name, "w") as file:

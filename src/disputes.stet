@@ -1,0 +1,151 @@
+// Corners where the emulator knows what to do, but terminals don't agree on it. A bridge draws the
+// emulator's answer, so on a terminal with another the film would differ from the take.
+// test/against_tmux.py looks for corners that are missing here.
+import unicode
+import ./rows { Row }
+import ./screen { Cursor, Screen }
+import ./sequences { Action, Csi, Whole }
+
+pub table Dispute | description: Str {
+  pending_wrap    | "moves or edits while a wrap is pending"
+  left_edge       | "backspaces at the left edge"
+  right_edge      | "repeats, inserts or prints across the right edge"
+  colored_scroll  | "scrolls by wrapping while it has a background color"
+  line_edit       | "inserts or deletes lines away from the left edge or the scrolling rows"
+  origin          | "sets the scrolling rows in origin mode"
+  screens         | "switches screens in an unusual way"
+  half_character  | "changes half of a wide character"
+  rare            | "uses a control that some terminals lack"
+}
+
+// The codes from 0x80 to 0x9f, which some terminals ignore in UTF-8.
+pub fn has_short_control(output: Whole) -> Bool {
+  output.text.bytes.has(0xc2) and output.text.chars.any(c => Int(c) is 0x80..=0x9f)
+}
+
+// What a Screen forgets about its two sides, but some terminals go by.
+pub type History {
+  // Whether the screen has been switched since the cursor was last saved.
+  has_switched: Bool = false,
+  // Whether the switch to the alternate screen saved the cursor.
+  entry_saved: Bool = false,
+}
+
+pub fn History.new() -> History { History {} }
+
+// Call it for every action of a take, with the screen as it was before that action.
+pub fn History.check(edit self, screen: Screen, action: Action) -> Dispute? {
+  match action {
+    :print(glyph) => of_print(screen, glyph)
+    :escape("7") | :csi(Csi { marker: "", command: "s", .. }) => {
+      @has_switched = false
+      none
+    }
+    :escape("8") | :csi(Csi { marker: "", command: "u", .. }) if @has_switched => :screens
+    :escape("c") if screen.covered is not none => :screens
+    :control(0x08 | 0x0a..=0x0c) | :escape("D" | "M" | "H") if is_pending(screen) => :pending_wrap
+    :control(0x08) if screen.cursor.column == 0 and screen.cursor.row > 0 => :left_edge
+    :csi(csi) if csi.marker == "?" and csi.command is "h" | "l" =>
+      csi.numbers().filter_map(number => @of_mode(screen, number, csi.command == "h")).first()
+    :csi(csi) => of_csi(screen, csi)
+    else => none
+  }
+}
+
+fn is_pending(screen: Screen) -> Bool {
+  screen.cursor.column == screen.size.columns and screen.settings.is_on(:wrap)
+}
+
+fn History.of_mode(edit self, screen: Screen, number: Int, is_on: Bool) -> Dispute? {
+  match number {
+    7 if screen.cursor.column == screen.size.columns and is_on != screen.settings.is_on(:wrap) =>
+      :pending_wrap
+    47 | 1047 | 1049 if is_pending(screen) => :pending_wrap
+    47 | 1047 | 1049 => if @switches_plainly(screen, number == 1049, is_on) {
+      none
+    } else {
+      :screens
+    }
+    1048 => :rare
+    else => none
+  }
+}
+
+// Terminals agree on entering and leaving by turns and by the same mode, if all that leaving has to
+// bring back is the cursor's place and its pen.
+fn History.switches_plainly(edit self, screen: Screen, saves: Bool, enters: Bool) -> Bool {
+  @has_switched = true
+  main = screen.covered else {
+    @entry_saved = saves
+    return enters or not saves
+  }
+
+  if not saves { return true }
+  not enters
+    and @entry_saved
+    and main.saved.charsets == screen.cursor.charsets
+    and main.saved.is_relative == screen.cursor.is_relative
+}
+
+fn of_print(screen: Screen, glyph: Char) -> Dispute? {
+  Cursor { row, column, pen, .. } = screen.cursor
+  width = unicode.char_width(glyph)
+  wraps = screen.settings.is_on(:wrap)
+  if width == 0 {
+    return if column == screen.size.columns and not wraps { :right_edge } else { none }
+  }
+
+  if column + width <= screen.size.columns { return of_overprint(screen, row, column, width) }
+  if screen.settings.is_on(:insert) or (width == 2 and not wraps) { return :right_edge }
+  if not wraps { return of_overprint(screen, row, screen.column(), width) }
+  if row == screen.bottom - 1 {
+    return if pen.background is :usual { none } else { :colored_scroll }
+  }
+
+  of_overprint(screen, min(row + 1, screen.size.rows - 1), 0, width)
+}
+
+// Printing over the left half of a wide character is common, and differs only in the color that's
+// left in the right half.
+fn of_overprint(screen: Screen, row: Size, column: Size, width: Size) -> Dispute? {
+  line = screen.rows[row]
+  last = column + width - 1
+  is_disputed = parts(line, column)
+    or if screen.settings.is_on(:insert) {
+      parts(line, screen.size.columns - width)
+    } else {
+      parts(line, last + 1) and line.cell(last).pen.background is not :usual
+    }
+
+  if is_disputed { :half_character } else { none }
+}
+
+// Whether a wide character lies across the left edge of this column.
+fn parts(line: Row, column: Int) -> Bool { column > 0 and line.cell(column).width == 0 }
+
+fn of_csi(screen: Screen, csi: Csi) -> Dispute? {
+  if csi.marker == "?" and csi.command is "J" | "K" { return :rare }
+  if csi.marker != "" { return none }
+  Cursor { row, column, is_relative, .. } = screen.cursor
+  line = screen.rows[row]
+  room = screen.size.columns - column
+  match csi.command {
+    "D" | "d" | "@" | "P" | "X" if is_pending(screen) => :pending_wrap
+    "g" if csi.number(0) == 0 and is_pending(screen) => :pending_wrap
+    "b" if csi.count() > room => :right_edge
+    "b" if screen.repeatable is some(last) and Int(last) > 0x7f => :rare
+    "b" => of_overprint(screen, row, column, csi.count())
+    // tmux blanks only as many cells as it moves.
+    "@" if room > 1 and csi.count() > room - csi.count() => :right_edge
+    "@" if parts(line, column) or parts(line, screen.size.columns - csi.count()) => :half_character
+    "P" | "X" if parts(line, column) or parts(line, column + csi.count()) => :half_character
+    "J" | "K" if csi.number(0) <= 1 and parts(line, column + csi.number(0)) => :half_character
+    "L" | "M" if column > 0 or not (screen.top <= row < screen.bottom) => :line_edit
+    "r" if is_relative => :origin
+    // tmux takes a last row of 0 for the first.
+    "r" if csi.numbers().get(1) == 0 and not csi.parameters.ends_with(";") => :rare
+    "h" if csi.numbers().has(20) => :rare
+    "I" | "a" | "e" | "!p" => :rare
+    else => none
+  }
+}
