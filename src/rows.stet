@@ -42,6 +42,10 @@ fn Row.part_at(edit self, column: Size) {
 pub fn Row.put(edit self, column: Size, take cell: Cell) {
   end = column + Int(cell.width)
   if column >= @cells.size and cell == blank { return }
+
+  // Most output adds to the end of a row.
+  if column == @cells.size and cell.width == 1 { return @cells.push(cell) }
+
   @part_at(column)
   @part_at(end)
   @cells.grow_to(end, blank)
