@@ -1,101 +1,12 @@
 #!/usr/bin/env python3
 """Checks edits on a terminal that shares no code with the editor: after each join, tmux has to show
 the same cells, colors and cursor for the film as it does for the source take."""
-import json, os, random, re, shutil, subprocess, sys, time
+import json, os, random, subprocess, time
+from viewer import ENVIRONMENT, events_of, first_difference, output_until, picture, run, text_of, tmux_server
 
 PROGRAM = os.environ["PROGRAM"]
 ROUNDS = int(os.environ.get("ROUNDS", "16"))
-ENVIRONMENT = {"PATH": os.environ["PATH"], "HOME": os.getcwd(), "LANG": "C.UTF-8", "SHELL": "/bin/sh"}
-LINE_DRAWING = dict(zip("`abcdefghijklmnopqrstuvwxyz{|}~", "◆▒␉␌␍␊°±␤␋┘┐┌└┼⎺⎻─⎼⎽├┤┴┬│≤≥π≠£·"))
 COLUMNS, ROWS = 40, 10
-
-if not shutil.which("tmux"):
-    open(os.environ["SKIP_FILE"], "w").write("tmux isn't installed")
-    sys.exit(0)
-
-
-def run(*command):
-    done = subprocess.run(command, env=ENVIRONMENT, capture_output=True, timeout=60)
-    assert done.returncode == 0, done
-    return done.stdout.decode()
-
-
-def tmux(*arguments):
-    return run("tmux", "-u", "-S", "socket", "-f", "tmux.conf", *arguments)
-
-
-def apply_style(style, codes):
-    while codes:
-        code = codes.pop(0)
-        number = int(code.split(":")[0] or 0)
-        if number in (38, 48, 58):
-            style[number] = tuple(codes.pop(0) for _ in range(2 if codes[0] == "5" else 4))
-        elif number == 0:
-            style.clear()
-        elif number in (39, 49, 59):
-            style.pop(number - 1, None)
-        elif number >= 30 and number != 53:
-            style[48 if number // 10 in (4, 10) else 38] = code
-        else:
-            style[number] = code
-
-
-def rows_of(captured):
-    """Turns tmux's capture into rows of (character, style), with no blanks at their ends."""
-    rows, style, draws_lines = [[]], {}, False
-    for codes, character in re.findall(r"\x1b\[([0-9;:]*)m|(.)", captured, re.S):
-        if not character:
-            apply_style(style, codes.split(";"))
-        elif character in "\x0e\x0f":
-            draws_lines = character == "\x0e"
-        elif character == "\n":
-            while rows[-1] and rows[-1][-1][0] == " ":
-                rows[-1].pop()
-            rows.append([])
-        else:
-            shown = LINE_DRAWING.get(character, character) if draws_lines else character
-            rows[-1].append((shown, dict(style)))
-    return rows
-
-
-def capture(output):
-    # CAN ends any sequence that the take is in the middle of, and the title says that all is drawn.
-    open("output", "w", encoding="utf-8", newline="").write(output + "\x18\x1b]2;drawn\a")
-    tmux("new-session", "-d", "-s", "view", "-x", str(COLUMNS), "-y", str(ROWS),
-         "stty raw -echo; cat output; exec sleep 60")
-    while tmux("display", "-p", "-t", "view", "#{pane_title}") != "drawn\n":
-        time.sleep(0.005)
-    state = "#{cursor_x} #{cursor_y} #{cursor_flag} #{alternate_on} #{scroll_region_upper} #{scroll_region_lower}"
-    first, cells = tmux("display", "-p", "-t", "view", state, ";", "capture-pane", "-epN", "-t", "view",
-                        ";", "kill-session", "-t", "view").split("\n", 1)
-    return first, rows_of(cells)
-
-
-def picture(output):
-    # tmux doesn't capture erased cells at the end of a row, even colored ones, so a second capture
-    # has a bar in the last column.
-    bars = "".join(f"\x1b[{row + 1};{COLUMNS}H|" for row in range(ROWS))
-    state, rows = capture(output)
-    return state, rows, capture(output + "\x18\x1b[m\x1b(B\x0f" + bars)[1]
-
-
-def events_of(name):
-    return [(round(at * 1e6), text) for at, _, text in map(json.loads, list(open(name, encoding="utf-8"))[1:])]
-
-
-def output_until(events, micros):
-    return "".join(text for at, text in events if at <= micros)
-
-
-def text_of(rows):
-    return "\n".join("".join(character for character, _ in row).rstrip() for row in rows).rstrip()
-
-
-def first_difference(found, expected):
-    if isinstance(found, (list, tuple)) and len(found) == len(expected):
-        at = next(at for at in range(len(found)) if found[at] != expected[at])
-        return at, first_difference(found[at], expected[at])
-    return found, expected
 
 
 def record_shell(name, steps):
@@ -128,8 +39,10 @@ def real_takes():
 
 
 def random_piece(rng):
-    """Output that leaves state behind, in the forms that tmux and xterm agree on."""
-    row, column = rng.randint(1, ROWS), rng.randint(1, COLUMNS)
+    """Output that leaves state behind, in the forms that tmux and xterm agree on. None of it may be
+    flagged. unsure_or_equal.py has the other forms. With many more ROUNDS, a take may happen to split a
+    wide character, which is rightly flagged."""
+    row, column, count = rng.randint(1, ROWS), rng.randint(1, COLUMNS), rng.randint(1, 9)
     return rng.choice([
         "text ", "lqqk x", "\r\n", "\r\n", "\r\t\t", f"^[{column}G^H", "^[3g", "\r^M", "\r=^[12b",  # tmux doesn't wrap a repeat
         f"^[{row};{column}H", f"^[{row};{COLUMNS - 2}Hend", "x" * 45, "\r^[2K^(B\x0f漢e\u0301",
@@ -138,6 +51,9 @@ def random_piece(rng):
         "^[44m\rblue^[K\r\n^[49m", "^[48;5;17m\r\n\nnavy^[J^[2S^[49m",
         "^[K", "\r^[J", "\r^[2K", "^(0", "^(B", "^)0\x0e", "\x0f", "^[?25l", "^[?25h", "\r^[S", "\r^[T",
         f"^[{rng.randint(1, 4)};{rng.randint(6, ROWS)}r", "^[r", "\r^7", "^8",
+        f"\r^[{count}@", f"\r^[{count}P", f"\r^[5C^[{count}X", f"^[r^[{row}H^[{count}L", f"^[r^[{row}H^[{count}M",
+        f"^[{count}A", f"^[{count}B", f"^[{count}C", f"^[{column}G^[{count}D", "\rback\b\b", "\rdown\n",
+        "\r^[4hin ^[1msert^[4l", f"^[?6h^[{row};{count + 3}Horigin^[?6l",
     ]).replace("^", "\x1b")
 
 
@@ -165,21 +81,17 @@ def check_splice(rng, first, second):
     assert film[-1][0] == leave + second_events[-1][0] - enter, edits
     later = [at for at, _ in second_events if at > enter]
     for moment in {enter, *later[:2], *later[5:6], *later[-1:]}:
-        expected = picture(output_until(second_events, moment))
-        found = picture(output_until(film, leave + moment - enter))
+        expected = picture(output_until(second_events, moment), COLUMNS, ROWS)
+        found = picture(output_until(film, leave + moment - enter), COLUMNS, ROWS)
         assert found == expected, (edits, moment, first_difference(found, expected))
         shown = run(PROGRAM, "show", second_name, f"{moment / 1e6:.6f}s").split("\n", 1)[1]
         assert shown.rstrip() == text_of(expected[1]), f"{second_name} at {moment}:\n{shown}---\n{text_of(expected[1])}"
 
 
-open("tmux.conf", "w").write("set -g status off\n")
-tmux("new-session", "-d", "-s", "keep", "sleep 600")
-try:
+with tmux_server():
     recorded = list(zip(["shell.cast", "vim.cast"], real_takes()))
     for seed in range(ROUNDS):
         rng = random.Random(seed)
         check_splice(rng, rng.choice(recorded), recorded[seed % 2])
         generated = [(name, generated_take(name, rng)) for name in ("a.cast", "b.cast")]
         check_splice(rng, *generated)
-finally:
-    tmux("kill-server")

@@ -1,0 +1,112 @@
+#!/usr/bin/env python3
+"""Whatever a take sends, the editor has to say UNSURE, or else tmux has to show the same for the film as
+for the take. against_tmux.py checks that ordinary output isn't flagged."""
+import json, os, random, re
+from viewer import events_of, first_difference, picture, run, tmux_server
+
+PROGRAM = os.environ["PROGRAM"]
+ROUNDS = int(os.environ.get("ROUNDS", "150"))
+COLUMNS, ROWS = 10, 5  # Small, so that output keeps running into the edges.
+
+
+def escaped(pieces):
+    return [piece.replace("^", "\x1b") for piece in pieces]
+
+
+def write_take(name, pieces):
+    """Each piece is printed at the second that is its number, counting from 1."""
+    with open(name, "w") as file:
+        print(json.dumps({"version": 2, "width": COLUMNS, "height": ROWS}), file=file)
+        for number, piece in enumerate(escaped(pieces) + [""], 1):
+            print(json.dumps([number, "o", piece]), file=file)
+
+
+def edit(lines):
+    """Returns the indexes of the pieces that are flagged."""
+    open("list", "w").write(lines)
+    report = run(PROGRAM, "edit", "list", "-o", "film.cast")
+    return [int(second) - 1 for second in re.findall(r"^UNSURE: \S+ at (\d+)s", report, re.M)]
+
+
+def splice(left, skipped, kept):
+    """Plays `left`, and goes on in a take of `skipped` and `kept`. Returns whether that's flagged."""
+    write_take("a.cast", left)
+    write_take("b.cast", skipped + kept)
+    return bool(edit(f"take a.cast\nsplice at end into b.cast from {len(skipped)}.5s"))
+
+
+def difference_from(pieces):
+    """Compares the end of the last film with the end of its take."""
+    found = picture("".join(text for _, text in events_of("film.cast")), COLUMNS, ROWS)
+    expected = picture("".join(escaped(pieces)), COLUMNS, ROWS)
+    return None if found == expected else first_difference(found, expected)
+
+
+def what_tmux_shows_differently_is_flagged():
+    full = "0123456789"
+    for skipped in ["abc^[?3l", full + "\b", full + "\n", full + "^[D", full + "a\r\b", "a^[L", "ab^[?1049l"]:
+        assert splice(["$ "], [skipped], ["x"]), skipped
+        assert difference_from([skipped, "x"]), f"tmux now agrees on {skipped!r}"
+
+
+def every_sequence_is_followed_or_flagged():
+    finals = [chr(code) for code in range(0x40, 0x7f)]
+    sequences = [chr(code) for code in range(0x20) if code != 0x1b] + [chr(code) for code in range(0x7f, 0xa0)]
+    sequences += [f"^{middle}{chr(code)}" for middle in ["", "(", "#"] for code in range(0x30, 0x7f)]
+    sequences += [f"^[{start}{final}" for start in ["", "2", "?2", ">2", "2 ", "!"] for final in finals]
+    modes = [*range(70), *range(1000, 1050), 2004, 2026, 2027, 2031, 2048, 7727, 9001]
+    sequences += [f"^[{marker}{mode}{turn}" for marker in ["", "?"] for mode in modes for turn in "hl"]
+    sequences += [f"^[{code}m" for code in range(110)]
+
+    # What follows would show a change in the pen, the character set, a mode, a tab stop or a margin.
+    before, after = "one\r\n^[1mtwo 2222\r\nthree\r\nfour^[2;4H", "\x18lq\tk\r\nlong enough to wrap\n\n\n^8x"
+    compared = 0
+    for sequence in sequences:
+        if not splice([before], [before, sequence + "\x18"], [after]):
+            assert not (difference := difference_from([before, sequence + "\x18", after])), (sequence, difference)
+            compared += 1
+    assert compared > 200, compared  # An editor that flagged everything would pass otherwise.
+
+
+def random_piece(rng):
+    count = rng.choice(["", 0, 1, 2, 3, 4, COLUMNS - 1, COLUMNS, 99])
+    row, column = rng.randint(1, ROWS), rng.choice([1, COLUMNS - 1, COLUMNS, rng.randint(1, COLUMNS)])
+    return rng.choice(rng.choice([
+        ["q", "lxk a", "abcdefghijklm"[:rng.randint(1, 13)], "\r", f"^[{row};{column}H"],
+        ["漢", "漢字x", "e\u0301", "\u0301", f"^[{row};{COLUMNS - 1}Hyz", "\r\n", f"=^[{count}b", "lxk a"],
+        ["\b", "\n", "\t", "\v", "^D", "^E", "^M", "^H", "^7", "^8", "^[s", "^[u", "^[3g", "^[g",
+         "^(0", "^(B", "^)0\x0e", "\x0f"],
+        [f"^[{count}{command}" for command in "@ABCDEFGILMPSTXZ`abde"]
+        + [f"^[{rng.randint(0, 3)}J", f"^[{rng.randint(0, 2)}K"] * 2,
+        [f"^[{mode}{rng.choice('hl')}" for mode in "4 20 ?6 ?7 ?25 ?47 ?1047 ?1048 ?1049 ?1049".split()]
+        + [f"^[{rng.randint(0, 3)};{rng.randint(0, ROWS + 1)}r", "^[r", "^[m", "^[m", "^[1;31m", "^[44m", "^[7;4m",
+           rng.choice(["^c", "^[!p"])],
+    ]))
+
+
+def unflagged_pieces(rng, count):
+    """Generates output, and drops only the pieces that the editor flags."""
+    pieces = [random_piece(rng) for _ in range(count)]
+    while True:
+        write_take("a.cast", pieces)
+        if not (flagged := edit("take a.cast")):
+            return pieces
+        del pieces[min(flagged)]
+
+
+def what_is_not_flagged_is_shown_the_same():
+    survivors = 0
+    for seed in range(ROUNDS):
+        rng = random.Random(seed)
+        left, take = unflagged_pieces(rng, 20), unflagged_pieces(rng, 30)
+        survivors += len(left + take)
+        at = len(take) - rng.randint(0, 10)
+        assert not splice(left, take[:at], take[at:]), seed
+        assert not (difference := difference_from(take)), (seed, left, take[:at], take[at:], difference)
+    assert survivors > 0.8 * 50 * ROUNDS, survivors
+
+
+with tmux_server():
+    what_tmux_shows_differently_is_flagged()
+    every_sequence_is_followed_or_flagged()
+    what_is_not_flagged_is_shown_the_same()
