@@ -10,14 +10,15 @@
   window's title aren't part of the screen, and aren't bridged. Where tmux is known to differ from
   the editor, a take gets an `UNSURE` line, even if the site's player would have shown it right:
   - while a wrap is pending: a backspace, a bare line feed, a move to the left or to a row, an edit
-    of characters or tab stops, or a change of screen or of wrapping
+    of characters or tab stops, a change of screen or of wrapping, or a scroll with wrapping off
   - a backspace at the left edge, below the first row
   - a repeat or an insert that reaches the right edge, and there a wide character or an accent with
     wrapping off
   - a wrap that scrolls while there's a background color
   - inserting or deleting lines away from the left edge, or outside the scrolling rows
   - setting the scrolling rows in origin mode
-  - switching screens out of turn, or with a saved cursor, a character set or origin mode to bring back
+  - switching screens by the older modes, out of turn, or with a saved cursor, a character set or
+    origin mode to bring back
   - changing half of a wide character
   - controls that tmux lacks, such as a soft reset, new-line mode and the one-byte controls
 - **What is a "character"?** One Unicode code point. An accent that a take draws later than its

@@ -67,7 +67,8 @@ fn Painter.paint_screen(edit self, from: Screen, to: Screen) {
     @paint_rows(main_rows(from), to.rows)
   }
 
-  if switches or from.saved != to.saved { @save_cursor(to.saved, "") }
+  // Even if it seems the same, since in some terminals a switch of screens saves elsewhere.
+  @save_cursor(to.saved, "")
   if to.top > 0 or to.bottom < to.size.rows { @output.add("{esc}[{to.top + 1};{to.bottom}r") }
   if not to.settings.is_on(:wrap) { @output.add(Mode.wrap.sequence(false)) }
   @place_cursor(to)

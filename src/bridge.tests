@@ -30,6 +30,10 @@ test "rows are painted with wrapping on, even if the take has it off" {
   expect before.contains("^[?7h") and after.contains("^[?7l")
 }
 
+test "the cursor is saved again, even if a switch of screens saved the same one" {
+  expect bridge_text("^[?1049h^[?1049la", "^7b").contains("^7")
+}
+
 test "a cut into a full-screen program paints the shell behind it too" {
   to = screen_after("$ vi\r\n^[?1049h^[H~ text")
   var screen = played(Screen.new(to.size), to, between(Screen.new(to.size), to))

@@ -27,8 +27,6 @@ pub fn has_short_control(output: Whole) -> Bool {
 pub type History {
   // Whether the screen has been switched since the cursor was last saved.
   has_switched: Bool = false,
-  // Whether the switch to the alternate screen saved the cursor.
-  entry_saved: Bool = false,
 }
 
 pub fn History.new() -> History { History {} }
@@ -52,37 +50,26 @@ pub fn History.check(edit self, screen: Screen, action: Action) -> Dispute? {
   }
 }
 
-fn is_pending(screen: Screen) -> Bool {
-  screen.cursor.column == screen.size.columns and screen.settings.is_on(:wrap)
-}
+fn is_past_edge(screen: Screen) -> Bool { screen.cursor.column == screen.size.columns }
+fn is_pending(screen: Screen) -> Bool { is_past_edge(screen) and screen.settings.is_on(:wrap) }
 
 fn History.of_mode(edit self, screen: Screen, number: Int, is_on: Bool) -> Dispute? {
+  if number == 1049 { @has_switched = true }
   match number {
-    7 if screen.cursor.column == screen.size.columns and is_on != screen.settings.is_on(:wrap) =>
-      :pending_wrap
-    47 | 1047 | 1049 if is_pending(screen) => :pending_wrap
-    47 | 1047 | 1049 => if @switches_plainly(screen, number == 1049, is_on) {
-      none
-    } else {
-      :screens
-    }
+    7 if is_past_edge(screen) and is_on != screen.settings.is_on(:wrap) => :pending_wrap
+    1049 if is_past_edge(screen) => :pending_wrap
+    1049 if not switches_plainly(screen, is_on) => :screens
+    47 | 1047 => :screens
     1048 => :rare
     else => none
   }
 }
 
-// Terminals agree on entering and leaving by turns and by the same mode, if all that leaving has to
-// bring back is the cursor's place and its pen.
-fn History.switches_plainly(edit self, screen: Screen, saves: Bool, enters: Bool) -> Bool {
-  @has_switched = true
-  main = screen.covered else {
-    @entry_saved = saves
-    return enters or not saves
-  }
-
-  if not saves { return true }
+// Terminals agree on entering and leaving by turns, if all that leaving has to bring back is the
+// cursor's place and its pen.
+fn switches_plainly(screen: Screen, enters: Bool) -> Bool {
+  main = screen.covered else return enters
   not enters
-    and @entry_saved
     and main.saved.charsets == screen.cursor.charsets
     and main.saved.is_relative == screen.cursor.is_relative
 }
@@ -92,7 +79,7 @@ fn of_print(screen: Screen, glyph: Char) -> Dispute? {
   width = unicode.char_width(glyph)
   wraps = screen.settings.is_on(:wrap)
   if width == 0 {
-    return if column == screen.size.columns and not wraps { :right_edge } else { none }
+    return if is_past_edge(screen) and not wraps { :right_edge } else { none }
   }
 
   if column + width <= screen.size.columns { return of_overprint(screen, row, column, width) }
@@ -126,12 +113,16 @@ fn parts(line: Row, column: Int) -> Bool { column > 0 and line.cell(column).widt
 fn of_csi(screen: Screen, csi: Csi) -> Dispute? {
   if csi.marker == "?" and csi.command is "J" | "K" { return :rare }
   if csi.marker != "" { return none }
-  Cursor { row, column, is_relative, .. } = screen.cursor
+  Cursor { row, is_relative, .. } = screen.cursor
+  column = if is_pending(screen) { screen.cursor.column } else { screen.column() }
   line = screen.rows[row]
   room = screen.size.columns - column
   match csi.command {
     "D" | "d" | "@" | "P" | "X" if is_pending(screen) => :pending_wrap
     "g" if csi.number(0) == 0 and is_pending(screen) => :pending_wrap
+    // This could bring an accent under the cursor, where a bridge has to print it with wrapping
+    // off.
+    "S" | "T" if is_past_edge(screen) and not screen.settings.is_on(:wrap) => :pending_wrap
     "b" if csi.count() > room => :right_edge
     "b" if screen.repeatable is some(last) and Int(last) > 0x7f => :rare
     "b" => of_overprint(screen, row, column, csi.count())
