@@ -1,4 +1,6 @@
 // Measures how much the picture changes at a join, and decides whether a viewer would notice.
+part proofs/jumps
+
 import ./pen { Pen }
 import ./rows { Cell, Row }
 import ./screen { Screen }
@@ -17,11 +19,17 @@ pub data Jump {
 }
 
 // Leaves out what can't be seen, such as the color of a space or the address of a link.
-fn look(cell: Cell) -> Cell {
+fn look(row: Row, column: Size) -> Cell {
+  // The cell that a wide character spills into shows that character too.
+  width = row.cell(column).width
+  cell = row.cell(if width == 0 and column > 0 { column - 1 } else { column })
   pen = cell.pen
   has_line = pen.underline is not :no_line or pen.strike or pen.overline
   has_ink = not pen.hidden and (cell.glyph != ' ' or not cell.marks.is_empty() or has_line)
-  if has_ink { return Cell { ..cell, link: "" } }
+  if has_ink {
+    return Cell { glyph: cell.glyph, marks: cell.marks, width, pen }
+  }
+
   if pen.reverse {
     return Cell { pen: Pen { reverse: true, foreground: pen.foreground } }
   }
@@ -30,9 +38,11 @@ fn look(cell: Cell) -> Cell {
 }
 
 fn changed_cells(before: Row, after: Row) -> Size {
+  claim result == unlike_cells(before, after)
+
   var count = 0
   for column in 0..max(before.cells.size, after.cells.size) {
-    if look(before.cell(column)) != look(after.cell(column)) { count += 1 }
+    if look(before, column) != look(after, column) { count += 1 }
   }
 
   count
@@ -43,7 +53,73 @@ fn cursor_offset(screen: Screen) -> Int? {
   screen.cursor.row * screen.size.columns + screen.column()
 }
 
+// What a column shows. The right half of a wide character has that character, and a width of 0.
+pub spec fn shown(row: Row, column: Int) -> Cell {
+  cell = row.cells.get(column) else Cell {}
+  if cell.width == 0 and row.cells.get(column - 1) is some(left) {
+    Cell { ..left, width: 0 }
+  } else {
+    cell
+  }
+}
+
+pub spec fn is_blank(cell: Cell) -> Bool {
+  pen = cell.pen
+  pen.hidden
+    or (cell.glyph == ' '
+      and cell.marks == ""
+      and pen.underline is :no_line
+      and not pen.strike
+      and not pen.overline)
+}
+
+// All that can be seen of a blank cell is the color that fills it.
+pub spec fn look_alike(a: Cell, b: Cell) -> Bool {
+  if not (is_blank(a) and is_blank(b)) {
+    a.glyph == b.glyph and a.marks == b.marks and a.width == b.width and a.pen == b.pen
+  } else if a.pen.reverse {
+    b.pen.reverse and a.pen.foreground == b.pen.foreground
+  } else {
+    not b.pen.reverse and a.pen.background == b.pen.background
+  }
+}
+
+pub spec fn unlike_cells(a: Row, b: Row) -> Int {
+  range_list(0, max(a.cells.size, b.cells.size))
+    .count(column => not look_alike(shown(a, column), shown(b, column)))
+}
+
+pub spec fn unlike_in_row(before: Screen, after: Screen, number: Int) -> Int {
+  if before.rows.get(number) is some(a) and after.rows.get(number) is some(b) {
+    unlike_cells(a, b)
+  } else {
+    0
+  }
+}
+
+pub spec fn cursor_travel(before: Screen, after: Screen) -> Int {
+  if not (before.settings.is_on(:show_cursor) and after.settings.is_on(:show_cursor)) { return 0 }
+  last = before.size.columns - 1
+  down = after.cursor.row - before.cursor.row
+  (
+    down * before.size.columns + min(after.cursor.column, last) - min(before.cursor.column, last)
+  ).abs()
+}
+
+pub spec fn is_measure(jump: Jump, before: Screen, after: Screen) -> Bool {
+  if before.size != after.size { return jump.is_resized }
+  keeps_colors = before.settings.palette == after.settings.palette
+    and before.settings.is_on(:reverse_video) == after.settings.is_on(:reverse_video)
+
+  jump.cells == range_list(0, before.rows.size).sum(at => unlike_in_row(before, after, at))
+    and jump.cursor_distance == cursor_travel(before, after)
+    and jump.is_recolored != keeps_colors
+    and not jump.is_resized
+}
+
 pub fn measure(before: Screen, after: Screen) -> Jump {
+  claim is_measure(result, before, after)
+
   if before.size != after.size { return Jump { is_resized: true } }
   var jump = Jump {
     is_recolored: before.settings.palette != after.settings.palette
@@ -51,6 +127,8 @@ pub fn measure(before: Screen, after: Screen) -> Jump {
   }
 
   for number, row in before.rows {
+    invariant jump.cells == range_list(0, number).sum(at => unlike_in_row(before, after, at))
+
     count = changed_cells(row, after.rows[number])
     jump.cells += count
     if count > 0 { jump.rows.push(number + 1) }
@@ -64,6 +142,9 @@ pub fn measure(before: Screen, after: Screen) -> Jump {
 }
 
 pub fn Jump.is_noticeable(self, tolerance: Size) -> Bool {
+  claim result
+    == not (max(@cells, @cursor_distance) <= tolerance and not @is_resized and not @is_recolored)
+
   @is_resized or @is_recolored or @cells > tolerance or @cursor_distance > tolerance
 }
 

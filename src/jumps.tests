@@ -20,6 +20,9 @@ test verdict {
   "", "^]11;#fff^\\"                    => "jump: the color scheme changes"
   "", "^[?5h"                           => "jump: the color scheme changes"
   "ab", "漢"                            => "fine: 2 cells change in row 1"
+  "漢漢", "字字"                        => "jump: 4 cells change in row 1"
+  "漢\r", " 漢\r"                       => "fine: 3 cells change in row 1"
+  "^[8;44m漢\r", "^[44m  \r"            => "fine: nothing changes"
   "vi^[?1049h", "^[?1049h  "            => "fine: nothing changes"
 }
 
