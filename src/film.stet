@@ -10,9 +10,9 @@ import ./screen { Screen }
 import ./times { Micros }
 import ./words { Mistake }
 
-// Where the film goes on from another moment than the one that it had reached. `line` is the edit
-// that did that.
-pub data Join { time: Micros, line: Int, jump: Jump }
+// Where the film goes on from another moment than the one that it had reached. `clip` is the number
+// of the clip that starts there, and `line` is the edit that led to it.
+pub data Join { clip: Size, time: Micros, line: Int, jump: Jump }
 
 // `starts` has the moment at which each clip starts, just after its bridge.
 pub data Film { cast: Cast, starts: List<Point>, joins: List<Join> }
@@ -48,6 +48,43 @@ pub spec fn shows_exactly(film: Cast, start: Point, source: Cast, clip: Clip) ->
   }
 }
 
+// Whether this clip starts anywhere but where the one before it ended.
+pub spec fn is_joined(clips: [Clip], number: Int) -> Bool {
+  0 < number < clips.size
+    and (clips[number].source != clips[number - 1].source
+      or clips[number].from != clips[number - 1].to)
+}
+
+// The screen of a clip's take at one of its moments.
+pub spec fn screen_in(sources: [Player], clip: Clip, moment: Point) -> Screen? {
+  screen_at((try sources.get(clip.source)).cast, moment.index)
+}
+
+// Compares the last screen before this clip with its first.
+pub spec fn difference_at(sources: [Player], clips: [Clip], number: Int) -> jumps.Difference? {
+  opaque
+
+  (earlier, later) = (try clips.get(number - 1), try clips.get(number))
+  jumps.difference(
+    try screen_in(sources, earlier, earlier.to),
+    try screen_in(sources, later, later.from),
+  )
+}
+
+pub spec fn is_join(join: Join, sources: [Player], clips: [Clip]) -> Bool {
+  is_joined(clips, join.clip)
+    and join.time == total_length(clips[..join.clip])
+    and join.line == clips[join.clip].line
+    and difference_at(sources, clips, join.clip) is some(difference)
+    and jumps.states(join.jump, difference)
+}
+
+pub spec fn are_joins(joins: [Join], sources: [Player], clips: [Clip]) -> Bool {
+  opaque
+
+  every join in joins { is_join(join, sources, clips) }
+}
+
 pub fn assemble(take sources: List<Player>, clips: [Clip]) -> Film {
   require not clips.is_empty()
   require every clip in clips {
@@ -66,6 +103,20 @@ pub fn assemble(take sources: List<Player>, clips: [Clip]) -> Film {
     }
   }
 
+  // Nothing is drawn after the last clip.
+  claim if succeeds {
+    screen_at(result.cast, result.cast.events.size)
+      == screen_in(old sources, clips[clips.size - 1], clips[clips.size - 1].to)
+  }
+
+  // Every join is listed once, in order, and is measured on the screens that meet there.
+  claim if succeeds {
+    result.joins.map(join => join.clip)
+      == range_list(0, clips.size).filter(number => is_joined(clips, number))
+  }
+
+  claim if succeeds { are_joins(result.joins, old sources, clips) }
+
   edit opening = sources[clips[0].source]
   opening.seek(clips[0].from.index)
   var film = Player.new(Cast.new(Header { ..opening.cast.header, size: opening.screen.size }))
@@ -76,6 +127,16 @@ pub fn assemble(take sources: List<Player>, clips: [Clip]) -> Film {
       carries(film.cast, starts[i], (old sources)[clips[i].source].cast, clips[i])
     }
 
+    invariant if number > 0 {
+      screen_at(film.cast, film.cast.events.size)
+        == screen_in(old sources, clips[number - 1], clips[number - 1].to)
+    }
+
+    invariant joins.map(join => join.clip) == range_list(0, number).filter(i => is_joined(clips, i))
+    invariant are_joins(joins, old sources, clips)
+    invariant sources.size == (old sources).size
+      and every i in 0..sources.size { identical(sources[i].cast, (old sources)[i].cast) }
+
     proof length_grows(clips, number + 1)
     if film.cast.length + clip.span() + clip.hold > times.max_time {
       fail Mistake { message: "the finished recording would be over 31 years long" }
@@ -85,13 +146,19 @@ pub fn assemble(take sources: List<Player>, clips: [Clip]) -> Film {
     source.seek(clip.from.index)
     film.seek(film.cast.events.size)
     if number > 0 and not clip.continues(clips[number - 1]) {
-      jump = jumps.measure(film.screen, source.screen)
-      joins.push(Join { time: film.cast.length, line: clip.line, jump })
+      add_join(edit joins, film, source, clips, number, proof_only(old sources))
     }
 
     bridge_to(edit film, source.screen)
     starts.push(film.cast.end())
     copy_clip(edit film, source.cast, clip)
+    proof screens_stay_equal(
+      film.cast,
+      starts[number],
+      source.cast,
+      clip,
+      clip.to.index - clip.from.index,
+    )
     prove every i in 0..number {
       carries(film.cast, starts[i], (old sources)[clips[i].source].cast, clips[i])
     }
@@ -104,6 +171,25 @@ pub fn assemble(take sources: List<Player>, clips: [Clip]) -> Film {
   }
 
   Film { cast: film.cast, starts, joins }
+}
+
+fn add_join(
+  edit joins: List<Join>,
+  film: Player,
+  source: Player,
+  clips: [Clip],
+  number: Size,
+  sources: ProofOnly<List<Player>>,
+) {
+  proved require is_joined(clips, number) and film.cast.length == total_length(clips[..number])
+  proved require screen_in(sources, clips[number - 1], clips[number - 1].to) == film.screen
+  proved require screen_in(sources, clips[number], clips[number].from) == source.screen
+  proved require are_joins(joins, sources, clips)
+  claim are_joins(joins, sources, clips)
+  claim joins.map(join => join.clip) == (old joins).map(join => join.clip) + [number]
+
+  jump = jumps.measure(film.screen, source.screen)
+  joins.push(Join { clip: number, time: film.cast.length, line: clips[number].line, jump })
 }
 
 // A bridge takes no time. It's played before it's trusted, so a wrong one is never written.
@@ -123,6 +209,7 @@ fn copy_clip(edit film: Player, source: Cast, clip: Clip) {
   proved require screen_at(film.cast, film.cast.events.size) == screen_at(source, clip.from.index)
   claim extends(old film.cast, film.cast)
   claim film.cast.length == old film.cast.length + clip.span() + clip.hold
+  claim film.cast.events.size == old film.cast.events.size + clip.to.index - clip.from.index
   claim carries(film.cast, (old film.cast).end(), source, clip)
 
   spec start = film.cast.end()

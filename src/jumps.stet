@@ -97,6 +97,10 @@ pub spec fn unlike_in_row(before: Screen, after: Screen, number: Int) -> Int {
   }
 }
 
+pub spec fn unlike_on_screen(before: Screen, after: Screen) -> Int {
+  range_list(0, before.rows.size).sum(at => unlike_in_row(before, after, at))
+}
+
 pub spec fn cursor_travel(before: Screen, after: Screen) -> Int {
   if not (before.settings.is_on(:show_cursor) and after.settings.is_on(:show_cursor)) { return 0 }
   last = before.size.columns - 1
@@ -106,19 +110,33 @@ pub spec fn cursor_travel(before: Screen, after: Screen) -> Int {
   ).abs()
 }
 
-pub spec fn is_measure(jump: Jump, before: Screen, after: Screen) -> Bool {
-  if before.size != after.size { return jump.is_resized }
+pub spec data Difference { cells: Int, cursor_distance: Int, is_resized: Bool, is_recolored: Bool }
+
+pub spec fn difference(before: Screen, after: Screen) -> Difference {
+  if before.size != after.size {
+    return Difference { cells: 0, cursor_distance: 0, is_resized: true, is_recolored: false }
+  }
+
   keeps_colors = before.settings.palette == after.settings.palette
     and before.settings.is_on(:reverse_video) == after.settings.is_on(:reverse_video)
 
-  jump.cells == range_list(0, before.rows.size).sum(at => unlike_in_row(before, after, at))
-    and jump.cursor_distance == cursor_travel(before, after)
-    and jump.is_recolored != keeps_colors
-    and not jump.is_resized
+  Difference {
+    cells: unlike_on_screen(before, after),
+    cursor_distance: cursor_travel(before, after),
+    is_resized: false,
+    is_recolored: not keeps_colors,
+  }
+}
+
+pub spec fn states(jump: Jump, found: Difference) -> Bool {
+  jump.cells == found.cells
+    and jump.cursor_distance == found.cursor_distance
+    and jump.is_resized == found.is_resized
+    and jump.is_recolored == found.is_recolored
 }
 
 pub fn measure(before: Screen, after: Screen) -> Jump {
-  claim is_measure(result, before, after)
+  claim states(result, difference(before, after))
 
   if before.size != after.size { return Jump { is_resized: true } }
   var jump = Jump {

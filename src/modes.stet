@@ -44,6 +44,7 @@ pub type Settings {
   pub cursor_shape: Parameter = 0,
   pub readonly palette: List<Text> = List.filled(palette_size, ""),  // empty if it's the usual
 }
+  claim @modes.size == Mode.all.size
 
 pub fn Settings.new() -> Settings { Settings {} }
 pub fn Settings.is_on(self, mode: Mode) -> Bool { @modes[Int(mode)] }

@@ -1,6 +1,6 @@
 // What the editor tells its user about a film.
 import ./edits { Plan }
-import ./film { Film }
+import ./film { Film, Join }
 import ./times
 import ./unsupported
 
@@ -29,8 +29,25 @@ pub fn Report.add_warnings(edit self, plan: Plan) {
   }
 }
 
+pub spec fn tells_of(line: Str, join: Join, tolerance: Size) -> Bool {
+  line.starts_with(if join.jump.is_noticeable(tolerance) { "JUMP " } else { "join " })
+}
+
 pub fn Report.add_joins(edit self, made: Film, tolerance: Size) {
-  for join in made.joins {
+  // Each join adds a line, which starts with JUMP just if a viewer would notice it.
+  claim @lines.size == old @lines.size + made.joins.size and (old @lines).is_prefix_of(@lines)
+  claim every i, join in made.joins { tells_of(@lines[old @lines.size + i], join, tolerance) }
+  claim @flags == old @flags + made.joins.count(join => join.jump.is_noticeable(tolerance))
+
+  for number, join in made.joins {
+    invariant @lines.size == old @lines.size + number and (old @lines).is_prefix_of(@lines)
+    invariant every i in 0..number {
+      tells_of(@lines[old @lines.size + i], made.joins[i], tolerance)
+    }
+
+    invariant @flags
+      == old @flags + made.joins[..number].count(done => done.jump.is_noticeable(tolerance))
+
     details = "at {times.text(join.time)} (line {join.line}): {join.jump.description()}"
     if join.jump.is_noticeable(tolerance) {
       @flag("JUMP {details}")

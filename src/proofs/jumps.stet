@@ -19,12 +19,26 @@ pub proof fn unflagged_text_barely_changes(
   after: Screen,
   tolerance: Size,
 ) {
-  require is_measure(jump, before, after), not jump.is_noticeable(tolerance)
+  require states(jump, difference(before, after)), not jump.is_noticeable(tolerance)
   claim before.size == after.size
   claim range_list(0, before.rows.size).sum(at => rewritten_in_row(before, after, at)) <= tolerance
+
+  prove every at in 0..before.rows.size {
+    rewritten_in_row(before, after, at) <= unlike_in_row(before, after, at)
+  }
+
+  prove range_list(0, before.rows.size).sum(at => rewritten_in_row(before, after, at))
+    <= unlike_on_screen(before, after)
 }
 
 pub proof fn a_clean_join_is_not_flagged(jump: Jump, screen: Screen) {
-  require is_measure(jump, screen, screen)
+  require states(jump, difference(screen, screen))
   claim not jump.is_noticeable(0)
+
+  prove every at in 0..screen.rows.size { unlike_in_row(screen, screen, at) == 0 }
+  prove unlike_on_screen(screen, screen) == 0
+  prove difference(screen, screen).cells == 0
+  prove cursor_travel(screen, screen) == 0
+  prove not difference(screen, screen).is_recolored
+  prove jump.cells == 0
 }
