@@ -1,5 +1,5 @@
 // How a person names a moment of a take, by time or by visible text, and how it's found.
-import ./cast { Point }
+import ./cast { Cast, Point }
 import ./player { Player }
 import ./search { Needle }
 import ./times { Micros }
@@ -62,11 +62,47 @@ fn parse_needle(edit words: Words, wanted: Str) -> Needle {
   Needle.of(text) else fail Mistake { message: "\"{text}\" isn't text that a screen can show" }
 }
 
+// All that happened up to this time has happened at the point, and nothing later.
+pub spec fn is_at_time(recording: Cast, time: Int, point: Point) -> Bool {
+  point.time == time and every i in 0..recording.events.size {
+    (i < point.index) == (recording.events[i].time <= time)
+  }
+}
+
+// Of text, this says only which side of an event is meant, and not which event.
+pub spec fn is_at_anchor(recording: Cast, here: Point, anchor: Anchor, point: Point) -> Bool {
+  events = recording.events
+  match anchor {
+    :start => point.index == 0 and point.time == 0
+    :end => point.index == events.size and point.time == recording.length
+    :here => point == here
+    :time(time) => is_at_time(recording, time, point)
+    :before(_, _) =>
+      here.index <= point.index < events.size and point.time == events[point.index].time
+    :drawn(_, _) | :gone(_) =>
+      here.index < point.index <= events.size and point.time == events[point.index - 1].time
+  }
+}
+
+pub spec fn is_at(recording: Cast, here: Point, place: Place, point: Point) -> Bool {
+  if place.offset == 0 { return is_at_anchor(recording, here, place.anchor, point) }
+  any base: Point {
+    is_at_anchor(recording, here, place.anchor, base)
+      and is_at_time(recording, base.time + place.offset, point)
+  }
+}
+
 // Text is looked for from `here` on, and a place that's earlier than `here` is a mistake.
 pub fn locate(edit source: Player, here: Point, place: Place) -> Point {
   require source.cast.has(here)
   claim identical(source.cast, old source.cast)
   claim if succeeds { source.cast.has(result) and here.is_at_or_before(result) }
+  claim if succeeds { is_at(source.cast, here, place, result) }
+
+  // A time is refused only if it's outside the take, or has been passed.
+  claim if place.anchor is :time(time) and place.offset == 0 {
+    succeeds == (here.time <= time <= source.cast.length)
+  }
 
   anchor = match place.anchor {
     :start => Point {}
@@ -78,6 +114,7 @@ pub fn locate(edit source: Player, here: Point, place: Place) -> Point {
     :gone(needle) => past_event(before_gone(edit source, here, needle))
   }
 
+  prove is_at_anchor(source.cast, here, place.anchor, anchor)
   point = if place.offset == 0 { anchor } else { at_time(source, anchor.time + place.offset) }
   if not here.is_at_or_before(point) {
     fail Mistake {

@@ -1,3 +1,5 @@
+import random
+import ./pieces { random_output }
 import ./samples { take_of }
 
 // Returns the number of events that have happened at the place and its time, or else the mistake.
@@ -46,4 +48,27 @@ test found {
   0, "end 'x'"             => "expected the end of the line, but found `x`"
   0, "' '"                 => `" " isn't text that a screen can show`
   0, "'ok"                 => "a quote isn't closed"
+}
+
+test "text is found where a viewer sees it come and go" (seed: u64) {
+  var rng = random.new(seed)
+  var source = Player.new(
+    take_of(List.filled_by(20, _ => random_output(edit rng, 4)).map(piece => piece[..]), "6x4")
+  )
+  needle = Needle.of(each("abc", "漢", "k a")) else panic("it can be looked for")
+  is_showing = List.filled_by(21, index => {
+    source.seek(index)
+    needle.is_on(source.screen)
+  })
+
+  comes = is_showing.find(true)
+  goes = comes.map(first => is_showing[first..].find(false).map(later => first + later)) else none
+  expect index_of(edit source, :drawn(needle, 1)) == comes
+  expect index_of(edit source, :before(needle, 1)) == comes.map(index => index - 1)
+  expect index_of(edit source, :gone(needle)) == goes
+}
+
+fn index_of(edit source: Player, take anchor: Anchor) -> Int? {
+  point = locate(edit source, Point {}, Place { anchor }) catch _ { return none }
+  point.index
 }
