@@ -22,6 +22,8 @@ pub data Clip {
 
 pub fn Clip.span(self) -> Int { @to.time - @from.time }
 
+fn Clip.is_empty(self) -> Bool { @from == @to and @hold == 0 }
+
 pub fn Clip.continues(self, previous: Clip) -> Bool {
   @source == previous.source and @from == previous.to
 }
@@ -30,10 +32,22 @@ pub fn Clip.lies_in(self, source: Cast) -> Bool {
   source.has(@from) and source.has(@to) and @from.is_at_or_before(@to)
 }
 
-// The sources are in the order in which the list first names them.
-pub data Plan { names: List<Text> = [], sources: List<Player> = [], clips: List<Clip> = [] }
+// The sources are in the order in which the list first names them. `spans` has one for each
+// line, even if it's empty.
+pub data Plan {
+  names: List<Text>,
+  sources: List<Player>,
+  clips: List<Clip>,
+  spans: ProofOnly<List<Clip>>,
+}
 
-type Edit = open(Text, Place) | cut(Place, Place) | hold(Micros, Place) | splice(Place, Text, Place)
+pub data Line { number: Int, step: Edit }
+
+pub type Edit =
+  | open(Text, Place)
+  | cut(Place, Place)
+  | hold(Micros, Place)
+  | splice(Place, Text, Place)
 
 fn parse_edit(edit words: Words) -> Edit {
   if words.eat("take") {
@@ -68,91 +82,226 @@ fn parse_source(edit words: Words) -> (Text, Place) {
   )
 }
 
-// `here` is where the edits have reached, and where the next clip starts.
-type Editor {
-  plan: Plan = Plan {},
-  source: Size = 0,
-  here: Point = Point {},
-  line: Int = 0,
-  // Whether `here` was named by what's on the screen there.
-  is_at_text: Bool = false,
-}
-
-fn Editor.skip_to(edit self, place: Place) {
-  @here = places.locate(edit @plan.sources[@source], @here, place)
-  @is_at_text = place.anchor is :drawn(_, _) | :gone(_)
-}
-
-fn Editor.keep_until(edit self, place: Place, hold: Micros) {
-  from = @here
-  @skip_to(place)
-
-  // An empty clip would be bridged to, which would put a picture that was cut in the file.
-  if from != @here or hold > 0 {
-    @plan.clips.push(Clip { source: @source, from, to: @here, hold, line: @line })
-  }
-}
-
-fn Editor.open(edit self, file: Str, from: Place, load: fn(Str) -> Cast fails Mistake) {
-  @source = @plan.names.find(file) else @plan.names.size
-  if @source == @plan.names.size {
-    @plan.sources.push(Player.new(load(file)))
-    @plan.names.push(file)
-  }
-
-  @here = Point {}
-  @skip_to(from)
-}
-
-fn Editor.follow(edit self, written: Str, line: Int, load: fn(Str) -> Cast fails Mistake) {
+fn parse_line(written: Str, is_first: Bool) -> Edit? {
   var words = Words.of(written)
-  if words.is_empty() { return }
+  if words.is_empty() { return none }
   step = parse_edit(edit words)
   words.expect_end()
-  if (step is :open(_, _)) != @plan.sources.is_empty() {
+  if (step is :open(_, _)) != is_first {
     fail Mistake { message: "a list starts with one `take`, and goes on to others with `splice`" }
   }
 
-  match step {
-    :open(file, from) => @open(file, from, load)
-    :cut(from, to) => {
-      @keep_until(from, 0)
-      @skip_to(to)
-    }
-    :hold(time, at) => @keep_until(at, time)
-    :splice(at, file, from) => {
-      @keep_until(at, 0)
-      @open(file, from, load)
-    }
-  }
-
-  if step is not :hold(_, _) { @line = line }
+  step
 }
 
-// Keeps the rest of the take. Even if that's only its last instant, someone who skipped to some
-// text wants to see it, which someone who cut to the end doesn't.
-fn Editor.finish(edit self) {
-  clip = Clip {
-    source: @source,
-    from: @here,
-    to: @plan.sources[@source].cast.end(),
-    hold: 0,
-    line: @line,
-  }
-
-  if clip.from != clip.to or @is_at_text { @plan.clips.push(clip) }
+fn on_line(number: Int, mistake: Mistake) -> Mistake {
+  Mistake { message: "line {number}: {mistake.message}" }
 }
 
-// `load` is called once for each take that the list names. The plan has at least one clip.
-pub fn plan(list: Str, load: fn(Str) -> Cast fails Mistake) -> Plan {
-  var editor = Editor {}
+// Leaves out blank lines and comments.
+pub fn parse(list: Str) -> List<Line> {
+  var lines = List<Line>()
   for index, written in list.lines() {
-    editor.follow(written, index + 1, load) catch mistake {
-      fail Mistake { message: "line {index + 1}: {mistake.message}" }
-    }
+    step = parse_line(written, lines.is_empty()) catch mistake { fail on_line(index + 1, mistake) }
+    if step is some(found) { lines.push(Line { number: index + 1, step: found }) }
   }
 
-  if not editor.plan.sources.is_empty() { editor.finish() }
-  if editor.plan.clips.is_empty() { fail Mistake { message: "the list keeps nothing" } }
-  editor.plan
+  lines
+}
+
+// Where a line goes on from, and in which take if it names one.
+fn Edit.resumes(self) -> (Text?, Place) {
+  match self {
+    :open(file, from) | :splice(_, file, from) => (file, from)
+    :cut(_, to) => (none, to)
+    :hold(_, _) => (none, Place { anchor: :here })
+  }
+}
+
+// Whether the span starts where its line says, given the span before it.
+pub spec fn starts_as_asked(
+  span: Clip,
+  line: Line,
+  earlier: Clip,
+  names: [Text],
+  recording: Cast,
+) -> Bool {
+  match line.step {
+    :open(file, from) | :splice(_, file, from) => names.get(span.source) == file
+      and places.is_at(recording, Point {}, from, span.from)
+      and span.line == line.number
+    :cut(_, to) => span.source == earlier.source
+      and earlier.to.is_at_or_before(span.from)
+      and places.is_at(recording, earlier.to, to, span.from)
+      and span.line == line.number
+    :hold(_, _) =>
+      span.source == earlier.source and span.from == earlier.to and span.line == earlier.line
+  }
+}
+
+// Whether the span ends where the next line says, or else with its take.
+pub spec fn ends_as_asked(span: Clip, next: Line?, recording: Cast) -> Bool {
+  match next?.step {
+    none => span.to == recording.end() and span.hold == 0
+    some(:cut(at, _)) | some(:splice(at, _, _)) =>
+      places.is_at(recording, span.from, at, span.to) and span.hold == 0
+    some(:hold(time, at)) => places.is_at(recording, span.from, at, span.to) and span.hold == time
+    some(:open(_, _)) => false
+  }
+}
+
+const no_span = Clip { source: 0, from: Point {}, to: Point {}, hold: 0, line: 0 }
+
+pub spec fn is_asked(
+  span: Clip,
+  earlier: Clip,
+  lines: [Line],
+  number: Int,
+  names: [Text],
+  sources: [Player],
+) -> Bool {
+  opaque
+
+  0 <= number < lines.size
+    and sources.get(span.source) is some(source)
+    and span.lies_in(source.cast)
+    and starts_as_asked(span, lines[number], earlier, names, source.cast)
+    and ends_as_asked(span, lines.get(number + 1), source.cast)
+}
+
+// Returns the span that this line starts and the next one ends.
+fn span_of(
+  lines: [Line],
+  number: Size,
+  earlier: Clip,
+  names: [Text],
+  edit sources: List<Player>,
+) -> Clip {
+  require number < lines.size
+  claim same_takes(sources, old sources)
+  claim if succeeds { is_asked(result, earlier, lines, number, names, old sources) }
+
+  line = lines[number]
+  (file, place) = line.step.resumes()
+  (source, here) = if file is some(name) {
+    (names.find(name) else panic("every take was loaded"), Point {})
+  } else {
+    (earlier.source, earlier.to)
+  }
+
+  edit player = sources[source]
+  from = places.locate(edit player, here, place) catch mistake {
+    fail on_line(line.number, mistake)
+  }
+
+  led_by = if line.step is :hold(_, _) { earlier.line } else { line.number }
+  next = lines.get(number + 1)
+    else return Clip { source, from, to: player.cast.end(), hold: 0, line: led_by }
+  (until, hold) = match next.step {
+    :cut(at, _) | :splice(at, _, _) => (copy at, 0)
+    :hold(time, at) => (copy at, time)
+    :open(_, _) => panic("only the first line is a `take`")
+  }
+
+  to = places.locate(edit player, from, until) catch mistake { fail on_line(next.number, mistake) }
+  Clip { source, from, to, hold, line: led_by }
+}
+
+pub spec fn same_takes(first: [Player], second: [Player]) -> Bool {
+  first.size == second.size
+    and every i in 0..first.size { identical(first[i].cast, second[i].cast) }
+}
+
+// Each line starts one span, which the next line ends.
+pub spec fn are_asked(spans: [Clip], lines: [Line], names: [Text], sources: [Player]) -> Bool {
+  every number, span in spans {
+    is_asked(span, spans.get(number - 1) else no_span, lines, number, names, sources)
+  }
+}
+
+fn spans_of(lines: [Line], names: [Text], edit sources: List<Player>) -> List<Clip> {
+  claim same_takes(sources, old sources)
+  claim if succeeds {
+    result.size == lines.size and are_asked(result, lines, names, old sources)
+  }
+
+  var spans = List<Clip>()
+  for number in 0..lines.size {
+    invariant spans.size == number and same_takes(sources, old sources)
+    invariant are_asked(spans, lines, names, old sources)
+
+    spans.push(span_of(lines, number, spans.last() else no_span, names, edit sources))
+  }
+
+  spans
+}
+
+// An empty span would be bridged to, which would put a picture that was cut in the file. But even
+// if the rest of the take is only its last instant, someone who skipped to some text wants to see
+// it, which someone who cut to the end doesn't.
+pub spec fn shown_of(spans: [Clip], lines: [Line]) -> [Clip] {
+  (some(last), some(line)) = (spans.last(), lines.last()) else return []
+  shown = spans.filter(span => span.from != span.to or span.hold > 0)
+  if last.from == last.to and last.hold == 0 and line.step.is_at_text() {
+    shown + [last]
+  } else {
+    shown
+  }
+}
+
+fn Edit.is_at_text(self) -> Bool {
+  match self {
+    :open(_, place) | :cut(_, place) | :hold(_, place) | :splice(_, _, place) =>
+      place.anchor is :drawn(_, _) | :gone(_)
+  }
+}
+
+pub spec fn Plan.obeys(self, lines: [Line]) -> Bool {
+  @spans.size == lines.size
+    and are_asked(@spans, lines, @names, @sources)
+    and @clips == shown_of(@spans, lines)
+}
+
+fn load_takes(lines: [Line], load: fn(Str) -> Cast fails Mistake) -> (List<Text>, List<Player>) {
+  var names = List<Text>(), sources = List<Player>()
+  for line in lines {
+    name = line.step.resumes().0 else continue
+    if names.has(name) { continue }
+    sources.push(Player.new(load(name) catch mistake { fail on_line(line.number, mistake) }))
+    names.push(name)
+  }
+
+  (names, sources)
+}
+
+// `lines` are from `parse`. `load` is called once for each take that they name.
+pub fn plan(lines: [Line], load: fn(Str) -> Cast fails Mistake) -> Plan {
+  claim if succeeds { result.obeys(lines) and not result.clips.is_empty() }
+
+  var (names, sources) = load_takes(lines, load)
+  spans = spans_of(lines, names, edit sources)
+  var clips = spans.filter(span => not span.is_empty())
+  if spans.last() is some(last) and last.is_empty() and lines[lines.size - 1].step.is_at_text() {
+    clips.push(last)
+  }
+
+  if clips.is_empty() { fail Mistake { message: "the list keeps nothing" } }
+  Plan { names, sources, clips, spans: proof_only(spans) }
+}
+
+pub spec fn held_by(line: Line) -> Int {
+  if line.step is :hold(time, _) { time } else { 0 }
+}
+
+// Leaving out the empty spans loses no time, and every hold in the list counts exactly once.
+pub proof fn no_time_is_lost(made: Plan, lines: [Line]) {
+  require made.obeys(lines), lines.size > 0
+  claim made.clips.sum(clip => clip.to.time - clip.from.time)
+    == made.spans.sum(span => span.to.time - span.from.time)
+  claim made.clips.sum(clip => clip.hold) == lines[1..].sum(line => held_by(line))
+
+  prove every i in 0..lines.size - 1 { made.spans[i].hold == held_by(lines[i + 1]) }
+  prove made.spans[lines.size - 1].hold == 0
+  prove made.spans[..lines.size - 1].sum(span => span.hold) == lines[1..].sum(line => held_by(line))
+  prove made.spans.sum(span => span.hold) == lines[1..].sum(line => held_by(line))
 }

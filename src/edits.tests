@@ -15,7 +15,7 @@ fn sample(name: Str) -> Cast {
 
 // A slash stands for a new line. Each clip is given with its line, and the events that it keeps.
 fn clips(list: Str) -> Text {
-  made = plan(list.replace("/", "\n"), sample) catch mistake { return mistake.message }
+  made = plan(parse(list.replace("/", "\n")), sample) catch mistake { return mistake.message }
   made.clips
     .map(clip => {
       hold = if clip.hold > 0 { " +{times.text(clip.hold)}" } else { "" }

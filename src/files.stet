@@ -23,7 +23,7 @@ fn take_path(list: cli.File, name: Str) -> Path {
 
 pub fn load_plan(list: cli.File) -> Plan {
   edits.plan(
-    io.read_text(list.path()),
+    edits.parse(io.read_text(list.path())),
     name => load_take(take_path(list, name), name),
   ) catch Mistake(mistake) {
     fail Mistake { message: "{list.text()}: {mistake.message}" }

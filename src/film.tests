@@ -4,7 +4,10 @@ import ./samples { file_of, size, take_of }
 import ./sequences { Splitter }
 
 fn edited(list: Str, takes: [Cast]) -> Film {
-  plan = edits.plan(list, name => copy takes[name.to_int() else panic("takes are named by number")])
+  plan = edits.plan(
+    edits.parse(list),
+    name => copy takes[name.to_int() else panic("takes are named by number")],
+  )
   assemble(plan.sources, plan.clips)
 }
 
