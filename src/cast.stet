@@ -78,28 +78,78 @@ pub fn Cast.point_at(self, time: Micros) -> Point {
 pub const terminal_type = "xterm-256color"
 
 pub fn Header.line(self) -> Text {
+  claim result.starts_with(
+    `{"version":2,"width":`
+      + signed_decimal(@size.columns)
+      + `,"height":`
+      + signed_decimal(@size.rows)
+      + ","
+  )
+
   var line = `{"version":2,"width":` + "{@size.columns},\"height\":{@size.rows}"
   if @title is some(title) { line.add(",\"title\":{title}") }
   if @theme is some(theme) { line.add(",\"theme\":{theme}") }
   line + ",\"env\":\{\"TERM\":\"{terminal_type}\"}}\n"
 }
 
+pub spec fn line_saying(time: Int, code: [u8], text: [u8]) -> [u8] {
+  "[" + times.in_seconds(time) + ",\"" + code + "\"," + json.quoted(text) + "]\n"
+}
+
+pub spec fn line_for(event: Event) -> [u8] {
+  match event.change {
+    :output(whole) => line_saying(event.time, "o", whole.text)
+    :resize(size) =>
+      line_saying(event.time, "r", signed_decimal(size.columns) + "x" + signed_decimal(size.rows))
+    :marker(label) => line_saying(event.time, "m", label)
+  }
+}
+
+// A player stops at the last event, so a pause at the end needs an empty one.
+pub spec fn closing_line(recording: Cast) -> [u8] {
+  if recording.events.last() is some(last) and last.time == recording.length {
+    []
+  } else {
+    line_saying(recording.length, "o", "")
+  }
+}
+
+// Whether the file has a header, a line for each event, and nothing else but its closing pause.
+pub spec fn is_file_of(file: [u8], recording: Cast) -> Bool {
+  file
+    == recording.header.line()
+      + recording.events.flat_map(event => line_for(event))
+      + closing_line(recording)
+}
+
 pub fn event_line(time: Micros, code: Str, text: Str) -> Text {
+  claim result == line_saying(time, code, text)
+
   "[{times.decimal(time)},\"{code}\",{json.quote(text)}]\n"
 }
 
-pub fn Cast.write<E>(self, add: fn([u8]) fails E) {
-  add(@header.line())
-  for event in @events {
-    add(match event.change {
-      :output(whole) => event_line(event.time, "o", whole.text)
-      :resize(size) => event_line(event.time, "r", size.text())
-      :marker(label) => event_line(event.time, "m", label)
-    })
+fn Event.line(self) -> Text {
+  claim result == line_for(self)
+
+  match @change {
+    :output(whole) => event_line(@time, "o", whole.text)
+    :resize(size) => event_line(@time, "r", size.text())
+    :marker(label) => event_line(@time, "m", label)
+  }
+}
+
+pub fn Cast.file(self) -> Text {
+  claim is_file_of(result, self)
+
+  var file = @header.line()
+  for number, event in @events {
+    invariant file == @header.line() + @events[..number].flat_map(done => line_for(done))
+
+    file.add(event.line())
   }
 
-  // A player stops at the last event, so a pause at the end needs an empty one.
-  if @events.last()?.time != @length { add(event_line(@length, "o", "")) }
+  if @events.last()?.time != @length { file.add(event_line(@length, "o", "")) }
+  file
 }
 
 pub table Damage | message: Str {

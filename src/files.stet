@@ -32,10 +32,13 @@ pub fn load_plan(list: cli.File) -> Plan {
 
 // Saves all of the film or none of it, and never over what it was made from.
 pub fn save_film(film: Cast, out: Path, list: cli.File, take_names: [Text]) {
+  claim before io.save(path, contents, _) { path == out and cast.is_file_of(contents, film) }
+  claim if succeeds { io.save returned _ }
+
   if io.is_same_file(out, list.path())
       or take_names.any(name => io.is_same_file(out, take_path(list, name))) {
     fail Mistake { message: "the output would overwrite the edit list or one of its takes" }
   }
 
-  io.save_with(out, add => film.write(add))
+  io.save(out, film.file())
 }

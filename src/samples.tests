@@ -22,11 +22,7 @@ pub fn take_of(pieces: [Str], dimensions: Str = "20x4") -> Cast {
   made
 }
 
-pub fn file_of(recording: Cast) -> Text {
-  var file = List<u8>()
-  recording.write(bytes => file.extend(bytes))
-  file.into_text() else panic("a recording is UTF-8")
-}
+pub fn file_of(recording: Cast) -> Text { recording.file() }
 
 pub fn screen_after(output: Str, dimensions: Str = "20x4") -> Screen {
   var screen = Screen.new(size(dimensions))

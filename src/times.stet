@@ -7,8 +7,24 @@ pub const second = 1_000_000
 
 pub type Micros = Int where 0 <= it <= max_time
 
+pub spec fn in_seconds(time: Int) -> [u8] {
+  signed_decimal(time / 1_000_000) + "." + zero_padded(time % 1_000_000, 6)
+}
+
 // Returns the time in seconds, with all six decimal places.
-pub fn decimal(time: Micros) -> Text { "{time / second}.{(time % second).zero_pad(6)}" }
+pub fn decimal(time: Micros) -> Text {
+  claim result == in_seconds(time)
+
+  // Read as a decimal number, it's exactly the time.
+  claim result.size >= 8 and result[result.size - 7] == '.'
+  claim parsed_int(result.bytes[..result.size - 7]) is some(whole)
+    and parsed_int(result.bytes[result.size - 6..]) is some(millionths)
+    and whole * 1_000_000 + millionths == time
+
+  proof int_reads_back(time / second, 0)
+  proof int_reads_back(time % second, 6)
+  "{time / second}.{(time % second).zero_pad(6)}"
+}
 
 // Returns the time as an edit list would give it, such as "1.25s".
 pub fn text(time: Micros) -> Text { "{decimal(time).without_trailing_zeros()}s" }
