@@ -22,6 +22,13 @@ fn take_path(list: cli.File, name: Str) -> Path {
 }
 
 pub fn load_plan(list: cli.File) -> Plan {
+  claim if succeeds {
+    any io.read_text(path, _) returned written {
+      path == list.path()
+        and any edits.parse(parsed) returned lines { parsed == written and result.obeys(lines) }
+    }
+  }
+
   edits.plan(
     edits.parse(io.read_text(list.path())),
     name => load_take(take_path(list, name), name),
@@ -30,13 +37,23 @@ pub fn load_plan(list: cli.File) -> Plan {
   }
 }
 
+fn is_take(path: Path, list: cli.File, name: Str) -> Bool {
+  io.is_same_file(path, take_path(list, name))
+}
+
 // Saves all of the film or none of it, and never over what it was made from.
 pub fn save_film(film: Cast, out: Path, list: cli.File, take_names: [Text]) {
   claim before io.save(path, contents, _) { path == out and cast.is_file_of(contents, film) }
   claim if succeeds { io.save returned _ }
+  claim before io.save(_, _, _) {
+    io.is_same_file(out, list.path()) returned false
+      and every name in take_names { is_take(out, list, name) returned false }
+  }
 
-  if io.is_same_file(out, list.path())
-      or take_names.any(name => io.is_same_file(out, take_path(list, name))) {
+  // Nothing can fail here once the old recording has been replaced.
+  claim if fails { io.save never returned _ }
+
+  if io.is_same_file(out, list.path()) or take_names.any(name => is_take(out, list, name)) {
     fail Mistake { message: "the output would overwrite the edit list or one of its takes" }
   }
 

@@ -18,6 +18,9 @@ import ./report { Report }
 import ./times
 import ./words { Words }
 
+// Only these two change any file, and each has claims about which.
+claim never uses files except [files.read, files.save_film, recorder.record]
+
 // Records terminal sessions, and cuts and splices them into one recording.
 type Takes =
   // record a take of a command, or of your shell
@@ -70,14 +73,54 @@ fn show(file: cli.File, written: Str) {
   Console.print(source.screen.text())
 }
 
+fn print_report(report: Report) {
+  claim Console.print.calls.size == report.lines.size
+  claim before Console.print(printed) {
+    printed == printf.replace_control_chars(report.lines[Console.print.calls.size])
+  }
+
+  for line in report.lines { Console.print(printf.replace_control_chars(line)) }
+}
+
 fn apply_edits(list: cli.File, options: Edit) -> u8 {
+  // What's saved is the film of this list's plan, and it's kept away from all of that plan's takes.
+  claim before files.save_film(saved, out, guarded_list, names) {
+    out == options.out.path()
+      and guarded_list == list
+      and any files.load_plan(given) returned planned {
+        given == list
+          and names == planned.names
+          and any film.assemble(sources, clips) returned assembled {
+            identical(sources, planned.sources)
+              and clips == planned.clips
+              and saved == assembled.cast
+          }
+      }
+  }
+
+  claim if succeeds { files.save_film returned _ }
+
+  // A strict edit exits with 3 if any join jumps.
+  claim if succeeds and options.strict {
+    every film.assemble(_, _) returned assembled {
+      if assembled.joins.any(join => join.jump.is_noticeable(options.tolerance)) { result == 3 }
+    }
+  }
+
+  // Every join's line is printed.
+  claim if succeeds {
+    any film.assemble(_, _) returned assembled {
+      any print_report(printed) returned _ { printed.ends_with_joins(assembled, options.tolerance) }
+    }
+  }
+
   plan = files.load_plan(list)
   var report = Report {}
   report.add_warnings(plan)
   made = film.assemble(take plan.sources, plan.clips)
   files.save_film(made.cast, options.out.path(), list, plan.names)
   report.add_joins(made, options.tolerance)
-  for line in report.lines { Console.print(printf.replace_control_chars(line)) }
+  print_report(report)
 
   kept = times.text(plan.clips.sum(clip => clip.span()))
   held = times.text(plan.clips.sum(clip => clip.hold))

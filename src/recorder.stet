@@ -61,6 +61,19 @@ fn Tape.finish(edit self) {
 
 // With no `fixed_size`, the take follows the size of the window. Fails if the file exists.
 pub fn record(path: Path, command: Command, fixed_size: Dimensions?) {
+  // It only writes to, or removes, a file that it has just created.
+  claim before io.open_to_write(opened, _, _) { io.save_new(opened, _, _) returned _ }
+  claim before io.remove(removed, _) { io.save_new(removed, _, _) returned _ }
+  claim never uses files except [
+    exec.start,
+    io.save_new,
+    io.open_to_write,
+    io.remove,
+    io.File.write_at,
+    io.File.resize,
+    io.File.sync,
+  ]
+
   size = fixed_size else window.size() else usual_size
   header = Header { size }.line()
   io.save_new(path, header)

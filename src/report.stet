@@ -33,10 +33,15 @@ pub spec fn tells_of(line: Str, join: Join, tolerance: Size) -> Bool {
   line.starts_with(if join.jump.is_noticeable(tolerance) { "JUMP " } else { "join " })
 }
 
+pub spec fn Report.ends_with_joins(self, made: Film, tolerance: Size) -> Bool {
+  first = @lines.size - made.joins.size
+  first >= 0 and every i, join in made.joins { tells_of(@lines[first + i], join, tolerance) }
+}
+
 pub fn Report.add_joins(edit self, made: Film, tolerance: Size) {
   // Each join adds a line, which starts with JUMP just if a viewer would notice it.
   claim @lines.size == old @lines.size + made.joins.size and (old @lines).is_prefix_of(@lines)
-  claim every i, join in made.joins { tells_of(@lines[old @lines.size + i], join, tolerance) }
+  claim @ends_with_joins(made, tolerance)
   claim @flags == old @flags + made.joins.count(join => join.jump.is_noticeable(tolerance))
 
   for number, join in made.joins {
