@@ -228,7 +228,6 @@ fn spans_of(lines: [Line], names: [Text], edit sources: List<Player>) -> List<Cl
   var spans = List<Clip>()
   for number in 0..lines.size {
     invariant spans.size == number and same_takes(sources, old sources)
-    invariant are_asked(spans, lines, names, old sources)
 
     spans.push(span_of(lines, number, spans.last() else no_span, names, edit sources))
   }

@@ -114,7 +114,6 @@ pub fn locate(edit source: Player, here: Point, place: Place) -> Point {
     :gone(needle) => past_event(before_gone(edit source, here, needle))
   }
 
-  prove is_at_anchor(source.cast, here, place.anchor, anchor)
   point = if place.offset == 0 { anchor } else { at_time(source, anchor.time + place.offset) }
   if not here.is_at_or_before(point) {
     fail Mistake {

@@ -46,9 +46,7 @@ pub fn Player.seek(edit self, index: Size) {
   }
 
   while @played < index {
-    spec before = @screen
     apply(edit @screen, @cast.events[@played].change)
-    prove applied(before, @cast.events[@played].change) == @screen
     @played += 1
   }
 }

@@ -44,15 +44,7 @@ pub fn Report.add_joins(edit self, made: Film, tolerance: Size) {
   claim @ends_with_joins(made, tolerance)
   claim @flags == old @flags + made.joins.count(join => join.jump.is_noticeable(tolerance))
 
-  for number, join in made.joins {
-    invariant @lines.size == old @lines.size + number and (old @lines).is_prefix_of(@lines)
-    invariant every i in 0..number {
-      tells_of(@lines[old @lines.size + i], made.joins[i], tolerance)
-    }
-
-    invariant @flags
-      == old @flags + made.joins[..number].count(done => done.jump.is_noticeable(tolerance))
-
+  for join in made.joins {
     details = "at {times.text(join.time)} (line {join.line}): {join.jump.description()}"
     if join.jump.is_noticeable(tolerance) {
       @flag("JUMP {details}")

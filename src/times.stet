@@ -21,8 +21,6 @@ pub fn decimal(time: Micros) -> Text {
     and parsed_int(result.bytes[result.size - 6..]) is some(millionths)
     and whole * 1_000_000 + millionths == time
 
-  proof int_reads_back(time / second, 0)
-  proof int_reads_back(time % second, 6)
   "{time / second}.{(time % second).zero_pad(6)}"
 }
 

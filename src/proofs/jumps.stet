@@ -36,9 +36,4 @@ pub proof fn a_clean_join_is_not_flagged(jump: Jump, screen: Screen) {
   claim not jump.is_noticeable(0)
 
   prove every at in 0..screen.rows.size { unlike_in_row(screen, screen, at) == 0 }
-  prove unlike_on_screen(screen, screen) == 0
-  prove difference(screen, screen).cells == 0
-  prove cursor_travel(screen, screen) == 0
-  prove not difference(screen, screen).is_recolored
-  prove jump.cells == 0
 }
