@@ -1,8 +1,9 @@
 // These tests run the real main on a simulated machine. Recording needs a real pseudo-terminal, so
 // most of it is tested by test/record.py.
+import file_details
 import server/scenarios {
-  CommandResult, HostProcess, check_all_or_nothing, read_file, run_command, start_command,
-  write_file,
+  CommandResult, HostProcess, check_all_or_nothing, main_host, read_file, run_command,
+  start_command, write_file,
 }
 import ./samples { file_of, screen_after, take_of }
 import ./screen { Screen }
@@ -144,6 +145,19 @@ test "an edit never overwrites its list or a take" with scenarios {
     expect run_command("edit demo/list -o {out}")
       == refusal("the output would overwrite the edit list or one of its takes")
     expect read_file(out) == before
+  })
+}
+
+test "an edit never overwrites a take that goes by another name" with scenarios {
+  with_tool(() => {
+    main_host().edit_disk(disk => with Fs, Disk, FileInfo, FileControl = edit disk {
+      file_details.make_symlink("retake.cast", "link.cast")
+    })
+
+    before = read_file("retake.cast")
+    expect run_command("edit demo/list -o {each("link.cast", "./demo/../retake.cast")}")
+      == refusal("the output would overwrite the edit list or one of its takes")
+    expect read_file("retake.cast") == before
   })
 }
 
