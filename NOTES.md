@@ -7,8 +7,9 @@
   xterm, except that erasing spares the last column while a wrap is pending, a saved cursor forgets
   that wrap, and the alternate screen always starts blank. A player that differs in those three, or
   over the width of an emoji, may differ after a join too, with no warning. Scrollback and the
-  window's title aren't part of the screen, and aren't bridged. Where tmux is known to differ from
-  the editor, a take gets an `UNSURE` line, even if the site's player would have shown it right:
+  window's title aren't part of the screen, and aren't bridged.
+- **Should a corner that only some terminals get wrong be flagged?** It is. Where tmux is known to
+  differ from the editor, a take gets an `UNSURE` line, even if the site's player would be right:
   - while a wrap is pending: a backspace, a bare line feed, a move to the left or to a row, an edit
     of characters or tab stops, a change of screen or of wrapping, or a scroll with wrapping off
   - a backspace at the left edge, below the first row
@@ -42,6 +43,12 @@
   is drawn and removed within one piece of output was never visible, and isn't found. Several copies
   that are drawn in one piece count as one.
 - A place that's earlier than the edits have reached, or outside the take, is an error.
+- A mistake in a list's syntax is reported first, then a take that can't be read, and then a place.
+- A wide character counts as two cells of a jump. Joins at the same instant are measured one by one.
+- `UNSURE` is about all of a take up to the last moment that's kept of it, even what's cut, and even
+  if no join follows. `tput init` and `reset` send sequences that cause it.
+- The report is printed after the recording is saved. If it can't be, the exit code isn't 0, though
+  the new recording is in place.
 - A take that starts partway opens with its screen already drawn, which isn't a join.
 - The result has the title and theme of the first take that it shows, and the markers of kept spans.
   It has no keystrokes, and no limit on idle time, which would shorten the holds.

@@ -51,33 +51,52 @@ when the cut ends, it's in the result, and the join is flagged. Splice to a reta
 
 A line starts with `JUMP` if more than 3 cells change, if the cursor moves more than 3 cells, or if
 the size or the color scheme changes. `--tolerance CELLS` replaces the 3. A line starts with `UNSURE`
-if a take has something that a join can't carry over: pictures, side margins, block edits, protected
-cells, double-size lines, a third character set, reverse wrapping, a resize, another theme, or any
-sequence that the editor neither follows nor knows to be harmless. So does one for a take that does
-something on which terminals differ, which NOTES.md lists.
+if a take has something that a join can't be trusted to carry over:
+- pictures, side margins, block edits, protected cells, double-size lines, a third character set,
+  reverse wrapping, a choice of 80 or 132 columns, a resize, or another theme
+- any other sequence that the editor neither follows nor knows to be harmless
+- something on which terminals differ, which NOTES.md lists
 
 It exits with 1 if it fails, and with 2 for a wrong command line. With `--strict`, it writes the
 recording and exits with 3 if there's any `JUMP` or `UNSURE`.
 
 ## What's proved, checked and tested
-**Proved,** of the recording that the editor assembles from the spans and holds that it's given:
-- Its length is the kept spans plus the holds, to the microsecond, and it's refused only if that's
-  over 31 years.
+**Proved,** of an edit that succeeds, from the parsed lines of its list to the bytes that it saves:
+- The spans and holds are those that the lines ask for, in their order. A time, `start`, `end`, `here`
+  and an offset each give exactly that moment. For text, the proof says only that the moment is just
+  before or just after a piece of output from `here` on. Which piece is only tested.
+- The recording's length is the kept spans plus the holds, to the microsecond. Assembling it fails
+  only if that's over 31 years.
 - The spans follow one another in order. If a span starts on its take's screen, then every moment of
-  it, and of its hold, has the screen that it had in the take. That start is **checked on every
-  join**: the bridge is played, and if the screen is wrong the program stops and writes nothing.
+  it, and of its hold, has the screen that it had in the take, and the recording ends on the last
+  one's. That start is **checked on every join**: the bridge is played, and if the screen is wrong the
+  program stops and writes nothing.
 - Every piece of output ends between characters and outside any control sequence, and cuts fall only
   between pieces. Regrouping a take into such pieces loses and reorders nothing, though a sequence
   that the take never finishes is left out. That a bridge is such a piece is checked on every join.
+- The saved file has a header that starts with the recording's size, and then a line for each of its
+  events, with the exact time and text. Its last line is at the recording's length.
+- Every join is measured between the last screen before it and the first after it, and gets a line of
+  the report. That starts with `JUMP` just if the join is over the limits above, and `--strict` then
+  exits with 3. So a join that isn't flagged changes no more cells of text than the tolerance. The
+  rest of the line is only tested.
+
+**Proved,** of the files that it changes:
+- `edit` saves only its `-o` file, and only after the system has said that this isn't the list or one of
+  its takes. `record` writes or removes only a file that it has just created, though the recorded
+  program can do anything. `show` and `play` change no file.
 
 "Screen" and "control sequence" there mean what this program's own emulator and parser make of them.
 
 **Only tested:**
-- That a real terminal agrees. Edits of bash, less, top, vim and generated output are compared with
-  tmux, cell by cell. No web player has been tried.
+- That a real terminal agrees, or else the edit says `UNSURE`. Films are compared with their takes on
+  tmux, cell by cell: bash, less, top and vim, a sweep of controls, sequences and modes, and generated
+  output that runs into the edges. No xterm or web player has been tried.
 - That a right bridge is always found, on generated screens.
-- Turning an edit list into spans, finding text, flagging jumps, and reading and writing files.
-- Recording, on real pseudo-terminals, with floods, resizes, signals and a file that can't grow.
-- That an edit never overwrites its list or its takes, and saves all of its result or none.
+- Parsing an edit list, reading a take, loading the one that a name means, and finding text. That a
+  good list is accepted is only tested too, though a plain time is proved to be if it's in range.
+- Recording, on real pseudo-terminals, with floods, resizes, signals and a file that can't grow, and
+  on generated bytes that are split anywhere.
+- That a take is recognized through a link, and that an edit saves all of its result or none.
 
 A 25 MB take with 2,000 cuts takes about 6 seconds. Memory is about three times the takes' size.
