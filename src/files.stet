@@ -38,6 +38,8 @@ pub fn load_plan(list: cli.File) -> Plan {
 }
 
 fn is_take(path: Path, list: cli.File, name: Str) -> Bool {
+  claim if succeeds { io.is_same_file(path, _) returned result }
+
   io.is_same_file(path, take_path(list, name))
 }
 
@@ -45,6 +47,7 @@ fn is_take(path: Path, list: cli.File, name: Str) -> Bool {
 pub fn save_film(film: Cast, out: Path, list: cli.File, take_names: [Text]) {
   claim before io.save(path, contents, _) { path == out and cast.is_file_of(contents, film) }
   claim if succeeds { io.save returned _ }
+  claim never uses files except [files.read, io.save]
   claim before io.save(_, _, _) {
     io.is_same_file(out, list.path()) returned false
       and every name in take_names { is_take(out, list, name) returned false }

@@ -63,6 +63,8 @@ fn until_stopped<E>(work: fn() fails E) {
 }
 
 fn show(file: cli.File, written: Str) {
+  claim never uses files except [files.read]
+
   var line = Words.of(written)
   place = places.parse(edit line)
   line.expect_end()
@@ -71,6 +73,13 @@ fn show(file: cli.File, written: Str) {
   source.seek(point.index)
   Console.print("--- {times.text(point.time)} of {times.text(source.cast.length)} ---")
   Console.print(source.screen.text())
+}
+
+fn play(file: cli.File) {
+  claim never uses files except [files.read]
+
+  recording = files.load_take(file.path(), file.text())
+  until_stopped(() => preview.play(recording))
 }
 
 fn print_report(report: Report) {
@@ -99,6 +108,7 @@ fn apply_edits(list: cli.File, options: Edit) -> u8 {
   }
 
   claim if succeeds { files.save_film returned _ }
+  claim never uses files except [files.read, files.save_film]
 
   // A strict edit exits with 3 if any join jumps.
   claim if succeeds and options.strict {
@@ -136,10 +146,7 @@ fn run(command: Takes) -> u8 {
     :record(arguments, options) => record(arguments, options)
     :show(file, place) => show(file, place else "end")
     :edit(list, options) => return apply_edits(list, options)
-    :play(file) => {
-      recording = files.load_take(file.path(), file.text())
-      until_stopped(() => preview.play(recording))
-    }
+    :play(file) => play(file)
   }
 
   0
