@@ -77,6 +77,11 @@ def a_process_that_is_left_behind_does_not_hold_the_take_open():
     subprocess.run(["sh", "-c", "kill $(cat left) 2>/dev/null"])
 
 
+def a_program_may_close_its_terminal_and_open_it_again():
+    record("l.cast", "exec </dev/null >/dev/null 2>&1; sleep 0.2; seq 30000 >/dev/tty")
+    assert output("l.cast") == "".join(f"{number}\r\n" for number in range(1, 30_001))
+
+
 def keys_and_resizes_reach_the_program_and_the_terminal_is_restored():
     window = Window("g.cast", "trap 'stty size' WINCH; trap 'echo stopped; exit' INT; stty size;"
                               "while :; do sleep 0.05; done")
@@ -125,6 +130,7 @@ a_character_that_is_split_between_reads_stays_whole()
 nothing_is_lost_from_a_flood_in_both_directions()
 a_shell_ends_when_piped_input_does()
 a_process_that_is_left_behind_does_not_hold_the_take_open()
+a_program_may_close_its_terminal_and_open_it_again()
 keys_and_resizes_reach_the_program_and_the_terminal_is_restored()
 a_recorder_that_is_stopped_leaves_a_take()
 a_file_that_cannot_grow_is_reported_and_keeps_whole_lines()
