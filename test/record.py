@@ -1,6 +1,6 @@
 #!/usr/bin/env python3
 """Records real programs on real pseudo-terminals with the built program, $PROGRAM."""
-import fcntl, json, os, pty, resource, select, signal, struct, subprocess, termios, time
+import fcntl, itertools, json, os, pty, resource, select, signal, struct, subprocess, termios, time
 
 PROGRAM = os.environ["PROGRAM"]
 
@@ -82,6 +82,18 @@ def a_program_may_close_its_terminal_and_open_it_again():
     assert output("l.cast") == "".join(f"{number}\r\n" for number in range(1, 30_001))
 
 
+def prompts_and_answers_get_through_whichever_streams_are_closed():
+    for number, closed in enumerate(itertools.product(["", "</dev/null"], ["", ">/dev/null"], ["", "2>/dev/null"])):
+        name = f"m{number}.cast"
+        window = Window(name, f"exec {' '.join(closed)}; for turn in 1 2; do sleep 0.1;"
+                              "{ echo ask $turn; read line; echo got $line; } </dev/tty >/dev/tty; done")
+        for turn in b"1", b"2":
+            window.wait_for(b"ask " + turn + b"\r\n")
+            os.write(window.master, turn + b"\r")
+        assert window.process.wait(30) == 0
+        assert output(name) == "ask 1\r\n1\r\ngot 1\r\nask 2\r\n2\r\ngot 2\r\n", closed
+
+
 def keys_and_resizes_reach_the_program_and_the_terminal_is_restored():
     window = Window("g.cast", "trap 'stty size' WINCH; trap 'echo stopped; exit' INT; stty size;"
                               "while :; do sleep 0.05; done")
@@ -130,6 +142,7 @@ a_character_that_is_split_between_reads_stays_whole()
 nothing_is_lost_from_a_flood_in_both_directions()
 a_shell_ends_when_piped_input_does()
 a_process_that_is_left_behind_does_not_hold_the_take_open()
+prompts_and_answers_get_through_whichever_streams_are_closed()
 a_program_may_close_its_terminal_and_open_it_again()
 keys_and_resizes_reach_the_program_and_the_terminal_is_restored()
 a_recorder_that_is_stopped_leaves_a_take()
