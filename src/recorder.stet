@@ -17,6 +17,10 @@ const read_size = 64 << 10
 // More than the kernel ever holds for a pseudo-terminal.
 const most_buffered = 1 << 20
 
+// A program may close its terminal, run on, and open it again as /dev/tty. Nothing announces that,
+// so a closed terminal is tried this often.
+const reopen_check = 10ms
+
 // A take that's being written.
 type Tape {
   file: io.File,
@@ -145,15 +149,14 @@ fn relay(
     var bytes = List<u8>()
     (outcome, ending, signal) = tasks.race(
       () => {
-        // A program may close its terminal and run on.
-        if not is_open { _ = tasks.sleep(forever) }
+        if not is_open { _ = tasks.sleep(reopen_check) }
         Net.read(terminal, edit bytes, read_size)
       },
       () => exec.wait_for_end(child),
       () => resizes.next(),
     )
 
-    if outcome is :closed | :malformed { is_open = false }
+    is_open = outcome is not :closed | :malformed
     tape.add_output(bytes)
     io.write_stdout(bytes) catch e { return e }
     if ending is not :timed_out { break }
