@@ -81,6 +81,16 @@ test "a strict edit exits with 3 if a join is over the tolerance" with scenarios
   })
 }
 
+test "small joins at one instant add up to a jump" with scenarios {
+  with_tool(() => {
+    write_file("a.cast", file_of(take_of(["$ ", "abc", "d", "efg"])))
+    write_file("list", "take a.cast\ncut from 1.5s to before 'd'\ncut from 'd' to 4.5s")
+    flagged = run_command("edit list -o new.cast --strict")
+    expect flagged.exit_code == 3 and flagged.stdout.count("JUMP at 1.5s") == 2
+    expect run_command("edit list -o new.cast --strict --tolerance 6").exit_code == 0
+  })
+}
+
 test "drawing that can't be bridged is flagged, unless it comes after all that's kept"
     with scenarios {
   with_tool(() => {
