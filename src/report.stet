@@ -1,7 +1,7 @@
 // What the editor tells its user about a film.
 import ./edits { Plan }
 import ./film { Film, Join }
-import ./times
+import ./times { Micros }
 import ./unsupported
 
 // `flags` counts the lines that need a look before the film is published.
@@ -43,6 +43,13 @@ pub fn Report.add_joins(edit self, made: Film, tolerance: Size) {
   claim @lines.size == old @lines.size + made.joins.size and (old @lines).is_prefix_of(@lines)
   claim @ends_with_joins(made, tolerance)
   claim @flags == old @flags + made.joins.count(join => join.jump.is_noticeable(tolerance))
+
+  // If nothing is flagged, there's no instant at which the joins change more cells than allowed.
+  claim if @flags == old @flags {
+    every time: Micros {
+      made.joins.sum(join => if join.time == time { join.jump.cells } else { 0 }) <= tolerance
+    }
+  }
 
   for join in made.joins {
     details = "at {times.text(join.time)} (line {join.line}): {join.jump.description()}"
