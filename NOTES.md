@@ -44,7 +44,8 @@
   that are drawn in one piece count as one.
 - A place that's earlier than the edits have reached, or outside the take, is an error.
 - A mistake in a list's syntax is reported first, then a take that can't be read, and then a place.
-- A wide character counts as two cells of a jump. Joins at the same instant are measured one by one.
+- A wide character counts as two cells of a jump. A cell that two joins at the same instant both
+  change counts twice, and kept output between them doesn't count.
 - `UNSURE` is about all of a take up to the last moment that's kept of it, even what's cut, and even
   if no join follows. `tput init` and `reset` send sequences that cause it.
 - The report is printed after the recording is saved. If it can't be, the exit code isn't 0, though

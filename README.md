@@ -50,8 +50,10 @@ when the cut ends, it's in the result, and the join is flagged. Splice to a reta
     wrote tmp/hello.cast: 6.837383s = 3.837383s kept + 3s held
 
 A line starts with `JUMP` if more than 3 cells change, if the cursor moves more than 3 cells, or if
-the size or the color scheme changes. `--tolerance CELLS` replaces the 3. A line starts with `UNSURE`
-if a take has something that a join can't be trusted to carry over:
+the size or the color scheme changes. `--tolerance CELLS` replaces the 3. Joins at the same instant
+are added up, and are flagged together.
+
+A line starts with `UNSURE` if a take has something that a join can't be trusted to carry over:
 - pictures, side margins, block edits, protected cells, double-size lines, a third character set,
   reverse wrapping, a choice of 80 or 132 columns, a resize, or another theme
 - any other sequence that the editor neither follows nor knows to be harmless
@@ -77,9 +79,9 @@ recording and exits with 3 if there's any `JUMP` or `UNSURE`.
 - The saved file has a header that starts with the recording's size, and then a line for each of its
   events, with the exact time and text. Its last line is at the recording's length.
 - Every join is measured between the last screen before it and the first after it, and gets a line of
-  the report. That starts with `JUMP` just if the join is over the limits above, and `--strict` then
-  exits with 3. So a join that isn't flagged changes no more cells of text than the tolerance. The
-  rest of the line is only tested.
+  the report. That starts with `JUMP` just if the joins at its instant are over the limits above, and
+  `--strict` then exits with 3. So at an instant that isn't flagged, the joins change no more cells of
+  text than the tolerance. The rest of the line is only tested.
 
 **Proved,** of the files that it changes:
 - `edit` saves only its `-o` file, and only after the system has said that this isn't the list or one of

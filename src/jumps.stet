@@ -159,6 +159,15 @@ pub fn measure(before: Screen, after: Screen) -> Jump {
   jump
 }
 
+// Adds a jump that happens at the same instant. A cell that both change counts twice, and the rows
+// are left as they are.
+pub fn Jump.add(edit self, other: Jump) {
+  @cells += other.cells
+  @cursor_distance += other.cursor_distance
+  @is_resized = @is_resized or other.is_resized
+  @is_recolored = @is_recolored or other.is_recolored
+}
+
 pub fn Jump.is_noticeable(self, tolerance: Size) -> Bool {
   claim result
     == not (max(@cells, @cursor_distance) <= tolerance and not @is_resized and not @is_recolored)

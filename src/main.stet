@@ -14,7 +14,7 @@ import ./places
 import ./player { Player }
 import ./preview
 import ./recorder
-import ./report { Report }
+import ./report { Report, jumps_at }
 import ./times
 import ./words { Words }
 
@@ -113,7 +113,9 @@ fn apply_edits(list: cli.File, options: Edit) -> u8 {
   // A strict edit exits with 3 if any join jumps.
   claim if succeeds and options.strict {
     every film.assemble(_, _) returned assembled {
-      if assembled.joins.any(join => join.jump.is_noticeable(options.tolerance)) { result == 3 }
+      if assembled.joins.any(join => jumps_at(assembled.joins, join.time, options.tolerance)) {
+        result == 3
+      }
     }
   }
 

@@ -87,6 +87,7 @@ test "small joins at one instant add up to a jump" with scenarios {
     write_file("list", "take a.cast\ncut from 1.5s to before 'd'\ncut from 'd' to 4.5s")
     flagged = run_command("edit list -o new.cast --strict")
     expect flagged.exit_code == 3 and flagged.stdout.count("JUMP at 1.5s") == 2
+    expect flagged.stdout.count("but another join is at the same instant\n") == 2
     expect run_command("edit list -o new.cast --strict --tolerance 6").exit_code == 0
   })
 }

@@ -1,6 +1,7 @@
 // What the editor tells its user about a film.
 import ./edits { Plan }
 import ./film { Film, Join }
+import ./jumps { Jump }
 import ./times { Micros }
 import ./unsupported
 
@@ -29,20 +30,58 @@ pub fn Report.add_warnings(edit self, plan: Plan) {
   }
 }
 
-pub spec fn tells_of(line: Str, join: Join, tolerance: Size) -> Bool {
-  line.starts_with(if join.jump.is_noticeable(tolerance) { "JUMP " } else { "join " })
+// A viewer sees all the joins at one instant as a single change.
+pub spec fn total_at(joins: [Join], time: Int) -> jumps.Difference {
+  jumps.Difference {
+    cells: joins.sum(join => if join.time == time { join.jump.cells } else { 0 }),
+    cursor_distance: joins.sum(join => if join.time == time {
+      join.jump.cursor_distance
+    } else {
+      0
+    }),
+    is_resized: joins.any(join => join.time == time and join.jump.is_resized),
+    is_recolored: joins.any(join => join.time == time and join.jump.is_recolored),
+  }
+}
+
+pub spec fn jumps_at(joins: [Join], time: Int, tolerance: Size) -> Bool {
+  total = total_at(joins, time)
+  max(total.cells, total.cursor_distance) > tolerance or total.is_resized or total.is_recolored
+}
+
+spec fn are_totals(totals: Map<Micros, Jump>, joins: [Join]) -> Bool {
+  every time: Micros {
+    jumps.states(totals.get(time) else Jump {}, total_at(joins, time))
+  }
+}
+
+fn totals_by_time(joins: [Join]) -> Map<Micros, Jump> {
+  claim are_totals(result, joins)
+
+  var totals = Map<Micros, Jump>()
+  for number, join in joins {
+    invariant are_totals(totals, joins[..number])
+
+    totals.get_or_insert(join.time, Jump {}).add(join.jump)
+  }
+
+  totals
 }
 
 pub spec fn Report.ends_with_joins(self, made: Film, tolerance: Size) -> Bool {
   first = @lines.size - made.joins.size
-  first >= 0 and every i, join in made.joins { tells_of(@lines[first + i], join, tolerance) }
+  first >= 0 and every i, join in made.joins {
+    @lines[first + i].starts_with(
+      if jumps_at(made.joins, join.time, tolerance) { "JUMP " } else { "join " }
+    )
+  }
 }
 
 pub fn Report.add_joins(edit self, made: Film, tolerance: Size) {
-  // Each join adds a line, which starts with JUMP just if a viewer would notice it.
+  // Each join adds a line, which starts with JUMP just if a viewer would notice its instant.
   claim @lines.size == old @lines.size + made.joins.size and (old @lines).is_prefix_of(@lines)
   claim @ends_with_joins(made, tolerance)
-  claim @flags == old @flags + made.joins.count(join => join.jump.is_noticeable(tolerance))
+  claim @flags == old @flags + made.joins.count(join => jumps_at(made.joins, join.time, tolerance))
 
   // If nothing is flagged, there's no instant at which the joins change more cells than allowed.
   claim if @flags == old @flags {
@@ -51,12 +90,20 @@ pub fn Report.add_joins(edit self, made: Film, tolerance: Size) {
     }
   }
 
+  totals = totals_by_time(made.joins)
   for join in made.joins {
     details = "at {times.text(join.time)} (line {join.line}): {join.jump.description()}"
-    if join.jump.is_noticeable(tolerance) {
+    if not totals[join.time].is_noticeable(tolerance) {
+      @lines.push("join {details}")
+    } else if join.jump.is_noticeable(tolerance) {
       @flag("JUMP {details}")
     } else {
-      @lines.push("join {details}")
+      @flag("JUMP {details}, but another join is at the same instant")
     }
   }
+}
+
+pub proof fn other_joins_never_hide_a_jump(joins: [Join], join: Join, tolerance: Size) {
+  require joins.has(join), join.jump.is_noticeable(tolerance)
+  claim jumps_at(joins, join.time, tolerance)
 }
