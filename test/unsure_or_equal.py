@@ -49,6 +49,11 @@ def what_tmux_shows_differently_is_flagged():
         assert difference_from([skipped, "x"]), f"tmux now agrees on {skipped!r}"
 
 
+def a_saved_cursor_is_bridged_even_if_a_switch_of_screens_saved_the_same_one():
+    assert not splice(["^[2;2H^[?1049h^[?1049l"], ["^[2;2H^7"], ["^[H^8x"])
+    assert not (difference := difference_from(["^[2;2H^7^[H^8x"])), difference
+
+
 def every_sequence_is_followed_or_flagged():
     finals = [chr(code) for code in range(0x40, 0x7f)]
     sequences = [chr(code) for code in range(0x20) if code != 0x1b] + [chr(code) for code in range(0x7f, 0xa0)]
@@ -108,5 +113,6 @@ def what_is_not_flagged_is_shown_the_same():
 
 with tmux_server():
     what_tmux_shows_differently_is_flagged()
+    a_saved_cursor_is_bridged_even_if_a_switch_of_screens_saved_the_same_one()
     every_sequence_is_followed_or_flagged()
     what_is_not_flagged_is_shown_the_same()
