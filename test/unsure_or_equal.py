@@ -1,7 +1,7 @@
 #!/usr/bin/env python3
 """Whatever a take sends, the editor has to say UNSURE, or else tmux has to show the same for the film as
 for the take. against_tmux.py checks that ordinary output isn't flagged."""
-import json, os, random, re
+import itertools, json, os, random, re
 from viewer import events_of, first_difference, picture, run, tmux_server
 
 PROGRAM = os.environ["PROGRAM"]
@@ -52,6 +52,19 @@ def what_tmux_shows_differently_is_flagged():
 def a_saved_cursor_is_bridged_even_if_a_switch_of_screens_saved_the_same_one():
     assert not splice(["^[2;2H^[?1049h^[?1049l"], ["^[2;2H^7"], ["^[H^8x"])
     assert not (difference := difference_from(["^[2;2H^7^[H^8x"])), difference
+
+
+def takes_that_reach_one_picture_by_different_ways_go_on_as_they_should():
+    here, elsewhere, enter, leave = "^[2;2H", "^[4;4H", "^[?1049h", "^[?1049l"
+    saves = ["", here + "^7", elsewhere + "^7"]
+    ways = [save + here + rest + here for save in saves
+            for rest in ["", enter, enter + "^[H^7", enter + leave, enter + elsewhere + "^7" + leave]]
+    compared = 0
+    for left, skipped, kept in itertools.product(ways, ways, ["^8x", leave + "x"]):
+        if not splice([left], [skipped], [kept]):
+            assert not (difference := difference_from([skipped, kept])), (left, skipped, kept, difference)
+            compared += 1
+    assert compared == 15 * 12, compared  # Six ways may restore the cursor, and six may leave.
 
 
 def every_sequence_is_followed_or_flagged():
@@ -113,6 +126,7 @@ def what_is_not_flagged_is_shown_the_same():
 
 with tmux_server():
     what_tmux_shows_differently_is_flagged()
+    takes_that_reach_one_picture_by_different_ways_go_on_as_they_should()
     a_saved_cursor_is_bridged_even_if_a_switch_of_screens_saved_the_same_one()
     every_sequence_is_followed_or_flagged()
     what_is_not_flagged_is_shown_the_same()
