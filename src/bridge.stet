@@ -43,8 +43,11 @@ pub fn release(from: Screen) -> Text {
 type Painter { output: Text = "", pen: Pen = Pen {}, link: Text }
 
 fn Painter.paint_screen(edit self, from: Screen, to: Screen) {
-  // The main screen can only be painted while it's showing.
+  // The main screen can only be painted while it's showing. And in some terminals a switch of
+  // screens saves the cursor elsewhere, so it has to be saved in the way that the take saved it.
   switches = from.covered != to.covered
+    or (to.has_switched and not (from.has_switched and from.saved == to.saved))
+
   if switches and from.covered is not none { @output.add(leave_alternate) }
 
   // With wrapping off, some terminals put an accent in the last column on the letter before.
@@ -65,10 +68,10 @@ fn Painter.paint_screen(edit self, from: Screen, to: Screen) {
     @paint_rows(List.filled(to.size.rows, Row.new()), to.rows)
   } else {
     @paint_rows(main_rows(from), to.rows)
+    if to.has_switched { @save_cursor(to.saved, enter_alternate + leave_alternate) }
   }
 
-  // Even if it seems the same, since in some terminals a switch of screens saves elsewhere.
-  @save_cursor(to.saved, "")
+  if not to.has_switched { @save_cursor(to.saved, "") }
   if to.top > 0 or to.bottom < to.size.rows { @output.add("{esc}[{to.top + 1};{to.bottom}r") }
   if not to.settings.is_on(:wrap) { @output.add(Mode.wrap.sequence(false)) }
   @place_cursor(to)

@@ -1,6 +1,6 @@
 // Corners where the emulator knows what to do, but terminals don't agree on it. A bridge draws the
 // emulator's answer, so on a terminal with another the film would differ from the take.
-// test/against_tmux.py looks for corners that are missing here.
+// test/unsure_or_equal.py looks for corners that are missing here.
 import unicode
 import ./rows { Row }
 import ./screen { Cursor, Screen }
@@ -23,28 +23,16 @@ pub fn has_short_control(output: Whole) -> Bool {
   output.text.bytes.has(0xc2) and output.text.chars.any(c => Int(c) is 0x80..=0x9f)
 }
 
-// What a Screen forgets about its two sides, but some terminals go by.
-pub type History {
-  // Whether the screen has been switched since the cursor was last saved.
-  has_switched: Bool = false,
-}
-
-pub fn History.new() -> History { History {} }
-
-// Call it for every action of a take, with the screen as it was before that action.
-pub fn History.check(edit self, screen: Screen, action: Action) -> Dispute? {
+// `screen` is as it was before the action.
+pub fn of_action(screen: Screen, action: Action) -> Dispute? {
   match action {
     :print(glyph) => of_print(screen, glyph)
-    :escape("7") | :csi(Csi { marker: "", command: "s", .. }) => {
-      @has_switched = false
-      none
-    }
-    :escape("8") | :csi(Csi { marker: "", command: "u", .. }) if @has_switched => :screens
+    :escape("8") | :csi(Csi { marker: "", command: "u", .. }) if screen.has_switched => :screens
     :escape("c") if screen.covered is not none => :screens
     :control(0x08 | 0x0a..=0x0c) | :escape("D" | "M" | "H") if is_pending(screen) => :pending_wrap
     :control(0x08) if screen.cursor.column == 0 and screen.cursor.row > 0 => :left_edge
     :csi(csi) if csi.marker == "?" and csi.command is "h" | "l" =>
-      csi.numbers().filter_map(number => @of_mode(screen, number, csi.command == "h")).first()
+      csi.numbers().filter_map(number => of_mode(screen, number, csi.command == "h")).first()
     :csi(csi) => of_csi(screen, csi)
     else => none
   }
@@ -53,8 +41,7 @@ pub fn History.check(edit self, screen: Screen, action: Action) -> Dispute? {
 fn is_past_edge(screen: Screen) -> Bool { screen.cursor.column == screen.size.columns }
 fn is_pending(screen: Screen) -> Bool { is_past_edge(screen) and screen.settings.is_on(:wrap) }
 
-fn History.of_mode(edit self, screen: Screen, number: Int, is_on: Bool) -> Dispute? {
-  if number == 1049 { @has_switched = true }
+fn of_mode(screen: Screen, number: Int, is_on: Bool) -> Dispute? {
   match number {
     7 if is_past_edge(screen) and is_on != screen.settings.is_on(:wrap) => :pending_wrap
     1049 if is_past_edge(screen) => :pending_wrap

@@ -2,9 +2,9 @@ import ./samples { screen_after, whole }
 
 // The first dispute in output for a 6 by 3 screen.
 fn dispute_in(output: Str) -> Text {
-  var screen = screen_after("", "6x3"), history = History.new(), found = List<Dispute>()
+  var screen = screen_after("", "6x3"), found = List<Dispute>()
   whole(output).each_action(action => {
-    if history.check(screen, action) is some(dispute) { found.push(dispute) }
+    if of_action(screen, action) is some(dispute) { found.push(dispute) }
     _ = screen.perform(action)
   })
 

@@ -36,6 +36,9 @@ pub type Screen {
   pub readonly rows: List<Row>,
   pub readonly cursor: Cursor = Cursor {},
   pub readonly saved: Cursor = Cursor {},
+  // Whether the screen has been switched since the cursor was last saved. If so, terminals differ
+  // over which cursor they have saved.
+  pub readonly has_switched: Bool = false,
   pub readonly covered: Covered? = none,
   pub readonly link: Text = "",
   pub readonly settings: Settings = Settings.new(),
@@ -208,7 +211,10 @@ fn Screen.set_scrolling_rows(edit self, top: Size, bottom: Size) {
   @move_to(0, 0)
 }
 
-fn Screen.save_cursor(edit self) { @saved = Cursor { ..@cursor, column: @column() } }
+fn Screen.save_cursor(edit self) {
+  @saved = Cursor { ..@cursor, column: @column() }
+  @has_switched = false
+}
 
 fn Screen.restore_cursor(edit self) {
   @cursor = @saved
@@ -221,12 +227,14 @@ fn Screen.enter_alternate(edit self) {
   if @covered is not none { return }
   main_rows = replace(edit @rows, List.filled(@size.rows, Row.new()))
   @covered = Covered { rows: main_rows, saved: replace(edit @saved, Cursor {}) }
+  @has_switched = true
 }
 
 fn Screen.leave_alternate(edit self) {
   Covered { rows, saved } = @covered.take() else return
   @rows = rows
   @saved = saved
+  @has_switched = true
 }
 
 fn Screen.soft_reset(edit self) {

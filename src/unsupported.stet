@@ -1,7 +1,7 @@
 // Finds drawing that the emulator doesn't follow. A bridge can't be trusted once a take has used
 // any, so the editor says so.
 import ./cast { Change, Dimensions, Event }
-import ./disputes { Dispute, History }
+import ./disputes { Dispute }
 import ./screen { Screen }
 import ./sequences { Action, Csi }
 import ./times { Micros }
@@ -32,9 +32,9 @@ pub data Use { doubt: Doubt, time: Micros }
 
 // Returns the first use of each feature or disputed corner.
 pub fn find(size: Dimensions, events: [Event]) -> List<Use> {
-  var screen = Screen.new(size), history = History.new(), uses_found = List<Use>()
+  var screen = Screen.new(size), uses_found = List<Use>()
   for event in events {
-    each_doubt(edit screen, edit history, event.change, doubt => {
+    each_doubt(edit screen, event.change, doubt => {
       if uses_found.all(found => found.doubt != doubt) {
         uses_found.push(Use { doubt, time: event.time })
       }
@@ -44,12 +44,12 @@ pub fn find(size: Dimensions, events: [Event]) -> List<Use> {
   uses_found
 }
 
-fn each_doubt(edit screen: Screen, edit history: History, change: Change, note: fn(Doubt)) {
+fn each_doubt(edit screen: Screen, change: Change, note: fn(Doubt)) {
   match change {
     :output(whole) => {
       if disputes.has_short_control(whole) { note(:dispute(:rare)) }
       whole.each_action(action => {
-        if history.check(screen, action) is some(dispute) { note(:dispute(dispute)) }
+        if disputes.of_action(screen, action) is some(dispute) { note(:dispute(dispute)) }
         if not screen.perform(action) { note(:feature(of_action(action))) }
       })
     }
