@@ -115,6 +115,19 @@ test "a cut over a sequence that clears some terminals is flagged" with scenario
   })
 }
 
+test "output that's held back by an unfinished sequence is flagged, if it's kept" with scenarios {
+  with_tool(() => {
+    // A curly quote that was encoded twice ends in the code that starts a title.
+    write_file("a.cast", file_of(take_of(["$ "])) + cast.event_line(3_000_000, "o", "â€\u{9d} ok"))
+    write_file("list", "take a.cast")
+    flagged = run_command("edit list -o new.cast --strict")
+    expect flagged.exit_code == 3
+    expect flagged.stdout.starts_with("UNSURE: a.cast at 3s leaves a sequence unfinished")
+    write_file("list", "take a.cast\ncut from 2.5s to end")
+    expect run_command("edit list -o new.cast --strict").exit_code == 0
+  })
+}
+
 test "the first take's title and theme are kept, and another theme or size is flagged"
     with scenarios {
   with_tool(() => {
