@@ -86,6 +86,16 @@ def every_sequence_is_followed_or_flagged():
     assert compared > 200, compared  # An editor that flagged everything would pass otherwise.
 
 
+def a_take_may_stop_inside_any_sequence():
+    starts = ["^", "^(", "^[", "^[1;", "^[?", "^]0;", "^P$q", "^_", *map(chr, range(0x80, 0xa0))]
+    compared = 0
+    for start, rest in itertools.product(starts, ["", " ", "\r\n", "\b", "\t"]):
+        if not splice(["$ "], ["one"], [start, rest]):
+            assert not (difference := difference_from(["one", start, rest])), (start, rest, difference)
+            compared += 1
+    assert compared >= 16, compared  # A read may end inside any ordinary sequence.
+
+
 def random_piece(rng):
     count = rng.choice(["", 0, 1, 2, 3, 4, COLUMNS - 1, COLUMNS, 99])
     row, column = rng.randint(1, ROWS), rng.choice([1, COLUMNS - 1, COLUMNS, rng.randint(1, COLUMNS)])
@@ -129,4 +139,5 @@ with tmux_server():
     takes_that_reach_one_picture_by_different_ways_go_on_as_they_should()
     a_saved_cursor_is_bridged_even_if_a_switch_of_screens_saved_the_same_one()
     every_sequence_is_followed_or_flagged()
+    a_take_may_stop_inside_any_sequence()
     what_is_not_flagged_is_shown_the_same()

@@ -64,8 +64,8 @@ def rows_of(captured):
 
 
 def capture(output, columns, rows):
-    # CAN ends any sequence that the take is in the middle of, and the title says that all is drawn.
-    open("output", "w", encoding="utf-8", newline="").write(output + "\x18\x1b]2;drawn\a")
+    # CAN and ST end any sequence that the take is in the middle of. The title says that all is drawn.
+    open("output", "w", encoding="utf-8", newline="").write(output + "\x18\x1b\\\x1b]2;drawn\a")
     tmux("new-session", "-d", "-s", "view", "-x", str(columns), "-y", str(rows),
          "stty raw -echo; cat output; exec sleep 60")
     while tmux("display", "-p", "-t", "view", "#{pane_title}") != "drawn\n":
