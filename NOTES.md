@@ -21,6 +21,7 @@
   - switching screens by the older modes, out of turn, or with a saved cursor, a character set or
     origin mode to bring back
   - changing half of a wide character
+  - a piece of output that ends inside a sequence which has a control character in it
   - controls that tmux lacks, such as a soft reset, new-line mode and the one-byte controls
 - **What is a "character"?** One Unicode code point. An accent that a take draws later than its
   letter is a moment of its own, so a cut may fall between the two, and the bridge allows for that.

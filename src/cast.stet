@@ -31,6 +31,9 @@ pub type Cast {
   pub readonly header: Header,
   pub readonly events: List<Event>,
   pub readonly length: Micros,
+  // When the file first left a control character inside an unfinished sequence. A terminal may have
+  // drawn something then that the events have later, or not at all.
+  pub readonly first_withheld: Micros? = none,
 }
   claim every i in 0..@events.size { @events[i].time <= @length }
   claim every j in 0..@events.size {
@@ -177,6 +180,11 @@ fn parse_header(line: [u8]) -> Header {
   }
 }
 
+// ESC doesn't count, since it starts every ordinary sequence.
+fn has_control(text: Str) -> Bool {
+  text.chars.any(c => Int(c) != 0x1b and Int(c) is 0x00..=0x1f | 0x80..=0x9f)
+}
+
 fn Cast.read_event(edit self, line: [u8], edit splitter: Splitter) {
   doc = json.parse(line) catch _ { fail Damage.bad_event }
   seconds = doc.root().item(0).as_float() else fail Damage.bad_event
@@ -189,6 +197,9 @@ fn Cast.read_event(edit self, line: [u8], edit splitter: Splitter) {
     "o" => {
       whole = splitter.push(text)
       if not whole.text.is_empty() { @add(:output(whole)) }
+      if @first_withheld is none and has_control(splitter.held.last_bytes(text.size)) {
+        @first_withheld = time
+      }
     }
     "r" => @add(:resize(Dimensions.read(text) else fail Damage.bad_size))
     "m" => @add(:marker(text))

@@ -15,6 +15,7 @@ pub table Dispute | description: Str {
   origin          | "sets the scrolling rows in origin mode"
   screens         | "switches screens in an unusual way"
   half_character  | "changes half of a wide character"
+  unfinished      | "leaves a sequence unfinished with a control character in it"
   rare            | "uses a control that some terminals lack"
 }
 

@@ -18,12 +18,12 @@ pub fn Report.add_warnings(edit self, plan: Plan) {
   theme = plan.sources[plan.clips[0].source].cast.header.theme
   for number, source in plan.sources {
     own_clips = plan.clips.filter(clip => clip.source == number)
-    last = own_clips.max_by(clip => clip.to.index) else continue
+    last = own_clips.max_by(clip => (clip.to.index, clip.to.time)) else continue
     if source.cast.header.theme != theme {
       @flag("UNSURE: {plan.names[number]} has a theme of its own, but is shown in the first take's")
     }
 
-    for found in unsupported.find(source.cast.header.size, source.cast.events[..last.to.index]) {
+    for found in unsupported.find_until(source.cast, last.to) {
       what = "{plan.names[number]} at {times.text(found.time)} {found.doubt.description()}"
       @flag("UNSURE: {what}, so check the joins after that by eye")
     }

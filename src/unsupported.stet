@@ -1,6 +1,6 @@
 // Finds drawing that the emulator doesn't follow. A bridge can't be trusted once a take has used
 // any, so the editor says so.
-import ./cast { Change, Dimensions, Event }
+import ./cast { Cast, Change, Dimensions, Event, Point }
 import ./disputes { Dispute }
 import ./screen { Screen }
 import ./sequences { Action, Csi }
@@ -30,8 +30,17 @@ pub fn Doubt.description(self) -> Text {
 
 pub data Use { doubt: Doubt, time: Micros }
 
-// Returns the first use of each feature or disputed corner.
-pub fn find(size: Dimensions, events: [Event]) -> List<Use> {
+// Returns the first use of each feature or disputed corner, up to this moment of the take.
+pub fn find_until(source: Cast, last: Point) -> List<Use> {
+  var uses_found = find(source.header.size, source.events[..last.index])
+  if source.first_withheld is some(time) and time <= last.time {
+    uses_found.push(Use { doubt: :dispute(:unfinished), time })
+  }
+
+  uses_found
+}
+
+fn find(size: Dimensions, events: [Event]) -> List<Use> {
   var screen = Screen.new(size), uses_found = List<Use>()
   for event in events {
     each_doubt(edit screen, event.change, doubt => {

@@ -3,6 +3,7 @@ import contextlib, json, os, re, shutil, subprocess, sys, time
 
 ENVIRONMENT = {"PATH": os.environ["PATH"], "HOME": os.getcwd(), "LANG": "C.UTF-8", "SHELL": "/bin/sh"}
 LINE_DRAWING = dict(zip("`abcdefghijklmnopqrstuvwxyz{|}~", "◆▒␉␌␍␊°±␤␋┘┐┌└┼⎺⎻─⎼⎽├┤┴┬│≤≥π≠£·"))
+END_SEQUENCE = "\x18\x1b\\"  # CAN and ST, for a take that is in the middle of one.
 
 if not shutil.which("tmux"):
     open(os.environ["SKIP_FILE"], "w").write("tmux isn't installed")
@@ -64,8 +65,8 @@ def rows_of(captured):
 
 
 def capture(output, columns, rows):
-    # CAN and ST end any sequence that the take is in the middle of. The title says that all is drawn.
-    open("output", "w", encoding="utf-8", newline="").write(output + "\x18\x1b\\\x1b]2;drawn\a")
+    # The title says that all is drawn.
+    open("output", "w", encoding="utf-8", newline="").write(output + END_SEQUENCE + "\x1b]2;drawn\a")
     tmux("new-session", "-d", "-s", "view", "-x", str(columns), "-y", str(rows),
          "stty raw -echo; cat output; exec sleep 60")
     while tmux("display", "-p", "-t", "view", "#{pane_title}") != "drawn\n":
@@ -81,7 +82,7 @@ def picture(output, columns, rows):
     # has a bar in the last column.
     bars = "".join(f"\x1b[{row + 1};{columns}H|" for row in range(rows))
     state, cells = capture(output, columns, rows)
-    return state, cells, capture(output + "\x18\x1b[m\x1b(B\x0f\x1b[4l\x1b[?6l" + bars, columns, rows)[1]
+    return state, cells, capture(output + END_SEQUENCE + "\x1b[m\x1b(B\x0f\x1b[4l\x1b[?6l" + bars, columns, rows)[1]
 
 
 def events_of(name):
