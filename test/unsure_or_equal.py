@@ -77,6 +77,19 @@ def every_sequence_is_followed_or_flagged():
     sequences += [f"^[{marker}{mode}{turn}" for marker in ["", "?"] for mode in modes for turn in "hl"]
     sequences += [f"^[{code}m" for code in range(110)]
 
+    # Parameters that are left out, extra, many or large.
+    for code, between in itertools.product(["4", "38", "48", "58"], ";:"):
+        for numbers in ["5", "9"], ["2", "1", "2", "3"], ["2", "", "1", "2", "3"], ["1", "2"]:
+            forms = [numbers, numbers + ["3"]] + [numbers[:at] + [""] + numbers[at + 1:] for at in range(len(numbers))]
+            sequences += [f"^[{between.join([code, *form])}m" for form in forms]
+    sequences += [f"^[{'1;' * count}31m" for count in range(20, 26)] + [f"^[{31:0{size}}m" for size in (9, 70)]
+    sequences += [f"^[{'0001;' * 12}{31:0{size}}m" for size in range(2, 6)]
+    sequences += [f"^[{number}{final}" for number in (2 ** 16, 2 ** 31 - 1, 2 ** 31) for final in "ACPX"]
+
+    # Strings that end in each way, and a repeat after each kind of thing that draws nothing.
+    sequences += [start + end + "a" for start in ("^]0;t", "^P$qm", "^_t") for end in ("^\\", "\a", "^[m", "\x18")]
+    sequences += [f"a{idle}^[2b" for idle in ("\a", "\x7f", "^Z", "^[m", "^[?u", "^]0;t\a", "^Pzz^\\")]
+
     # What follows would show a change in the pen, the character set, a mode, a tab stop or a margin.
     before, after = "one\r\n^[1mtwo 2222\r\nthree\r\nfour^[2;4H", "\x18lq\tk\r\nlong enough to wrap\n\n\n^8x"
     compared = 0
