@@ -22,6 +22,9 @@
     origin mode to bring back
   - changing half of a wide character
   - a piece of output that ends inside a sequence which has a control character in it
+  - a device string that's broken off, or a sequence with 24 parameters, 64 bytes of them, or one of
+    ten digits
+  - a repeat that doesn't directly follow its character
   - controls that tmux lacks, such as a soft reset, new-line mode and the one-byte controls
 - **What is a "character"?** One Unicode code point. An accent that a take draws later than its
   letter is a moment of its own, so a cut may fall between the two, and the bridge allows for that.

@@ -16,12 +16,24 @@ pub table Dispute | description: Str {
   screens         | "switches screens in an unusual way"
   half_character  | "changes half of a wide character"
   unfinished      | "leaves a sequence unfinished with a control character in it"
+  broken_string   | "breaks off a device string"
+  oversized       | "sends a very long sequence"
   rare            | "uses a control that some terminals lack"
 }
 
 // The codes from 0x80 to 0x9f, which some terminals ignore in UTF-8.
 pub fn has_short_control(output: Whole) -> Bool {
   output.text.bytes.has(0xc2) and output.text.chars.any(c => Int(c) is 0x80..=0x9f)
+}
+
+const string_ends = ascii_set("\u{18}\u{1a}\u{1b}")
+
+// In tmux, only ESC \ ends a string that starts with ESC P.
+pub fn has_broken_string(output: Whole) -> Bool {
+  output.text.split_text("\u{1b}P").list()[1..].any(rest => {
+    end = rest.find_in(string_ends) else return true
+    not rest[end..].starts_with("\u{1b}\\")
+  })
 }
 
 // `screen` is as it was before the action.
@@ -32,11 +44,19 @@ pub fn of_action(screen: Screen, action: Action) -> Dispute? {
     :escape("c") if screen.covered is not none => :screens
     :control(0x08 | 0x0a..=0x0c) | :escape("D" | "M" | "H") if is_pending(screen) => :pending_wrap
     :control(0x08) if screen.cursor.column == 0 and screen.cursor.row > 0 => :left_edge
+    :csi(csi) if is_oversized(csi) => :oversized
     :csi(csi) if csi.marker == "?" and csi.command is "h" | "l" =>
       csi.numbers().filter_map(number => of_mode(screen, number, csi.command == "h")).first()
     :csi(csi) => of_csi(screen, csi)
     else => none
   }
+}
+
+// tmux ignores a sequence that doesn't fit in its buffers.
+fn is_oversized(csi: Csi) -> Bool {
+  csi.parameters.size >= 64
+    or csi.parameters.split(';').count() >= 24
+    or csi.parameters.split(';').any(number => number.size >= 10 and not number.has(':'))
 }
 
 fn is_past_edge(screen: Screen) -> Bool { screen.cursor.column == screen.size.columns }
@@ -112,6 +132,7 @@ fn of_csi(screen: Screen, csi: Csi) -> Dispute? {
     // off.
     "S" | "T" if is_past_edge(screen) and not screen.settings.is_on(:wrap) => :pending_wrap
     "b" if csi.count() > room => :right_edge
+    "b" if screen.repeatable is none => :rare
     "b" if screen.repeatable is some(last) and Int(last) > 0x7f => :rare
     "b" => of_overprint(screen, row, column, csi.count())
     // tmux blanks only as many cells as it moves.

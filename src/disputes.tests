@@ -46,6 +46,8 @@ test dispute_in {
   "^[I"                                       => "rare"
   "^[20h"                                     => "rare"
   "漢^[b"                                     => "rare"
+  "a^[m^[b"                                   => "rare"
+  "^[9999999999C"                             => "oversized"
   "^[2;0r"                                    => "rare"
 
   // What shells and full-screen programs do all the time.
@@ -53,6 +55,7 @@ test dispute_in {
   "abcdef^[3g"                                => ""
   "abcde\u{8}\n^[D"                           => ""
   "^[?7labcdefg\u{8}"                         => ""
+  "^[0;1;38:2::255:255:255;48;2;255;255;255m" => ""
   "^[44mabcdefg"                              => ""
   "abc\r^[3@^[P^[2X^[L^[M"                    => ""
   "漢\rx"                                     => ""
@@ -62,4 +65,9 @@ test dispute_in {
 
 test "the one-byte controls are found, and not other characters that start like them" {
   expect has_short_control(whole("é\u{9b}m")) and not has_short_control(whole("£^[m"))
+}
+
+test "a device string has to end with its terminator" {
+  expect has_broken_string(whole(each("^Pzz^[m", "^Pzz\u{18}", "^P^Pzz^\\")))
+  expect not has_broken_string(whole("P^Pzz^\\^P$qm^\\^[m"))
 }

@@ -32,16 +32,16 @@ pub fn Pen.apply(edit self, parameters: Str) -> Bool {
     at += 1
     is_known = if code is 38 | 48 | 58 {
       if tail is some(joined) {
-        @set_color(code, joined.split(':').map(parameter_value))
+        @set_color(code, joined.split(':').list())
       } else {
         // The older form, 38;5;N or 38;2;R;G;B, takes up the parameters that follow.
         wanted = if parts.get(at).map(parameter_value) == 2 { 4 } else { 2 }
-        numbers = parts[at..].first_items(wanted).map(parameter_value)
+        numbers = parts[at..].first_items(wanted)
         at += numbers.size
         @set_color(code, numbers)
       }
     } else if code == 4 and tail is some(style) {
-      @set_underline(parameter_value(style))
+      not style.has(':') and @set_underline(parameter_value(style))
     } else {
       tail is none and @apply_simple(code)
     }
@@ -58,7 +58,7 @@ fn Pen.set_underline(edit self, style: Parameter) -> Bool {
 }
 
 // A terminal ignores a color that's incomplete or out of range.
-fn Pen.set_color(edit self, code: Parameter, numbers: [Parameter]) -> Bool {
+fn Pen.set_color(edit self, code: Parameter, numbers: [Str]) -> Bool {
   color = extended_color(numbers) else return false
   match code {
     38 => @foreground = color
@@ -69,14 +69,17 @@ fn Pen.set_color(edit self, code: Parameter, numbers: [Parameter]) -> Bool {
   true
 }
 
-fn extended_color(numbers: [Parameter]) -> Color? {
+fn extended_color(numbers: [Str]) -> Color? {
   match numbers {
-    [5, index] => Color.indexed(try u8.of(index))
-    [2, red, green, blue] | [2, _, red, green, blue] =>
-      Color.rgb(try u8.of(red), try u8.of(green), try u8.of(blue))
+    [kind, index] if parameter_value(kind) == 5 => Color.indexed(try color_number(index))
+    [kind, red, green, blue] | [kind, _, red, green, blue] if parameter_value(kind) == 2 =>
+      Color.rgb(try color_number(red), try color_number(green), try color_number(blue))
     else => none
   }
 }
+
+// Only some terminals take a number that's left out for 0.
+fn color_number(text: Str) -> u8? { u8.of(try text.to_int()) }
 
 fn Pen.apply_simple(edit self, code: Parameter) -> Bool {
   match code {

@@ -57,6 +57,7 @@ fn each_doubt(edit screen: Screen, change: Change, note: fn(Doubt)) {
   match change {
     :output(whole) => {
       if disputes.has_short_control(whole) { note(:dispute(:rare)) }
+      if disputes.has_broken_string(whole) { note(:dispute(:broken_string)) }
       whole.each_action(action => {
         if disputes.of_action(screen, action) is some(dispute) { note(:dispute(dispute)) }
         if not screen.perform(action) { note(:feature(of_action(action))) }

@@ -50,6 +50,8 @@ test "whatever the emulator ignores is flagged, unless it's known to be harmless
     "^[1:2m",
     "^[4:9m",
     "^[38;5;256m",
+    "^[38;5;m",
+    "^[4:1:2m",
     "^]50;font\u{7}",
     "^]P1ff0000\u{7}",
     "^]8;x\u{7}",
