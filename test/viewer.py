@@ -2,7 +2,7 @@
 import contextlib, json, os, re, shutil, subprocess, sys, time
 
 ENVIRONMENT = {"PATH": os.environ["PATH"], "HOME": os.getcwd(), "LANG": "C.UTF-8", "SHELL": "/bin/sh"}
-LINE_DRAWING = dict(zip("`abcdefghijklmnopqrstuvwxyz{|}~", "◆▒␉␌␍␊°±␤␋┘┐┌└┼⎺⎻─⎼⎽├┤┴┬│≤≥π≠£·"))
+LINE_DRAWING = dict(zip("+,-.0`abcdefghijklmnopqrstuvwxyz{|}~", "→←↑↓▮◆▒␉␌␍␊°±␤␋┘┐┌└┼⎺⎻─⎼⎽├┤┴┬│≤≥π≠£·"))
 END_SEQUENCE = "\x18\x1b\\"  # CAN and ST, for a take that is in the middle of one.
 
 if not shutil.which("tmux"):
