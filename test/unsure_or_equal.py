@@ -1,7 +1,7 @@
 #!/usr/bin/env python3
 """Whatever a take sends, the editor has to say UNSURE, or else tmux has to show the same for the film as
 for the take. against_tmux.py checks that ordinary output isn't flagged."""
-import itertools, json, os, random, re
+import ctypes, itertools, json, locale, os, random, re
 from viewer import events_of, first_difference, picture, run, tmux_server
 
 PROGRAM = os.environ["PROGRAM"]
@@ -100,6 +100,30 @@ def every_sequence_is_followed_or_flagged():
     assert compared > 200, compared  # An editor that flagged everything would pass otherwise.
 
 
+def every_character_is_drawn_the_same_or_flagged():
+    # tmux takes its widths from the C library. These are the ends of each run that has one width there.
+    locale.setlocale(locale.LC_CTYPE, "C.UTF-8")
+    codes = itertools.chain(range(0xa0, 0xd800), range(0xe000, 0x110000))
+    runs = [list(same) for _, same in itertools.groupby(codes, ctypes.CDLL(None).wcwidth)]
+    texts = [chr(code) for same in runs for code in {same[0], same[-1]}]
+    texts += ["☰", "⚊", "㉈", "𝌀", "❤\ufe0f", "👍🏽", "🇫🇷", "👨\u200d💻", "क्\u200dष", "1\ufe0f\u20e3"]
+    texts += [f"^(0{chr(code)}^(B" for code in range(0x20, 0x7f) if chr(code) != "^"]
+
+    # Each has a take of its own, since a take is flagged only for the first.
+    for number, text in enumerate(texts):
+        write_take(f"{number}.cast", [text])
+    open("list", "w").write("take " + "\nsplice at end into ".join(f"{n}.cast" for n in range(len(texts))))
+    flagged = set(re.findall(r"^UNSURE: (\d+)", run(PROGRAM, "edit", "list", "-o", "film.cast"), re.M))
+    trusted = [text for number, text in enumerate(texts) if str(number) not in flagged]
+    assert len(trusted) > 1500 and {"❤\ufe0f", "👍🏽", "🇫🇷", "^(0q^(B"} <= set(trusted), len(trusted)
+
+    # A bridge reaches the bar by printing spaces, so a wrong width would move it.
+    for at in range(0, len(trusted), ROWS):
+        rows = "\r\n".join(f"a{text}^[7G|" for text in trusted[at:at + ROWS])
+        assert not splice(["$ "], [rows], [])
+        assert not (difference := difference_from([rows])), (ascii(rows), difference)
+
+
 def a_take_may_stop_inside_any_sequence():
     starts = ["^", "^(", "^[", "^[1;", "^[?", "^]0;", "^P$q", "^_", *map(chr, range(0x80, 0xa0))]
     compared = 0
@@ -153,5 +177,6 @@ with tmux_server():
     takes_that_reach_one_picture_by_different_ways_go_on_as_they_should()
     a_saved_cursor_is_bridged_even_if_a_switch_of_screens_saved_the_same_one()
     every_sequence_is_followed_or_flagged()
+    every_character_is_drawn_the_same_or_flagged()
     a_take_may_stop_inside_any_sequence()
     what_is_not_flagged_is_shown_the_same()
