@@ -6,7 +6,8 @@
 - **Which terminal's screen is meant?** Terminals disagree in a few corners. The editor follows
   xterm, except that erasing spares the last column while a wrap is pending, a saved cursor forgets
   that wrap, and the alternate screen always starts blank. A player that differs in those three, or
-  over the width of an emoji, may differ after a join too, with no warning. Scrollback and the
+  over the width of an emoji such as ❤️, 👍🏽 or a flag, may differ after a join too, with no warning.
+  Flagging those would flag many prompts, and `grep --color` on a full line. Scrollback and the
   window's title aren't part of the screen, and aren't bridged.
 - **Should a corner that only some terminals get wrong be flagged?** It is. Where tmux is known to
   differ from the editor, a take gets an `UNSURE` line, even if the site's player would be right:
@@ -21,6 +22,8 @@
   - switching screens by the older modes, out of turn, or with a saved cursor, a character set or
     origin mode to bring back
   - changing half of a wide character
+  - a joined emoji, a character that's newer than Unicode 14, or one such as ☰ whose width has changed
+  - `+ , - . 0 _` in the line-drawing set
   - a piece of output that ends inside a sequence which has a control character in it
   - a device string that's broken off, or a sequence with 24 parameters, 64 bytes of them, or one of
     ten digits

@@ -5,6 +5,7 @@ import unicode
 import ./rows { Row }
 import ./screen { Cursor, Screen }
 import ./sequences { Action, Csi, Whole }
+import ./widths
 
 pub table Dispute | description: Str {
   pending_wrap    | "moves or edits while a wrap is pending"
@@ -15,6 +16,8 @@ pub table Dispute | description: Str {
   origin          | "sets the scrolling rows in origin mode"
   screens         | "switches screens in an unusual way"
   half_character  | "changes half of a wide character"
+  width           | "prints a joined, new or rare character"
+  symbol          | "prints an arrow or a block from the line-drawing set"
   unfinished      | "leaves a sequence unfinished with a control character in it"
   broken_string   | "breaks off a device string"
   oversized       | "sends a very long sequence"
@@ -39,6 +42,9 @@ pub fn has_broken_string(output: Whole) -> Bool {
 // `screen` is as it was before the action.
 pub fn of_action(screen: Screen, action: Action) -> Dispute? {
   match action {
+    :print(glyph) if widths.is_disputed(glyph) => :width
+    // In the set that draws lines, tmux has arrows and a block for these, and a VT100 has a blank.
+    :print('+' | ',' | '-' | '.' | '0' | '_') if screen.cursor.charsets.draws() => :symbol
     :print(glyph) => of_print(screen, glyph)
     :escape("8") | :csi(Csi { marker: "", command: "u", .. }) if screen.has_switched => :screens
     :escape("c") if screen.covered is not none => :screens

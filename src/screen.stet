@@ -98,9 +98,12 @@ fn fit(edit rows: List<Row>, edit cursor: Cursor, size: Dimensions) {
 // What the characters from ` to ~ stand for in the set that draws lines.
 const line_drawing: List<Char> = "◆▒␉␌␍␊°±␤␋┘┐┌└┼⎺⎻─⎼⎽├┤┴┬│≤≥π≠£·".char_list()
 
+pub fn Charsets.draws(self) -> Bool {
+  if @uses_second { @second_draws } else { @first_draws }
+}
+
 fn Charsets.translate(self, c: Char) -> Char {
-  draws = if @uses_second { @second_draws } else { @first_draws }
-  if draws and c is '`'..='~' { line_drawing[Int(c) - 0x60] } else { c }
+  if @draws() and c is '`'..='~' { line_drawing[Int(c) - 0x60] } else { c }
 }
 
 fn Screen.print(edit self, c: Char) {
