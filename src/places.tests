@@ -68,7 +68,23 @@ test "text is found where a viewer sees it come and go" (seed: u64) {
   expect index_of(edit source, :gone(needle)) == goes
 }
 
-fn index_of(edit source: Player, take anchor: Anchor) -> Int? {
-  point = locate(edit source, Point {}, Place { anchor }) catch _ { return none }
+test "an old prompt isn't the next one, when a full-screen program uncovers it" {
+  var source = Player.new(take_of(["$ git commit\r\n", "^[?1049h~", "^[?1049l", "done\r\n$ "]))
+  expect index_of(edit source, drawn("$ ", 1), here_seconds: 2) == 4
+}
+
+test "text that's drawn again in two pieces counts once" {
+  var source = Player.new(take_of(["hello", "\rhel", "lo"]))
+  expect index_of(edit source, drawn("hello", 2)) == 3
+  expect index_of(edit source, drawn("hello", 3)) is none
+}
+
+fn drawn(text: Str, count: Count) -> Anchor {
+  :drawn(Needle.of(text) else panic("it can be looked for"), count)
+}
+
+fn index_of(edit source: Player, take anchor: Anchor, here_seconds: Int = 0) -> Int? {
+  here = source.cast.point_at(here_seconds * times.second)
+  point = locate(edit source, here, Place { anchor }) catch _ { return none }
   point.index
 }
