@@ -79,6 +79,25 @@ test "text that's drawn again in two pieces counts once" {
   expect index_of(edit source, drawn("hello", 3)) is none
 }
 
+test "from any moment, text is counted once each time that it's printed" (seed: u64) {
+  var rng = random.new(seed), pieces = List<Text>(), printed = List<Int>()
+  moves = ["\r", "\r^[K", "\r\n", "\r^M", "\r^[?1049h", "^[?1049l\r"]
+  for _ in 0..12 {
+    pieces.push(moves[rng.below(moves.size)])
+    if rng.below(3) == 0 { continue }
+    split = rng.below(4)
+    pieces.extend(["word"[..split], "word"[split..]].map(piece => copy piece))
+    printed.push(pieces.size)
+  }
+
+  var source = Player.new(take_of(pieces.map(piece => piece[..]), "6x3"))
+  here_seconds = rng.below(pieces.size)
+  later = printed.filter(index => index > here_seconds)
+  for count in 1..=later.size + 1 {
+    expect index_of(edit source, drawn("word", count), here_seconds) == later.get(count - 1)
+  }
+}
+
 fn drawn(text: Str, count: Count) -> Anchor {
   :drawn(Needle.of(text) else panic("it can be looked for"), count)
 }
