@@ -46,9 +46,11 @@
 - At a time, whatever happened at exactly that time has happened. `start` is before all of it.
 - A sequence that a take prints in several pieces takes effect at the time of the last piece, along
   with any control character inside it.
-- Text that's already showing is found only when it's drawn again, even in the same place. Text that
-  is drawn and removed within one piece of output was never visible, and isn't found. Several copies
-  that are drawn in one piece count as one.
+- Text that's already showing is found only when it's drawn again, even in the same place, where
+  its last character is what counts. Leaving a full-screen program doesn't draw what it covered, so
+  name that moment by `gone` and some of the program's text.
+- Text that is drawn and removed within one piece of output was never visible, and isn't found.
+  Several copies that are drawn in one piece count as one.
 - A place that's earlier than the edits have reached, or outside the take, is an error.
 - A mistake in a list's syntax is reported first, then a take that can't be read, and then a place.
 - A wide character counts as two cells of a jump. A cell that two joins at the same instant both

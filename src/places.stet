@@ -143,6 +143,7 @@ fn before_drawn(edit source: Player, here: Point, needle: Needle, count: Count) 
   source.seek(here.index)
   var screen = copy source.screen, found = 0
   was_showing = needle.is_newly_on(edit screen)
+  was_covered = needle.mark_covered(edit screen)
   for index in here.index..source.cast.events.size {
     player.apply(edit screen, source.cast.events[index].change)
     if needle.is_newly_on(edit screen) { found += 1 }
@@ -154,6 +155,8 @@ fn before_drawn(edit source: Player, here: Point, needle: Needle, count: Count) 
     "is drawn only {found.with_noun("time", "times")} after {since}"
   } else if was_showing {
     "is already on the screen at {since}, and isn't drawn again; `here` names that moment"
+  } else if was_covered {
+    "is behind a full-screen program at {since}, and isn't drawn again"
   } else {
     "isn't on the screen after {since}"
   }

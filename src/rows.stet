@@ -1,13 +1,17 @@
 // One row of a screen.
 import ./pen { Color, Pen }
 
+// What a search for text knows of a cell. It's `redrawn` if it was seen, and has since been printed
+// over with the same character.
+pub type Sighting = unseen | seen | redrawn
+
 pub data Cell {
   glyph: Char = ' ',
   marks: Text = "",  // accents and joiners, which take no room of their own
   width: u8 = 1,     // A wide character has 2, and the cell that it spills into has 0.
   pen: Pen = Pen {},
-  link: Text = "",        // the parameters and address of a hyperlink
-  is_seen: Bool = false,  // set only by a search for text, on its own copy of the screen
+  link: Text = "",               // the parameters and address of a hyperlink
+  sighting: Sighting = :unseen,  // changes only in a search, on its own copy of the screen
 }
 
 const blank = Cell {}
@@ -50,6 +54,10 @@ pub fn Row.put(edit self, column: Size, take cell: Cell) {
   @part_at(end)
   @cells.grow_to(end, blank)
   if cell.width == 2 { @cells[column + 1] = Cell { width: 0 } }
+  if @cells[column].sighting is not :unseen and @cells[column].glyph == cell.glyph {
+    cell.sighting = :redrawn
+  }
+
   @cells[column] = cell
   @trim()
 }
@@ -59,7 +67,7 @@ pub fn Row.add_mark(edit self, column: Size, mark: Char) {
   @cells[@start_of(column)].marks.push_char(mark)
 }
 
-pub fn Row.mark_seen(edit self, column: Size) { @cells[column].is_seen = true }
+pub fn Row.mark_seen(edit self, column: Size) { @cells[column].sighting = :seen }
 
 pub fn Row.erase(edit self, from: Size, to: Size, background: Color) {
   if from >= to { return }

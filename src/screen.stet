@@ -70,6 +70,11 @@ pub fn Screen.text(self) -> Text {
 
 pub fn Screen.mark_seen(edit self, row: Size, column: Size) { @rows[row].mark_seen(column) }
 
+pub fn Screen.mark_covered_seen(edit self, row: Size, column: Size) {
+  edit main = @covered else panic("the main screen is covered")
+  main.rows[row].mark_seen(column)
+}
+
 // Crops or pads the screen as xterm does, without wrapping its lines again.
 pub fn Screen.resize(edit self, size: Dimensions) {
   if size == @size { return }

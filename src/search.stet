@@ -1,7 +1,11 @@
 // Looks for text as a viewer would: on the screen, whatever sequences drew it there.
 import unicode
-import ./rows { Cell }
+import ./cast { Extent }
+import ./rows { Cell, Row }
 import ./screen { Screen }
+
+// A row and a column.
+type Spot = (Size, Size)
 
 // Text to look for, laid out in cells.
 pub type Needle {
@@ -37,14 +41,13 @@ fn shows(cell: Cell, wanted: Cell) -> Bool {
 
 // Returns the row and column of each character but the spaces, if the needle's first such character
 // is here. The rows are read as one long line, so that text which has wrapped is found.
-fn Needle.spots_at(self, screen: Screen, row: Size, column: Size) -> List<(Size, Size)>? {
-  columns = screen.size.columns
-  var position = row * columns + column - @first, spots = List<(Size, Size)>()
+fn Needle.spots_at(self, lines: [Row], columns: Extent, row: Size, column: Size) -> List<Spot>? {
+  var position = row * columns + column - @first, spots = List<Spot>()
   for wanted in @cells {
     // A wide character that doesn't fit in a row goes to the next.
     if wanted.width == 2 and position % columns == columns - 1 { position += 1 }
-    if 0 <= position < screen.size.rows * columns {
-      if not shows(screen.rows[position / columns].cell(position % columns), wanted) { return none }
+    if 0 <= position < lines.size * columns {
+      if not shows(lines[position / columns].cell(position % columns), wanted) { return none }
       if wanted.glyph != ' ' { spots.push((position / columns, position % columns)) }
     } else if wanted.glyph != ' ' {
       return none
@@ -56,14 +59,14 @@ fn Needle.spots_at(self, screen: Screen, row: Size, column: Size) -> List<(Size,
   spots
 }
 
-// Returns the spots of every place where the screen shows the needle.
-fn Needle.spots(self, screen: Screen) -> List<(Size, Size)> {
+// Returns the spots of each copy of the needle in these rows.
+fn Needle.copies(self, lines: [Row], columns: Extent) -> List<List<Spot>> {
   glyph = @cells[@first].glyph
-  var found = List<(Size, Size)>()
-  for number, row in screen.rows {
+  var found = List<List<Spot>>()
+  for number, row in lines {
     for column, cell in row.cells {
-      if cell.glyph == glyph and @spots_at(screen, number, column) is some(spots) {
-        found.extend(spots)
+      if cell.glyph == glyph and @spots_at(lines, columns, number, column) is some(spots) {
+        found.push(spots)
       }
     }
   }
@@ -71,12 +74,36 @@ fn Needle.spots(self, screen: Screen) -> List<(Size, Size)> {
   found
 }
 
-pub fn Needle.is_on(self, screen: Screen) -> Bool { not @spots(screen).is_empty() }
+pub fn Needle.is_on(self, screen: Screen) -> Bool {
+  not @copies(screen.rows, screen.size.columns).is_empty()
+}
 
 // Returns whether the needle has been drawn since this was last called. It leaves a mark on the
 // cells that show it, which scrolls with them, so an old prompt is never taken for a new one.
 pub fn Needle.is_newly_on(self, edit screen: Screen) -> Bool {
-  fresh = @spots(screen).filter(((row, column)) => not screen.rows[row].cell(column).is_seen)
-  for (row, column) in fresh { screen.mark_seen(row, column) }
-  not fresh.is_empty()
+  copies = @copies(screen.rows, screen.size.columns)
+  has_new = copies.any(spots => is_new(screen, spots))
+  for spots in copies {
+    for (row, column) in spots { screen.mark_seen(row, column) }
+  }
+
+  has_new
+}
+
+// A copy that's printed over itself may arrive in several pieces, so only its end counts.
+fn is_new(screen: Screen, spots: [Spot]) -> Bool {
+  sightings = spots.map(((row, column)) => screen.rows[row].cell(column).sighting)
+  sightings.has(:unseen) or sightings.last() == :redrawn
+}
+
+// Marks the copies behind a full-screen program, since uncovering them doesn't draw them. Returns
+// whether there are any.
+pub fn Needle.mark_covered(self, edit screen: Screen) -> Bool {
+  main = screen.covered else return false
+  copies = @copies(main.rows, screen.size.columns)
+  for spots in copies {
+    for (row, column) in spots { screen.mark_covered_seen(row, column) }
+  }
+
+  not copies.is_empty()
 }
