@@ -14,6 +14,7 @@ test is_found {
   "efgh", "abcdefgh"       => true
   "ab", "a\r\nb"           => false
   "e漢x", "abcde漢x"       => true
+  "e漢", "abcdeX漢"        => false
   " x", "漢x"              => false
   "❤", "❤\u{fe0f}"         => true
   "e\u{301}", "e"          => false
