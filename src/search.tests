@@ -46,3 +46,9 @@ test "a new prompt is told from old ones, as they scroll away or are cleared" {
     expect needle("$ ").is_newly_on(edit screen) == is_new
   }
 }
+
+test "wherever a line wraps, just the text that's in it is found" {
+  line = "{"a".repeat(each(0..6))}{each("b", "漢")}{each("", "x", "字")}{each("c", "語")}"
+  text = each("bc", "b語", "漢c", "漢語", "bx語", "b字")
+  expect is_found(text, line) == line.contains(text)
+}
