@@ -39,20 +39,25 @@ fn shows(cell: Cell, wanted: Cell) -> Bool {
   cell.glyph == wanted.glyph and cell.width > 0 and cell.marks.starts_with(wanted.marks)
 }
 
+// A position counts cells in reading order. Beyond the screen's ends there are only spaces.
+fn shows_at(lines: [Row], columns: Extent, position: Int, wanted: Cell) -> Bool {
+  if not (0 <= position < lines.size * columns) { return wanted.glyph == ' ' }
+  shows(lines[position / columns].cell(position % columns), wanted)
+}
+
 // Returns the row and column of each character but the spaces, if the needle's first such character
 // is here. The rows are read as one long line, so that text which has wrapped is found.
 fn Needle.spots_at(self, lines: [Row], columns: Extent, row: Size, column: Size) -> List<Spot>? {
   var position = row * columns + column - @first, spots = List<Spot>()
   for wanted in @cells {
-    // A wide character that doesn't fit in a row goes to the next.
-    if wanted.width == 2 and position % columns == columns - 1 { position += 1 }
-    if 0 <= position < lines.size * columns {
-      if not shows(lines[position / columns].cell(position % columns), wanted) { return none }
-      if wanted.glyph != ' ' { spots.push((position / columns, position % columns)) }
-    } else if wanted.glyph != ' ' {
-      return none
+    // A wide character that doesn't fit in a row goes to the next, and leaves a blank.
+    if wanted.width == 2 and position % columns == columns - 1 {
+      if not shows_at(lines, columns, position, Cell {}) { return none }
+      position += 1
     }
 
+    if not shows_at(lines, columns, position, wanted) { return none }
+    if wanted.glyph != ' ' { spots.push((position / columns, position % columns)) }
     position += Int(wanted.width)
   }
 
