@@ -38,7 +38,7 @@ pub fn load_plan(list: cli.File) -> Plan {
 }
 
 fn is_take(path: Path, list: cli.File, name: Str) -> Bool {
-  claim if succeeds { io.is_same_file(path, _) returned result }
+  claim if succeeds { io.is_same_file(path, take_path(list, name)) returned result }
 
   io.is_same_file(path, take_path(list, name))
 }

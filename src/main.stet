@@ -119,6 +119,13 @@ fn apply_edits(list: cli.File, options: Edit) -> u8 {
     }
   }
 
+  // It exits with 3 only if it's strict and its report has flags, and otherwise with 0.
+  claim if succeeds {
+    any print_report(printed) returned _ {
+      result == if options.strict and printed.flags > 0 { 3 } else { 0 }
+    }
+  }
+
   // Every join's line is printed.
   claim if succeeds {
     any film.assemble(_, _) returned assembled {
