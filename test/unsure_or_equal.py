@@ -45,7 +45,7 @@ def difference_from(pieces):
 def what_tmux_shows_differently_is_flagged():
     full = "0123456789"
     for skipped in ["abc^[?3l", full + "\b", full + "\n", full + "^[D", full + "a\r\b", "a^[L", "ab^[?1049l",
-                    "👨\u200d💻^[m", "☰^[m", "^(0+^(B"]:
+                    "👨\u200d💻^[m", "☰^[m", "^(0+^(B", "^[?6h^7^c^8^[2;5r^[1d"]:
         assert splice(["$ "], [skipped], ["x"]), skipped
         assert difference_from([skipped, "x"]), f"tmux now agrees on {skipped!r}"
 
