@@ -68,6 +68,19 @@ def takes_that_reach_one_picture_by_different_ways_go_on_as_they_should():
     assert compared == 15 * 12, compared  # Six ways may restore the cursor, and six may leave.
 
 
+def a_reset_forgets_whatever_was_set_or_saved():
+    states = ["^[?6h", "^[?7l", "^[4h", "^[?25l", "^[1;44m", "^(0", "^)0\x0e", "^[3;3H", "^[2;3r", "^[3g"]
+    saves = ["", "^7", "^7^[?6l^[?1049h^[?1049l"]
+    after = "^[2;5r^[1dlq\tk wraps\rx"
+    compared = 0
+    for state, save, restore in itertools.product(states, saves, ["", "^8"]):
+        skipped = state + save + "^c" + restore
+        if not splice(["$ "], [skipped], [after]):
+            assert not (difference := difference_from([skipped, after])), (skipped, difference)
+            compared += 1
+    assert compared > 40, compared
+
+
 def every_sequence_is_followed_or_flagged():
     finals = [chr(code) for code in range(0x40, 0x7f)]
     sequences = [chr(code) for code in range(0x20) if code != 0x1b] + [chr(code) for code in range(0x7f, 0xa0)]
@@ -173,6 +186,7 @@ def what_is_not_flagged_is_shown_the_same():
 
 
 with tmux_server():
+    a_reset_forgets_whatever_was_set_or_saved()
     what_tmux_shows_differently_is_flagged()
     takes_that_reach_one_picture_by_different_ways_go_on_as_they_should()
     a_saved_cursor_is_bridged_even_if_a_switch_of_screens_saved_the_same_one()
