@@ -18,7 +18,7 @@
     wrapping off
   - a wrap that scrolls while there's a background color
   - inserting or deleting lines away from the left edge, or outside the scrolling rows
-  - setting the scrolling rows in origin mode
+  - setting the scrolling rows in origin mode, or a full reset while the saved cursor has that mode
   - switching screens by the older modes, out of turn, or with a saved cursor, a character set or
     origin mode to bring back
   - changing half of a wide character

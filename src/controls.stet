@@ -51,7 +51,7 @@ fn Screen.perform_escape(edit self, name: Str) -> Bool {
     }
     "H" => @tab_stops[@column()] = true
     "M" => @reverse_line_feed()
-    "c" => self = Screen.new(@size)
+    "c" => self = Screen { ..Screen.new(@size), has_switched: @has_switched }
     "7" => @save_cursor()
     "8" => @restore_cursor()
     "=" | ">" => @settings.set(:keypad, name == "=")

@@ -13,7 +13,7 @@ pub table Dispute | description: Str {
   right_edge      | "repeats, inserts or prints across the right edge"
   colored_scroll  | "scrolls by wrapping while it has a background color"
   line_edit       | "inserts or deletes lines away from the left edge or the scrolling rows"
-  origin          | "sets the scrolling rows in origin mode"
+  origin          | "sets the scrolling rows in origin mode, or resets with that mode saved"
   screens         | "switches screens in an unusual way"
   half_character  | "changes half of a wide character"
   width           | "prints a joined, new or rare character"
@@ -48,6 +48,7 @@ pub fn of_action(screen: Screen, action: Action) -> Dispute? {
     :print(glyph) => of_print(screen, glyph)
     :escape("8") | :csi(Csi { marker: "", command: "u", .. }) if screen.has_switched => :screens
     :escape("c") if screen.covered is not none => :screens
+    :escape("c") if screen.saved.is_relative => :origin
     :control(0x08 | 0x0a..=0x0c) | :escape("D" | "M" | "H") if is_pending(screen) => :pending_wrap
     :control(0x08) if screen.cursor.column == 0 and screen.cursor.row > 0 => :left_edge
     :csi(csi) if is_oversized(csi) => :oversized
