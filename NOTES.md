@@ -7,8 +7,8 @@
   xterm, except that erasing spares the last column while a wrap is pending, a saved cursor forgets
   that wrap, and the alternate screen always starts blank. A player that differs in those three, or
   over the width of an emoji such as ❤️, 👍🏽 or a flag, may differ after a join too, with no warning.
-  Flagging those would flag many prompts, and `grep --color` on a full line. Scrollback and the
-  window's title aren't part of the screen, and aren't bridged.
+  Flagging those would flag many prompts, and `grep --color` on a full line. Scrollback, the delay of a
+  synchronized update and the window's title aren't part of the screen, and aren't bridged.
 - **Should a corner that only some terminals get wrong be flagged?** It is. Where tmux is known to
   differ from the editor, a take gets an `UNSURE` line, even if the site's player would be right:
   - while a wrap is pending: a backspace, a bare line feed, a move to the left or to a row, an edit
@@ -32,6 +32,13 @@
 - **What is a "character"?** One Unicode code point. An accent that a take draws later than its
   letter is a moment of its own, so a cut may fall between the two, and the bridge allows for that.
 - **When does a picture jump "noticeably"?** When it changes by more than three keystrokes would.
+  Joins are added up only if they're at exactly the same instant, and a cursor that appears, vanishes
+  or changes shape counts for nothing. The alternative is to add up all within a frame, and count that.
+- **Should an edit whose report can't be printed still save?** It does, and then exits with 101, or
+  141 for a closed pipe, so the flags go unseen. Printing first would keep the old recording, but then
+  `takes edit … | head` could save nothing.
+- **Should a take's size be limited?** Any up to 65535x65535 is accepted, so a tiny file that colors
+  such a screen can use up the memory. A limit would matter only for takes from strangers.
 
 ## Rules that must always hold
 1. After a join, every kept moment shows exactly the screen that it showed in its source take.
@@ -39,7 +46,7 @@
 3. The finished length equals the kept spans plus the added holds.
 4. Every join where the picture jumps is flagged.
 5. Recording never overwrites a file, and an edit never overwrites its own list or takes. An edit
-   that fails leaves the last finished recording as it was.
+   that fails before its report leaves the last finished recording as it was.
 6. A take has everything that the program printed, in order, up to when the recorder was stopped.
 
 ## Other rules that a user would notice
@@ -57,8 +64,6 @@
   change counts twice, and kept output between them doesn't count.
 - `UNSURE` is about all of a take up to the last moment that's kept of it, even what's cut, and even
   if no join follows. `tput init` and `reset` send sequences that cause it.
-- The report is printed after the recording is saved. If it can't be, the exit code isn't 0, though
-  the new recording is in place.
 - A take that starts partway opens with its screen already drawn, which isn't a join.
 - The result has the title and theme of the first take that it shows, and the markers of kept spans.
   It has no keystrokes, and no limit on idle time, which would shorten the holds.

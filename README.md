@@ -92,8 +92,8 @@ recording and exits with 3 if there's any `JUMP` or `UNSURE`.
 
 **Only tested:**
 - That a real terminal agrees, or else the edit says `UNSURE`. Films are compared with their takes on
-  tmux, cell by cell: bash, less, top and vim, a sweep of controls, sequences and modes, and generated
-  output that runs into the edges. No xterm or web player has been tried.
+  tmux, cell by cell: bash, less, top and vim, sweeps of controls, sequences, modes and characters, and
+  generated output that runs into the edges. No xterm or web player has been tried.
 - That a right bridge is always found, on generated screens.
 - Parsing an edit list, reading a take, loading the one that a name means, and finding text. That a
   good list is accepted is only tested too, though a plain time is proved to be if it's in range.
@@ -101,4 +101,5 @@ recording and exits with 3 if there's any `JUMP` or `UNSURE`.
   on generated bytes that are split anywhere.
 - That a take is recognized through a link, and that an edit saves all of its result or none.
 
-A 25 MB take with 2,000 cuts takes about 6 seconds. Memory is about three times the takes' size.
+A 25 MB take with 2,000 cuts takes about 6 seconds. Memory is about three times the takes' size, and
+80 bytes for each cell in use on a screen.
