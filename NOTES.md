@@ -1,16 +1,31 @@
 # Notes
 
 ## Open questions about the spec
-- **Which format is "playable"?** Takes and finished recordings are asciicast version 2, which the
-  asciinema web player reads. Other versions are refused.
-- **Which terminal's screen is meant?** Terminals disagree in a few corners. The editor follows
-  xterm, except that erasing spares the last column while a wrap is pending, a saved cursor forgets
-  that wrap, and the alternate screen always starts blank. A player that differs in those three, or
-  over the width of an emoji such as ❤️, 👍🏽 or a flag, may differ after a join too, with no warning.
-  Flagging those would flag many prompts, and `grep --color` on a full line. Scrollback, the delay of a
-  synchronized update and the window's title aren't part of the screen, and aren't bridged.
-- **Should a corner that only some terminals get wrong be flagged?** It is. Where tmux is known to
-  differ from the editor, a take gets an `UNSURE` line, even if the site's player would be right:
+- **Should `UNSURE` cover a pause that's trimmed from the end of what's kept of a take?** It does, though
+  trimmed time isn't kept. The editor may take a drawing that it doesn't follow, such as an image, for
+  a pause, and would otherwise drop it with no warning.
+
+## Rules that must always hold
+1. After a join, every kept moment shows exactly the screen that it showed in its source take.
+2. No cut lands inside a character or a control sequence.
+3. The finished length equals the kept spans plus the added holds.
+4. Every join where the picture jumps is flagged.
+5. Recording never overwrites a file, and an edit never overwrites its own list or takes. An edit
+   that fails before its report leaves the last finished recording as it was.
+6. A take has everything that the program printed, in order, up to when the recorder was stopped.
+7. A cut or splice that the editor finds never changes the picture. Rules 1 to 4 hold for it too.
+8. Trimming loses no marker, no part of a hold, and no picture except those inside a typo.
+
+## Other rules that a user would notice
+- Takes and finished recordings are asciicast version 2, and other versions are refused.
+- A take's size isn't limited. Any up to 65535x65535 is accepted, even if it uses up the memory.
+- The screen is xterm's, except that erasing spares the last column while a wrap is pending, a saved
+  cursor forgets that wrap, and the alternate screen always starts blank. A player that differs in
+  those three, or over the width of an emoji such as ❤️, 👍🏽 or a flag, may differ after a join too,
+  with no warning. Scrollback, the delay of a synchronized update and the window's title aren't part
+  of the screen, and aren't bridged.
+- Where tmux is known to differ from the editor, a take gets an `UNSURE` line, even if the site's
+  player would be right:
   - while a wrap is pending: a backspace, a bare line feed, a move to the left or to a row, an edit
     of characters or tab stops, a change of screen or of wrapping, or a scroll with wrapping off
   - a backspace at the left edge, below the first row
@@ -29,27 +44,12 @@
     ten digits
   - a repeat that doesn't directly follow its character
   - controls that tmux lacks, such as a soft reset, new-line mode and the one-byte controls
-- **What is a "character"?** One Unicode code point. An accent that a take draws later than its
-  letter is a moment of its own, so a cut may fall between the two, and the bridge allows for that.
-- **When does a picture jump "noticeably"?** When it changes by more than three keystrokes would.
-  Joins are added up only if they're at exactly the same instant, and a cursor that appears, vanishes
-  or changes shape counts for nothing. The alternative is to add up all within a frame, and count that.
-- **Should an edit whose report can't be printed still save?** It does, and then exits with 101, or
-  141 for a closed pipe, so the flags go unseen. Printing first would keep the old recording, but then
-  `takes edit … | head` could save nothing.
-- **Should a take's size be limited?** Any up to 65535x65535 is accepted, so a tiny file that colors
-  such a screen can use up the memory. A limit would matter only for takes from strangers.
-
-## Rules that must always hold
-1. After a join, every kept moment shows exactly the screen that it showed in its source take.
-2. No cut lands inside a character or a control sequence.
-3. The finished length equals the kept spans plus the added holds.
-4. Every join where the picture jumps is flagged.
-5. Recording never overwrites a file, and an edit never overwrites its own list or takes. An edit
-   that fails before its report leaves the last finished recording as it was.
-6. A take has everything that the program printed, in order, up to when the recorder was stopped.
-
-## Other rules that a user would notice
+- A character is one Unicode code point. An accent that a take draws later than its letter is a moment
+  of its own, so a cut may fall between the two, and the bridge allows for that.
+- A picture jumps when it changes by more than three keystrokes would. Joins are added up only if
+  they're at exactly the same instant, and a cursor that appears, vanishes or changes shape counts for
+  nothing.
+- An edit whose report can't be printed still saves, and then exits with 101, or 141 for a closed pipe.
 - At a time, whatever happened at exactly that time has happened. `start` is before all of it.
 - A sequence that a take prints in several pieces takes effect at the time of the last piece, along
   with any control character inside it.
@@ -62,9 +62,15 @@
 - A mistake in a list's syntax is reported first, then a take that can't be read, and then a place.
 - A wide character counts as two cells of a jump. A cell that two joins at the same instant both
   change counts twice, and kept output between them doesn't count.
-- `UNSURE` is about all of a take up to the last moment that's kept of it, even what's cut, and even
-  if no join follows. `tput init` and `reset` send sequences that cause it.
+- `UNSURE` is about all of a take up to the last moment that's kept of it before trimming, even what's
+  cut, and even if no join follows. `tput init` and `reset` send sequences that cause it.
 - A take that starts partway opens with its screen already drawn, which isn't a join.
+- Trimming and `splice by` see the picture after each piece of output, even if it lasts no time, and
+  never one inside a piece.
+- A pause or a typo that's trimmed from the very start or end of the result isn't a join. One that's
+  trimmed just before a hold is a join before the hold.
+- If a list skips to text or splices by picture, and only an instant of the take is left, the result
+  ends on that instant. So it does if the last span is nothing but a typo.
 - The result has the title and theme of the first take that it shows, and the markers of kept spans.
   It has no keystrokes, and no limit on idle time, which would shorten the holds.
 - Splicing takes of different sizes resizes the player at the join.
