@@ -19,7 +19,7 @@ pub data Jump {
 }
 
 // Leaves out what can't be seen, such as the color of a space or the address of a link.
-fn look(row: Row, column: Size) -> Cell {
+pub fn look(row: Row, column: Size) -> Cell {
   // The cell that a wide character spills into shows that character too.
   width = row.cell(column).width
   cell = row.cell(if width == 0 and column > 0 { column - 1 } else { column })
@@ -48,7 +48,7 @@ fn changed_cells(before: Row, after: Row) -> Size {
   count
 }
 
-fn cursor_offset(screen: Screen) -> Int? {
+pub fn cursor_offset(screen: Screen) -> Int? {
   if not screen.settings.is_on(:show_cursor) { return none }
   screen.cursor.row * screen.size.columns + screen.column()
 }
