@@ -69,6 +69,10 @@ pub fn Cast.has(self, point: Point) -> Bool {
 
 pub fn Cast.end(self) -> Point { Point { index: @events.size, time: @length } }
 
+// The moments on either side of the event with this index.
+pub fn Cast.before(self, index: Size) -> Point { Point { index, time: @events[index].time } }
+pub fn Cast.after(self, index: Size) -> Point { Point { ..@before(index), index: index + 1 } }
+
 // An event at exactly this time has happened.
 pub fn Cast.point_at(self, time: Micros) -> Point {
   claim result.time == time

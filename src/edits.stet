@@ -11,18 +11,25 @@ import ./player { Player }
 import ./times { Micros }
 import ./words { Mistake, Words }
 
-// A span of a take that's kept, and how long its last picture is then held.
-pub data Clip {
-  source: Size,
-  from: Point,
-  to: Point,
-  hold: Micros,
-  line: Int,  // the `take`, `cut` or `splice` that led to this part of the take
+// What a cut is for, from the least to the most important. A `take`, `cut` or `splice` is `asked`.
+pub type Cause = no_cut | pause | typo | asked
+
+// The cuts that lead to a clip: the line that the report gives, and whether the editor found any.
+pub data Lead { line: Int, cause: Cause, is_found: Bool = false }
+
+// Cuts touch if the clip between them is empty. They then have the last line of the most important.
+pub fn Lead.after(self, earlier: Clip) -> Lead {
+  if not earlier.is_empty() { return self }
+  named = if Int(@cause) >= Int(earlier.lead.cause) { self } else { earlier.lead }
+  Lead { ..named, is_found: @is_found or earlier.lead.is_found }
 }
+
+// A span of a take that's kept, and how long its last picture is then held.
+pub data Clip { source: Size, from: Point, to: Point, hold: Micros, lead: Lead }
 
 pub fn Clip.span(self) -> Int { @to.time - @from.time }
 
-fn Clip.is_empty(self) -> Bool { @from == @to and @hold == 0 }
+pub fn Clip.is_empty(self) -> Bool { @from == @to and @hold == 0 }
 
 pub fn Clip.continues(self, previous: Clip) -> Bool {
   @source == previous.source and @from == previous.to
@@ -118,6 +125,13 @@ fn Edit.resumes(self) -> (Text?, Place) {
   }
 }
 
+fn Line.lead(self, earlier: Clip) -> Lead {
+  match @step {
+    :open(_, _) | :cut(_, _) | :splice(_, _, _) => Lead { line: @number, cause: :asked }
+    :hold(_, _) => Lead { line: earlier.lead.line, cause: :no_cut }
+  }
+}
+
 // Whether the span starts where its line says, given the span before it.
 pub spec fn starts_as_asked(
   span: Clip,
@@ -129,13 +143,14 @@ pub spec fn starts_as_asked(
   match line.step {
     :open(file, from) | :splice(_, file, from) => names.get(span.source) == file
       and places.is_at(recording, Point {}, from, span.from)
-      and span.line == line.number
+      and span.lead.line == line.number
     :cut(_, to) => span.source == earlier.source
       and earlier.to.is_at_or_before(span.from)
       and places.is_at(recording, earlier.to, to, span.from)
-      and span.line == line.number
-    :hold(_, _) =>
-      span.source == earlier.source and span.from == earlier.to and span.line == earlier.line
+      and span.lead.line == line.number
+    :hold(_, _) => span.source == earlier.source
+      and span.from == earlier.to
+      and span.lead.line == earlier.lead.line
   }
 }
 
@@ -150,7 +165,8 @@ pub spec fn ends_as_asked(span: Clip, next: Line?, recording: Cast) -> Bool {
   }
 }
 
-const no_span = Clip { source: 0, from: Point {}, to: Point {}, hold: 0, line: 0 }
+const no_lead = Lead { line: 0, cause: :no_cut }
+const no_span = Clip { source: 0, from: Point {}, to: Point {}, hold: 0, lead: no_lead }
 
 pub spec fn is_asked(
   span: Clip,
@@ -194,9 +210,9 @@ fn span_of(
     fail on_line(line.number, mistake)
   }
 
-  led_by = if line.step is :hold(_, _) { earlier.line } else { line.number }
+  lead = line.lead(earlier).after(earlier)
   next = lines.get(number + 1)
-    else return Clip { source, from, to: player.cast.end(), hold: 0, line: led_by }
+    else return Clip { source, from, to: player.cast.end(), hold: 0, lead }
   (until, hold) = match next.step {
     :cut(at, _) | :splice(at, _, _) => (copy at, 0)
     :hold(time, at) => (copy at, time)
@@ -204,7 +220,7 @@ fn span_of(
   }
 
   to = places.locate(edit player, from, until) catch mistake { fail on_line(next.number, mistake) }
-  Clip { source, from, to, hold, line: led_by }
+  Clip { source, from, to, hold, lead }
 }
 
 pub spec fn same_takes(first: [Player], second: [Player]) -> Bool {

@@ -20,7 +20,7 @@ fn clips(list: Str) -> Text {
     .map(clip => {
       hold = if clip.hold > 0 { " +{times.text(clip.hold)}" } else { "" }
       span = "{times.text(clip.from.time)}-{times.text(clip.to.time)}"
-      "{clip.line}: {made.names[clip.source]} {span} {clip.from.index}..{clip.to.index}{hold}"
+      "{clip.lead.line}: {made.names[clip.source]} {span} {clip.from.index}..{clip.to.index}{hold}"
     })
     .join(", ")
 }
@@ -51,4 +51,27 @@ test clips {
   "take a/cut from 1s to 3s/hold 1s at 2s" => "line 3: 2s is earlier than the edits have reached, at 3s"
   "take a/take a"                          => "line 2: a list starts with one `take`, and goes on to others with `splice`"
   "hold 1s at 0s"                          => "line 1: a list starts with one `take`, and goes on to others with `splice`"
+}
+
+// Returns the line of two cuts that touch, the first from line 1 and the second from line 2.
+fn line_of_join(first: Cause, second: Cause) -> Int {
+  between = Clip { ..no_span, lead: Lead { line: 1, cause: first, is_found: true } }
+  joined = Lead { line: 2, cause: second }.after(between)
+  expect joined.is_found
+  joined.line
+}
+
+test line_of_join {
+  :asked, :asked  => 2
+  :asked, :typo   => 1
+  :asked, :no_cut => 1
+  :pause, :asked  => 2
+  :typo, :pause   => 1
+  :pause, :typo   => 2
+  :typo, :typo    => 2
+}
+
+test "cuts don't touch across a hold" {
+  held = Clip { ..no_span, hold: 1, lead: Lead { line: 1, cause: :asked, is_found: true } }
+  expect Lead { line: 2, cause: :pause }.after(held) == Lead { line: 2, cause: :pause }
 }

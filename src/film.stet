@@ -5,7 +5,7 @@ import ./bridge
 import ./cast { Cast, Header, Point }
 import ./edits { Clip }
 import ./jumps { Jump }
-import ./player { Player, replay }
+import ./player { Player, screen_at }
 import ./screen { Screen }
 import ./times { Micros }
 import ./words { Mistake }
@@ -29,14 +29,6 @@ pub spec fn stands_for(at: Point, start: Point, moment: Point, clip: Clip) -> Bo
     and moment.is_at_or_before(clip.to)
     and at.index - start.index == moment.index - clip.from.index
     and (delay == 0 or (moment == clip.to and 0 <= delay <= clip.hold))
-}
-
-pub spec fn screen_at(recording: Cast, index: Int) -> Screen? {
-  if 0 <= index <= recording.events.size {
-    replay(recording.header.size, recording.events[..index])
-  } else {
-    none
-  }
 }
 
 // Every moment of the clip is a moment of the film, at which it has the same screen.
@@ -74,7 +66,7 @@ pub spec fn difference_at(sources: [Player], clips: [Clip], number: Int) -> jump
 pub spec fn is_join(join: Join, sources: [Player], clips: [Clip]) -> Bool {
   is_joined(clips, join.clip)
     and join.time == total_length(clips[..join.clip])
-    and join.line == clips[join.clip].line
+    and join.line == clips[join.clip].lead.line
     and difference_at(sources, clips, join.clip) is some(difference)
     and jumps.states(join.jump, difference)
 }
@@ -189,7 +181,7 @@ fn add_join(
   claim joins.map(join => join.clip) == (old joins).map(join => join.clip) + [number]
 
   jump = jumps.measure(film.screen, source.screen)
-  joins.push(Join { clip: number, time: film.cast.length, line: clips[number].line, jump })
+  joins.push(Join { clip: number, time: film.cast.length, line: clips[number].lead.line, jump })
 }
 
 // A bridge takes no time. It's played before it's trusted, so a wrong one is never written.

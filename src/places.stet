@@ -133,10 +133,6 @@ fn at_time(source: Player, time: Int) -> Point {
   source.cast.point_at(time)
 }
 
-fn before_event(source: Player, index: Size) -> Point {
-  Point { index, time: source.cast.events[index].time }
-}
-
 fn past_event(before: Point) -> Point { Point { ..before, index: before.index + 1 } }
 
 fn before_drawn(edit source: Player, here: Point, needle: Needle, count: Count) -> Point {
@@ -147,7 +143,7 @@ fn before_drawn(edit source: Player, here: Point, needle: Needle, count: Count) 
   for index in here.index..source.cast.events.size {
     player.apply(edit screen, source.cast.events[index].change)
     if needle.is_newly_on(edit screen) { found += 1 }
-    if found == count { return before_event(source, index) }
+    if found == count { return source.cast.before(index) }
   }
 
   since = times.text(here.time)
@@ -171,7 +167,7 @@ fn before_gone(edit source: Player, here: Point, needle: Needle) -> Point {
   for index in here.index..source.cast.events.size {
     player.apply(edit screen, source.cast.events[index].change)
     is_showing = needle.is_on(screen)
-    if has_shown and not is_showing { return before_event(source, index) }
+    if has_shown and not is_showing { return source.cast.before(index) }
     has_shown = is_showing
   }
 

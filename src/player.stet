@@ -54,3 +54,11 @@ pub fn Player.seek(edit self, index: Size) {
 // A recording can be added to while it's being played.
 pub fn Player.wait_until(edit self, time: Micros) { @cast.wait_until(time) }
 pub fn Player.add(edit self, take change: Change) { @cast.add(change) }
+
+pub spec fn screen_at(recording: Cast, index: Int) -> Screen? {
+  if 0 <= index <= recording.events.size {
+    replay(recording.header.size, recording.events[..index])
+  } else {
+    none
+  }
+}
