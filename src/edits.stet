@@ -5,10 +5,13 @@
 //     cut from PLACE to PLACE
 //     hold TIME at PLACE
 //     splice at PLACE into FILE [from PLACE]
+//     trim pauses to TIME [from PLACE]
+//     keep pauses [from PLACE]
 import ./cast { Cast, Point }
-import ./places { Place }
+import ./places { Anchor, Place }
 import ./player { Player }
 import ./times { Micros }
+import ./trims { Limit, Trimming }
 import ./words { Mistake, Words }
 
 // What a cut is for, from the least to the most important. A `take`, `cut` or `splice` is `asked`.
@@ -25,7 +28,14 @@ pub fn Lead.after(self, earlier: Clip) -> Lead {
 }
 
 // A span of a take that's kept, and how long its last picture is then held.
-pub data Clip { source: Size, from: Point, to: Point, hold: Micros, lead: Lead }
+pub data Clip {
+  source: Size,
+  from: Point,
+  to: Point,
+  hold: Micros = 0,
+  lead: Lead,
+  trimming: Trimming = Trimming {},
+}
 
 pub fn Clip.span(self) -> Int { @to.time - @from.time }
 
@@ -40,10 +50,12 @@ pub fn Clip.lies_in(self, source: Cast) -> Bool {
 }
 
 // The sources are in the order in which the list first names them. `spans` has one for each
-// line, even if it's empty.
+// line, even if it's empty. `kept` has those that are shown, and `clips` what trimming leaves of
+// them.
 pub data Plan {
   names: List<Text>,
   sources: List<Player>,
+  kept: List<Clip>,
   clips: List<Clip>,
   spans: ProofOnly<List<Clip>>,
 }
@@ -55,6 +67,10 @@ pub type Edit =
   | cut(Place, Place)
   | hold(Micros, Place)
   | splice(Place, Text, Place)
+  | switch(Switch, Place)
+
+// What a `trim` or a `keep` says.
+pub type Switch = trim_pauses(Micros) | keep_pauses
 
 fn parse_edit(edit words: Words) -> Edit {
   if words.eat("take") {
@@ -71,9 +87,31 @@ fn parse_edit(edit words: Words) -> Edit {
     if not words.eat("into") { fail words.expected("`into`") }
     (file, from) = parse_source(edit words)
     :splice(at, file, from)
+  } else if words.eat("trim") {
+    switch = parse_trim(edit words)
+    :switch(switch, parse_from(edit words, :here))
+  } else if words.eat("keep") {
+    switch = parse_keep(edit words)
+    :switch(switch, parse_from(edit words, :here))
   } else {
-    fail words.expected("`take`, `cut`, `hold` or `splice`")
+    fail words.expected("`take`, `cut`, `hold`, `splice`, `trim` or `keep`")
   }
+}
+
+fn parse_trim(edit words: Words) -> Switch {
+  if not words.eat("pauses") { fail words.expected("`pauses`") }
+  if not words.eat("to") { fail words.expected("`to`") }
+  time = places.parse_time(edit words)
+  if time == 0 {
+    fail Mistake { message: "pauses have to be trimmed to a time above zero" }
+  }
+
+  :trim_pauses(time)
+}
+
+fn parse_keep(edit words: Words) -> Switch {
+  if not words.eat("pauses") { fail words.expected("`pauses`") }
+  :keep_pauses
 }
 
 fn parse_place_after(keyword: Str, edit words: Words) -> Place {
@@ -83,10 +121,12 @@ fn parse_place_after(keyword: Str, edit words: Words) -> Place {
 
 fn parse_source(edit words: Words) -> (Text, Place) {
   file = words.next_as(word => copy word.text) else fail words.expected("a take's file")
-  (
-    file,
-    if words.is_empty() { Place { anchor: :start } } else { parse_place_after("from", edit words) },
-  )
+  (file, parse_from(edit words, :start))
+}
+
+// Reads the `from PLACE` that a line may end with.
+fn parse_from(edit words: Words, take usual: Anchor) -> Place {
+  if words.is_empty() { Place { anchor: usual } } else { parse_place_after("from", edit words) }
 }
 
 fn parse_line(written: Str, is_first: Bool) -> Edit? {
@@ -121,14 +161,23 @@ fn Edit.resumes(self) -> (Text?, Place) {
   match self {
     :open(file, from) | :splice(_, file, from) => (file, from)
     :cut(_, to) => (none, to)
-    :hold(_, _) => (none, Place { anchor: :here })
+    :hold(_, _) | :switch(_, _) => (none, Place { anchor: :here })
   }
 }
 
 fn Line.lead(self, earlier: Clip) -> Lead {
   match @step {
     :open(_, _) | :cut(_, _) | :splice(_, _, _) => Lead { line: @number, cause: :asked }
-    :hold(_, _) => Lead { line: earlier.lead.line, cause: :no_cut }
+    :hold(_, _) | :switch(_, _) => Lead { line: earlier.lead.line, cause: :no_cut }
+  }
+}
+
+// The trimming that's on after this line.
+fn Line.trimming(self, earlier: Trimming) -> Trimming {
+  :switch(switch, _) = @step else return earlier
+  match switch {
+    :trim_pauses(time) => Trimming { pauses: Limit { time, line: @number } }
+    :keep_pauses => Trimming { pauses: none }
   }
 }
 
@@ -148,7 +197,7 @@ pub spec fn starts_as_asked(
       and earlier.to.is_at_or_before(span.from)
       and places.is_at(recording, earlier.to, to, span.from)
       and span.lead.line == line.number
-    :hold(_, _) => span.source == earlier.source
+    :hold(_, _) | :switch(_, _) => span.source == earlier.source
       and span.from == earlier.to
       and span.lead.line == earlier.lead.line
   }
@@ -158,7 +207,7 @@ pub spec fn starts_as_asked(
 pub spec fn ends_as_asked(span: Clip, next: Line?, recording: Cast) -> Bool {
   match next?.step {
     none => span.to == recording.end() and span.hold == 0
-    some(:cut(at, _)) | some(:splice(at, _, _)) =>
+    some(:cut(at, _)) | some(:splice(at, _, _)) | some(:switch(_, at)) =>
       places.is_at(recording, span.from, at, span.to) and span.hold == 0
     some(:hold(time, at)) => places.is_at(recording, span.from, at, span.to) and span.hold == time
     some(:open(_, _)) => false
@@ -166,7 +215,7 @@ pub spec fn ends_as_asked(span: Clip, next: Line?, recording: Cast) -> Bool {
 }
 
 const no_lead = Lead { line: 0, cause: :no_cut }
-const no_span = Clip { source: 0, from: Point {}, to: Point {}, hold: 0, lead: no_lead }
+const no_span = Clip { source: 0, from: Point {}, to: Point {}, lead: no_lead }
 
 pub spec fn is_asked(
   span: Clip,
@@ -211,16 +260,17 @@ fn span_of(
   }
 
   lead = line.lead(earlier).after(earlier)
+  trimming = line.trimming(earlier.trimming)
   next = lines.get(number + 1)
-    else return Clip { source, from, to: player.cast.end(), hold: 0, lead }
+    else return Clip { source, from, to: player.cast.end(), lead, trimming }
   (until, hold) = match next.step {
-    :cut(at, _) | :splice(at, _, _) => (copy at, 0)
+    :cut(at, _) | :splice(at, _, _) | :switch(_, at) => (copy at, 0)
     :hold(time, at) => (copy at, time)
     :open(_, _) => panic("only the first line is a `take`")
   }
 
   to = places.locate(edit player, from, until) catch mistake { fail on_line(next.number, mistake) }
-  Clip { source, from, to, hold, lead }
+  Clip { source, from, to, hold, lead, trimming }
 }
 
 pub spec fn same_takes(first: [Player], second: [Player]) -> Bool {
@@ -253,28 +303,37 @@ fn spans_of(lines: [Line], names: [Text], edit sources: List<Player>) -> List<Cl
 
 // An empty span would be bridged to, which would put a picture that was cut in the file. But even
 // if the rest of the take is only its last instant, someone who skipped to some text wants to see
-// it, which someone who cut to the end doesn't.
+// it, which someone who cut to the end doesn't. A `trim` or a `keep` after that makes no
+// difference.
 pub spec fn shown_of(spans: [Clip], lines: [Line]) -> [Clip] {
-  (some(last), some(line)) = (spans.last(), lines.last()) else return []
+  last = spans.last() else return []
   shown = spans.filter(span => span.from != span.to or span.hold > 0)
-  if last.from == last.to and last.hold == 0 and line.step.is_at_text() {
-    shown + [last]
-  } else {
-    shown
+  has_skipped = any i in 0..lines.size {
+    lines[i].step.is_at_text()
+      and every j in i + 1..lines.size { lines[j].step is :switch(_, _) }
+      and every j in i..spans.size { spans[j].from == spans[j].to and spans[j].hold == 0 }
   }
+
+  if has_skipped { shown + [last] } else { shown }
+}
+
+fn skips_to_last_instant(spans: [Clip], lines: [Line]) -> Bool {
+  last = lines.find_last_where(line => line.step is not :switch(_, _)) else return false
+  lines[last].step.is_at_text() and spans[last..].all(span => span.is_empty())
 }
 
 fn Edit.is_at_text(self) -> Bool {
   match self {
     :open(_, place) | :cut(_, place) | :hold(_, place) | :splice(_, _, place) =>
       place.anchor is :drawn(_, _) | :gone(_)
+    :switch(_, _) => false
   }
 }
 
 pub spec fn Plan.obeys(self, lines: [Line]) -> Bool {
   @spans.size == lines.size
     and are_asked(@spans, lines, @names, @sources)
-    and @clips == shown_of(@spans, lines)
+    and @kept == shown_of(@spans, lines)
 }
 
 fn load_takes(lines: [Line], load: fn(Str) -> Cast fails Mistake) -> (List<Text>, List<Player>) {
@@ -295,13 +354,11 @@ pub fn plan(lines: [Line], load: fn(Str) -> Cast fails Mistake) -> Plan {
 
   var (names, sources) = load_takes(lines, load)
   spans = spans_of(lines, names, edit sources)
-  var clips = spans.filter(span => not span.is_empty())
-  if spans.last() is some(last) and last.is_empty() and lines[lines.size - 1].step.is_at_text() {
-    clips.push(last)
-  }
-
-  if clips.is_empty() { fail Mistake { message: "the list keeps nothing" } }
-  Plan { names, sources, clips, spans: proof_only(spans) }
+  var kept = spans.filter(span => not span.is_empty())
+  if skips_to_last_instant(spans, lines) { kept.push(spans[spans.size - 1]) }
+  if kept.is_empty() { fail Mistake { message: "the list keeps nothing" } }
+  clips = trims.trimmed(edit sources, kept)
+  Plan { names, sources, kept, clips, spans: proof_only(spans) }
 }
 
 pub spec fn held_by(line: Line) -> Int {
@@ -311,7 +368,7 @@ pub spec fn held_by(line: Line) -> Int {
 // Leaving out the empty spans loses no time, and every hold in the list counts exactly once.
 pub proof fn no_time_is_lost(made: Plan, lines: [Line]) {
   require made.obeys(lines), lines.size > 0
-  claim made.clips.sum(clip => clip.to.time - clip.from.time)
+  claim made.kept.sum(clip => clip.to.time - clip.from.time)
     == made.spans.sum(span => span.to.time - span.from.time)
   claim made.clips.sum(clip => clip.hold) == lines[1..].sum(line => held_by(line))
 

@@ -138,7 +138,7 @@ fn apply_edits(list: cli.File, options: Edit) -> u8 {
   report.add_warnings(plan)
   made = film.assemble(take plan.sources, plan.clips)
   files.save_film(made.cast, options.out.path(), list, plan.names)
-  report.add_joins(made, options.tolerance)
+  report.add_joins(made, plan.clips, plan.names, options.tolerance)
   print_report(report)
 
   kept = times.text(plan.clips.sum(clip => clip.span()))

@@ -5,7 +5,7 @@ import server/scenarios {
   CommandResult, HostProcess, check_all_or_nothing, main_host, read_file, run_command,
   start_command, write_file,
 }
-import ./samples { file_of, screen_after, take_of }
+import ./samples { file_of, screen_after, take_of, timed_file }
 import ./screen { Screen }
 
 const fumbled: [Str] = ["$ ", "gti", "\u{8}\u{8}^[K", "it", "\r\n^[32mclean^[m\r\n$ ", "mkae"]
@@ -89,6 +89,63 @@ test "small joins at one instant add up to a jump" with scenarios {
     expect flagged.exit_code == 3 and flagged.stdout.count("JUMP at 1.5s") == 2
     expect flagged.stdout.count("but another join is at the same instant\n") == 2
     expect run_command("edit list -o new.cast --strict --tolerance 6").exit_code == 0
+  })
+}
+
+// Returns what a strict edit prints, for a take called a.cast. A slash stands for a new line.
+fn report_on(pieces: [(F64, Str)], lines: Str, exit_code: Int = 0) -> List<Text> {
+  write_file("a.cast", timed_file(pieces))
+  write_file("list", "take a.cast\n" + lines.replace("/", "\n"))
+  done = run_command("edit list -o out.cast --strict --tolerance 0")
+  expect done.exit_code == exit_code and done.stderr == ""
+  done.stdout.lines().map(line => copy line)
+}
+
+test "a pause goes on through output that shows nothing, and ends at a marker" with scenarios {
+  with_tool(() => {
+    pieces: [(F64, Str)] = [
+      (0.0, "$ "),
+      (1.0, "make\r\n"),
+      (1.5, "^[31m"),
+      (3.0, "^]0;busy\u{7}"),
+      (5.0, "failed^[m\r\n$ "),
+      (8.0, "#"),
+      (12.0, ""),
+    ]
+
+    expect report_on(pieces, "trim pauses to 1s") == [
+      "join at 2s (line 2): nothing changes, from a.cast 2s to a.cast 5s",
+      "join at 3s (line 2): nothing changes, from a.cast 6s to a.cast 8s",
+      "wrote out.cast: 4s = 4s kept + 0s held",
+    ]
+  })
+}
+
+test "trimming spares a hold, and a trimmed pause joins the cut that it touches" with scenarios {
+  with_tool(() => {
+    pieces: [(F64, Str)] = [
+      (0.0, "one\r\n"),
+      (4.0, "two\r\n"),
+      (8.0, "noise\r\n"),
+      (9.0, "three\r\n"),
+      (13.0, "four\r\n"),
+      (17.0, ""),
+    ]
+
+    lines = "trim pauses to 500ms/hold 3s at 'two'/cut from before 'noise' to 'three'"
+    expect report_on(pieces, lines + "/keep pauses from 'four'", exit_code: 3) == [
+      "join at 0.5s (line 2): nothing changes, from a.cast 0.5s to a.cast 4s",
+      "JUMP at 4s (line 4): 10 cells change in rows 3-4, the cursor moves 40 cells, from a.cast 4.5s to a.cast 9s",
+      "join at 4.5s (line 2): nothing changes, from a.cast 9.5s to a.cast 13s",
+      "wrote out.cast: 8.5s = 5.5s kept + 3s held",
+    ]
+  })
+}
+
+test "drawing that was taken for a pause is flagged" with scenarios {
+  with_tool(() => {
+    report = report_on([(0.0, "$ "), (5.0, "^Pq~^\\")], "trim pauses to 1s", exit_code: 3)
+    expect report[0].starts_with("UNSURE: a.cast at 5s draws a picture")
   })
 }
 

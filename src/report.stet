@@ -1,5 +1,5 @@
 // What the editor tells its user about a film.
-import ./edits { Plan }
+import ./edits { Clip, Plan }
 import ./film { Film, Join }
 import ./jumps { Jump }
 import ./times { Micros }
@@ -13,11 +13,12 @@ fn Report.flag(edit self, take line: Text) {
   @flags += 1
 }
 
-// What a take does after the last moment that's kept of it doesn't matter.
+// What a take does after the last moment that's kept of it doesn't matter. What's trimmed does,
+// since drawing that the editor doesn't follow looks like a pause.
 pub fn Report.add_warnings(edit self, plan: Plan) {
   theme = plan.sources[plan.clips[0].source].cast.header.theme
   for number, source in plan.sources {
-    own_clips = plan.clips.filter(clip => clip.source == number)
+    own_clips = plan.kept.filter(clip => clip.source == number)
     last = own_clips.max_by(clip => (clip.to.index, clip.to.time)) else continue
     if source.cast.header.theme != theme {
       @flag("UNSURE: {plan.names[number]} has a theme of its own, but is shown in the first take's")
@@ -77,7 +78,15 @@ pub spec fn Report.ends_with_joins(self, made: Film, tolerance: Size) -> Bool {
   }
 }
 
-pub fn Report.add_joins(edit self, made: Film, tolerance: Size) {
+// Says where a join leaves and where it goes on, unless the list says so itself.
+fn route(join: Join, clips: [Clip], names: [Text]) -> Text {
+  (earlier, later) = (clips[join.clip - 1], clips[join.clip])
+  if not later.lead.is_found { return "" }
+  left = "{names[earlier.source]} {times.text(earlier.to.time)}"
+  ", from {left} to {names[later.source]} {times.text(later.from.time)}"
+}
+
+pub fn Report.add_joins(edit self, made: Film, clips: [Clip], names: [Text], tolerance: Size) {
   // Each join adds a line, which starts with JUMP just if a viewer would notice its instant.
   claim @lines.size == old @lines.size + made.joins.size and (old @lines).is_prefix_of(@lines)
   claim @ends_with_joins(made, tolerance)
@@ -93,12 +102,13 @@ pub fn Report.add_joins(edit self, made: Film, tolerance: Size) {
   totals = totals_by_time(made.joins)
   for join in made.joins {
     details = "at {times.text(join.time)} (line {join.line}): {join.jump.description()}"
+    ending = route(join, clips, names)
     if not totals[join.time].is_noticeable(tolerance) {
-      @lines.push("join {details}")
+      @lines.push("join {details}{ending}")
     } else if join.jump.is_noticeable(tolerance) {
-      @flag("JUMP {details}")
+      @flag("JUMP {details}{ending}")
     } else {
-      @flag("JUMP {details}, but another join is at the same instant")
+      @flag("JUMP {details}, but another join is at the same instant{ending}")
     }
   }
 }

@@ -2,6 +2,7 @@
 import ./cast { Cast, Dimensions, Header }
 import ./screen { Screen }
 import ./sequences { Whole }
+import ./times
 
 // In a test's output, ^ stands for ESC.
 pub fn escaped(output: Str) -> Text { output.replace("^", "\u{1b}") }
@@ -23,6 +24,16 @@ pub fn take_of(pieces: [Str], dimensions: Str = "20x4") -> Cast {
 }
 
 pub fn file_of(recording: Cast) -> Text { recording.file() }
+
+// A file with these pieces at these seconds. A piece that's just # stands for a marker.
+pub fn timed_file(pieces: [(F64, Str)]) -> Text {
+  lines = pieces.map(((seconds, piece)) => {
+    time = times.from_seconds(seconds) else panic("it isn't a time")
+    cast.event_line(time, if piece == "#" { "m" } else { "o" }, escaped(piece))
+  })
+
+  Header { size: size("20x5") }.line() + lines.join("")
+}
 
 pub fn screen_after(output: Str, dimensions: Str = "20x4") -> Screen {
   var screen = Screen.new(size(dimensions))
