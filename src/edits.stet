@@ -7,6 +7,8 @@
 //     splice at PLACE into FILE [from PLACE]
 //     trim pauses to TIME [from PLACE]
 //     keep pauses [from PLACE]
+//     trim typos [from PLACE]
+//     keep typos [from PLACE]
 import ./cast { Cast, Point }
 import ./places { Anchor, Place }
 import ./player { Player }
@@ -70,7 +72,7 @@ pub type Edit =
   | switch(Switch, Place)
 
 // What a `trim` or a `keep` says.
-pub type Switch = trim_pauses(Micros) | keep_pauses
+pub type Switch = trim_pauses(Micros) | keep_pauses | trim_typos | keep_typos
 
 fn parse_edit(edit words: Words) -> Edit {
   if words.eat("take") {
@@ -99,7 +101,8 @@ fn parse_edit(edit words: Words) -> Edit {
 }
 
 fn parse_trim(edit words: Words) -> Switch {
-  if not words.eat("pauses") { fail words.expected("`pauses`") }
+  if words.eat("typos") { return :trim_typos }
+  if not words.eat("pauses") { fail words.expected("`pauses` or `typos`") }
   if not words.eat("to") { fail words.expected("`to`") }
   time = places.parse_time(edit words)
   if time == 0 {
@@ -110,7 +113,8 @@ fn parse_trim(edit words: Words) -> Switch {
 }
 
 fn parse_keep(edit words: Words) -> Switch {
-  if not words.eat("pauses") { fail words.expected("`pauses`") }
+  if words.eat("typos") { return :keep_typos }
+  if not words.eat("pauses") { fail words.expected("`pauses` or `typos`") }
   :keep_pauses
 }
 
@@ -176,8 +180,10 @@ fn Line.lead(self, earlier: Clip) -> Lead {
 fn Line.trimming(self, earlier: Trimming) -> Trimming {
   :switch(switch, _) = @step else return earlier
   match switch {
-    :trim_pauses(time) => Trimming { pauses: Limit { time, line: @number } }
-    :keep_pauses => Trimming { pauses: none }
+    :trim_pauses(time) => Trimming { ..earlier, pauses: Limit { time, line: @number } }
+    :keep_pauses => Trimming { ..earlier, pauses: none }
+    :trim_typos => Trimming { ..earlier, typos: @number }
+    :keep_typos => Trimming { ..earlier, typos: none }
   }
 }
 

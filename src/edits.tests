@@ -47,7 +47,7 @@ test clips {
   "take"                                     => "line 1: expected a take's file, but found nothing"
   "take a 1s"                                => "line 1: expected `from`, but found `1s`"
   "take a/crop"                              => "line 2: expected `take`, `cut`, `hold`, `splice`, `trim` or `keep`, but found `crop`"
-  "take a/trim"                              => "line 2: expected `pauses`, but found nothing"
+  "take a/trim"                              => "line 2: expected `pauses` or `typos`, but found nothing"
   "take a/trim pauses 1s"                    => "line 2: expected `to`, but found `1s`"
   "take a/trim pauses to 0s"                 => "line 2: pauses have to be trimmed to a time above zero"
   "take a/keep pauses at 1s"                 => "line 2: expected `from`, but found `at`"

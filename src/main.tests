@@ -142,6 +142,95 @@ test "trimming spares a hold, and a trimmed pause joins the cut that it touches"
   })
 }
 
+const rub = "\u{8}^[K"
+
+test "a typo is cut up to the last time that its picture comes back" with scenarios {
+  with_tool(() => {
+    pieces: [(F64, Str)] = [
+      (0.0, "$ "),
+      (1.0, "m"),
+      (1.25, "k"),
+      (1.5, "a"),
+      (2.0, rub),
+      (2.25, rub),
+      (2.5, "s"),
+      (3.0, rub),
+      (3.5, "a"),
+      (3.75, "k"),
+      (4.0, "r"),
+      (4.5, rub),
+      (5.0, "e"),
+      (5.5, "\r\nok\r\n$ "),
+      (6.0, ""),
+    ]
+
+    expect report_on(pieces, "trim typos") == [
+      "join at 1.25s (line 2): nothing changes, from a.cast 1.25s to a.cast 3s",
+      "join at 2.25s (line 2): nothing changes, from a.cast 4s to a.cast 4.5s",
+      "wrote out.cast: 3.75s = 3.75s kept + 0s held",
+    ]
+  })
+}
+
+test "a spinner, a cleared screen and what's after `keep typos` aren't trimmed" with scenarios {
+  with_tool(() => {
+    pieces: [(F64, Str)] = [
+      (0.0, "$ "),
+      (1.0, "make"),
+      (2.0, "\r\n"),
+      (2.5, "^[?25l|"),
+      (3.0, "\u{8}/"),
+      (3.5, "\u{8}|"),
+      (4.0, "\u{8}^[K^[?25h"),
+      (4.5, "$ "),
+      (5.0, "clear"),
+      (6.0, "^[H^[2J$ "),
+      (7.0, "x"),
+      (7.5, rub),
+      (8.0, "undo "),
+      (9.0, "y"),
+      (9.5, rub),
+      (10.0, ""),
+    ]
+
+    expect report_on(pieces, "trim typos/keep typos from 'undo'") == [
+      "join at 7s (line 2): nothing changes, from a.cast 7s to a.cast 7.5s",
+      "wrote out.cast: 9.5s = 9.5s kept + 0s held",
+    ]
+  })
+}
+
+test "the time on both sides of a typo is one pause" with scenarios {
+  with_tool(() => {
+    pieces: [(F64, Str)] = [
+      (0.0, "$ "),
+      (0.5, "x"),
+      (2.0, rub),
+      (4.0, "l"),
+      (6.0, "z"),
+      (7.0, rub),
+      (9.0, "s"),
+      (9.5, ""),
+    ]
+
+    expect report_on(pieces, "trim typos/trim pauses to 1s") == [
+      "join at 0.5s (line 2): nothing changes, from a.cast 0.5s to a.cast 2s",
+      "join at 1s (line 3): nothing changes, from a.cast 2.5s to a.cast 4s",
+      "join at 2s (line 2): nothing changes, from a.cast 5s to a.cast 9s",
+      "wrote out.cast: 2.5s = 2.5s kept + 0s held",
+    ]
+  })
+}
+
+test "a list that keeps only a typo ends on the picture that it comes back to" with scenarios {
+  with_tool(() => {
+    pieces: [(F64, Str)] = [(0.0, "$ "), (1.0, "x"), (2.0, rub)]
+    expect report_on(pieces, "trim typos/cut from start to before 'x'")
+      == ["wrote out.cast: 0s = 0s kept + 0s held"]
+    expect run_command("show out.cast").stdout == "--- 0s of 0s ---\n$\n"
+  })
+}
+
 test "drawing that was taken for a pause is flagged" with scenarios {
   with_tool(() => {
     report = report_on([(0.0, "$ "), (5.0, "^Pq~^\\")], "trim pauses to 1s", exit_code: 3)
