@@ -5,13 +5,17 @@
 //     cut from PLACE to PLACE
 //     hold TIME at PLACE
 //     splice at PLACE into FILE [from PLACE]
+//     splice by PLACE into FILE [from PLACE]
 //     trim pauses to TIME [from PLACE]
 //     keep pauses [from PLACE]
 //     trim typos [from PLACE]
 //     keep typos [from PLACE]
 import ./cast { Cast, Point }
+import ./pictures
 import ./places { Anchor, Place }
-import ./player { Player }
+import ./player { Player, screen_at }
+import ./retakes
+import ./screen { Screen }
 import ./times { Micros }
 import ./trims { Limit, Trimming }
 import ./words { Mistake, Words }
@@ -69,6 +73,7 @@ pub type Edit =
   | cut(Place, Place)
   | hold(Micros, Place)
   | splice(Place, Text, Place)
+  | splice_by(Place, Text, Place)
   | switch(Switch, Place)
 
 // What a `trim` or a `keep` says.
@@ -85,10 +90,12 @@ fn parse_edit(edit words: Words) -> Edit {
     time = places.parse_time(edit words)
     :hold(time, parse_place_after("at", edit words))
   } else if words.eat("splice") {
-    at = parse_place_after("at", edit words)
+    is_by = words.eat("by")
+    if not is_by and not words.eat("at") { fail words.expected("`at` or `by`") }
+    place = places.parse(edit words)
     if not words.eat("into") { fail words.expected("`into`") }
     (file, from) = parse_source(edit words)
-    :splice(at, file, from)
+    if is_by { :splice_by(place, file, from) } else { :splice(place, file, from) }
   } else if words.eat("trim") {
     switch = parse_trim(edit words)
     :switch(switch, parse_from(edit words, :here))
@@ -163,7 +170,7 @@ pub fn parse(list: Str) -> List<Line> {
 // Where a line goes on from, and in which take if it names one.
 fn Edit.resumes(self) -> (Text?, Place) {
   match self {
-    :open(file, from) | :splice(_, file, from) => (file, from)
+    :open(file, from) | :splice(_, file, from) | :splice_by(_, file, from) => (file, from)
     :cut(_, to) => (none, to)
     :hold(_, _) | :switch(_, _) => (none, Place { anchor: :here })
   }
@@ -172,6 +179,7 @@ fn Edit.resumes(self) -> (Text?, Place) {
 fn Line.lead(self, earlier: Clip) -> Lead {
   match @step {
     :open(_, _) | :cut(_, _) | :splice(_, _, _) => Lead { line: @number, cause: :asked }
+    :splice_by(_, _, _) => Lead { line: @number, cause: :asked, is_found: true }
     :hold(_, _) | :switch(_, _) => Lead { line: earlier.lead.line, cause: :no_cut }
   }
 }
@@ -187,11 +195,12 @@ fn Line.trimming(self, earlier: Trimming) -> Trimming {
   }
 }
 
-// Whether the span starts where its line says, given the span before it.
+// Whether the span starts where its line says, given the span before it and that one's last screen.
 pub spec fn starts_as_asked(
   span: Clip,
   line: Line,
   earlier: Clip,
+  left: Screen?,
   names: [Text],
   recording: Cast,
 ) -> Bool {
@@ -199,6 +208,13 @@ pub spec fn starts_as_asked(
     :open(file, from) | :splice(_, file, from) => names.get(span.source) == file
       and places.is_at(recording, Point {}, from, span.from)
       and span.lead.line == line.number
+    :splice_by(_, file, from) => names.get(span.source) == file
+      and span.lead.line == line.number
+      and left is some(picture)
+      and any first: Point {
+        places.is_at(recording, Point {}, from, first)
+          and retakes.is_arrival(recording, first, picture, span.from)
+      }
     :cut(_, to) => span.source == earlier.source
       and earlier.to.is_at_or_before(span.from)
       and places.is_at(recording, earlier.to, to, span.from)
@@ -215,6 +231,9 @@ pub spec fn ends_as_asked(span: Clip, next: Line?, recording: Cast) -> Bool {
     none => span.to == recording.end() and span.hold == 0
     some(:cut(at, _)) | some(:splice(at, _, _)) | some(:switch(_, at)) =>
       places.is_at(recording, span.from, at, span.to) and span.hold == 0
+    some(:splice_by(until, _, _)) => span.hold == 0 and any limit: Point {
+      places.is_at(recording, span.from, until, limit) and span.to.is_at_or_before(limit)
+    }
     some(:hold(time, at)) => places.is_at(recording, span.from, at, span.to) and span.hold == time
     some(:open(_, _)) => false
   }
@@ -222,6 +241,11 @@ pub spec fn ends_as_asked(span: Clip, next: Line?, recording: Cast) -> Bool {
 
 const no_lead = Lead { line: 0, cause: :no_cut }
 const no_span = Clip { source: 0, from: Point {}, to: Point {}, lead: no_lead }
+
+// The screen of a clip's take at one of its moments.
+pub spec fn screen_in(sources: [Player], clip: Clip, moment: Point) -> Screen? {
+  screen_at((try sources.get(clip.source)).cast, moment.index)
+}
 
 pub spec fn is_asked(
   span: Clip,
@@ -236,7 +260,14 @@ pub spec fn is_asked(
   0 <= number < lines.size
     and sources.get(span.source) is some(source)
     and span.lies_in(source.cast)
-    and starts_as_asked(span, lines[number], earlier, names, source.cast)
+    and starts_as_asked(
+      span,
+      lines[number],
+      earlier,
+      screen_in(sources, earlier, earlier.to),
+      names,
+      source.cast,
+    )
     and ends_as_asked(span, lines.get(number + 1), source.cast)
 }
 
@@ -253,30 +284,60 @@ fn span_of(
   claim if succeeds { is_asked(result, earlier, lines, number, names, old sources) }
 
   line = lines[number]
-  (file, place) = line.step.resumes()
-  (source, here) = if file is some(name) {
-    (names.find(name) else panic("every take was loaded"), Point {})
-  } else {
-    (earlier.source, earlier.to)
-  }
-
-  edit player = sources[source]
-  from = places.locate(edit player, here, place) catch mistake {
+  (source, from) = start_of(line.step, earlier, names, edit sources) catch mistake {
     fail on_line(line.number, mistake)
   }
 
   lead = line.lead(earlier).after(earlier)
   trimming = line.trimming(earlier.trimming)
-  next = lines.get(number + 1)
-    else return Clip { source, from, to: player.cast.end(), lead, trimming }
-  (until, hold) = match next.step {
-    :cut(at, _) | :splice(at, _, _) | :switch(_, at) => (copy at, 0)
+  rest = Clip { source, from, to: sources[source].cast.end(), lead, trimming }
+  next = lines.get(number + 1) else return rest
+  ended_by(next.step, rest, names, edit sources) catch mistake {
+    fail on_line(next.number, mistake)
+  }
+}
+
+fn source_named(name: Str, names: [Text]) -> Size {
+  names.find(name) else panic("every take was loaded")
+}
+
+// Returns the take that a line goes on in, and the moment.
+fn start_of(step: Edit, earlier: Clip, names: [Text], edit sources: List<Player>) -> (Size, Point) {
+  (file, place) = step.resumes()
+  (source, here) = if file is some(name) {
+    (source_named(name, names), Point {})
+  } else {
+    (earlier.source, earlier.to)
+  }
+
+  from = places.locate(edit sources[source], here, place)
+  if step is not :splice_by(_, _, _) { return (source, from) }
+  sources[earlier.source].seek(earlier.to.index)
+  picture = copy sources[earlier.source].screen
+  (source, retakes.arrival(edit sources[source], from, picture))
+}
+
+// Returns as much of the rest of a take as comes before this line.
+fn ended_by(step: Edit, rest: Clip, names: [Text], edit sources: List<Player>) -> Clip {
+  (until, hold) = match step {
+    :cut(at, _) | :splice(at, _, _) | :splice_by(at, _, _) | :switch(_, at) => (copy at, 0)
     :hold(time, at) => (copy at, time)
     :open(_, _) => panic("only the first line is a `take`")
   }
 
-  to = places.locate(edit player, from, until) catch mistake { fail on_line(next.number, mistake) }
-  Clip { source, from, to, hold, lead, trimming }
+  limit = places.locate(edit sources[rest.source], rest.from, until)
+  :splice_by(_, file, place) = step else return Clip { ..rest, to: limit, hold }
+  edit retake = sources[source_named(file, names)]
+  from = places.locate(edit retake, Point {}, place)
+  offered = pictures.frames(edit retake, from, retake.cast.end())
+  to = retakes.departure(edit sources[rest.source], rest.from, limit, offered) else {
+    searched = "from {times.text(rest.from.time)} to {times.text(limit.time)}"
+    fail Mistake {
+      message: "{names[rest.source]} {searched} has no picture in common with {file} from {times.text(from.time)} on",
+    }
+  }
+
+  Clip { ..rest, to }
 }
 
 pub spec fn same_takes(first: [Player], second: [Player]) -> Bool {
@@ -332,6 +393,7 @@ fn Edit.is_at_text(self) -> Bool {
   match self {
     :open(_, place) | :cut(_, place) | :hold(_, place) | :splice(_, _, place) =>
       place.anchor is :drawn(_, _) | :gone(_)
+    :splice_by(_, _, _) => true
     :switch(_, _) => false
   }
 }

@@ -39,6 +39,9 @@ test clips {
   "take abrupt/cut from 1s to end"           => "1: abrupt 0s-1s 0..0"
   "take abrupt/cut from 1s to 'done'/keep pauses" => "1: abrupt 0s-1s 0..0, 2: abrupt 2s-2s 1..1"
   "take a/keep pauses from 2s"               => "1: a 0s-2s 0..2, 1: a 2s-6s 2..5"
+  "take a/splice by end into 'take b'"       => "1: a 0s-1s 0..1, 2: take b 1s-3s 1..2"
+  "take a/hold 1s at 1.25s/splice by end into 'take b' from 1.5s" => "1: a 0s-1.25s 0..1 +1s, 3: take b 1.5s-3s 1..2"
+  "take abrupt/splice by end into abrupt"    => "1: abrupt 0s-2s 0..1, 2: abrupt 2s-2s 1..1"
   "take a from 4s/trim pauses to 0.5s"       => "1: a 4s-4.5s 4..4, 2: a 5s-5.5s 4..5"
 
   ""                                         => "the list keeps nothing"
@@ -46,6 +49,10 @@ test clips {
   "take c"                                   => "line 1: no c"
   "take"                                     => "line 1: expected a take's file, but found nothing"
   "take a 1s"                                => "line 1: expected `from`, but found `1s`"
+  "take a/splice into a"                     => "line 2: expected `at` or `by`, but found `into`"
+  "take a/splice by 0.5s into a"             => "line 2: a from 0s to 0.5s has no picture in common with a from 0s on"
+  "take a/splice by end into 'take b' from 2s" => "line 2: a from 0s to 6s has no picture in common with take b from 2s on"
+  "take a/splice by end into a from 7s"      => "line 2: that's outside the take, which runs from 0s to 6s"
   "take a/crop"                              => "line 2: expected `take`, `cut`, `hold`, `splice`, `trim` or `keep`, but found `crop`"
   "take a/trim"                              => "line 2: expected `pauses` or `typos`, but found nothing"
   "take a/trim pauses 1s"                    => "line 2: expected `to`, but found `1s`"

@@ -3,7 +3,7 @@ part proofs/film
 
 import ./bridge
 import ./cast { Cast, Header, Point }
-import ./edits { Clip }
+import ./edits { Clip, screen_in }
 import ./jumps { Jump }
 import ./player { Player, screen_at }
 import ./screen { Screen }
@@ -45,11 +45,6 @@ pub spec fn is_joined(clips: [Clip], number: Int) -> Bool {
   0 < number < clips.size
     and (clips[number].source != clips[number - 1].source
       or clips[number].from != clips[number - 1].to)
-}
-
-// The screen of a clip's take at one of its moments.
-pub spec fn screen_in(sources: [Player], clip: Clip, moment: Point) -> Screen? {
-  screen_at((try sources.get(clip.source)).cast, moment.index)
 }
 
 // Compares the last screen before this clip with its first.

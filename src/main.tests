@@ -231,6 +231,54 @@ test "a list that keeps only a typo ends on the picture that it comes back to" w
   })
 }
 
+const failed_grep: [(F64, Str)] = [
+  (0.0, "$ "),
+  (1.0, "ls\r\n"),
+  (1.5, "app\r\n$ "),
+  (2.0, "g"),
+  (2.25, "e"),
+  (2.5, "rp"),
+  (3.0, "\r\nnot found\r\n$ "),
+  (4.0, ""),
+]
+
+test "a retake goes on from the last picture in common, and is trimmed too" with scenarios {
+  with_tool(() => {
+    pieces: [(F64, Str)] = [
+      (0.5, "$ "),
+      (2.0, "ls\r\napp\r\n$ "),
+      (3.0, "g"),
+      (3.5, "r"),
+      (3.75, "ep"),
+      (4.0, "\r\n"),
+      (9.0, "^[32mfound^[m\r\n$ "),
+      (9.5, ""),
+    ]
+
+    write_file("b.cast", timed_file(pieces))
+    expect report_on(failed_grep, "trim pauses to 2s/splice by 'not found' into b.cast") == [
+      "join at 2s (line 3): nothing changes, from a.cast 2s to b.cast 3s",
+      "join at 5s (line 2): nothing changes, from b.cast 6s to b.cast 9s",
+      "wrote out.cast: 5.5s = 5.5s kept + 0s held",
+    ]
+
+    expect run_command(`show out.cast '"found"'`).stdout
+      == "--- 5s of 5.5s ---\n$ ls\napp\n$ grep\nfound\n$\n"
+  })
+}
+
+test "a retake whose prompt has another color has no picture in common" with scenarios {
+  with_tool(() => {
+    write_file("a.cast", timed_file(failed_grep))
+    write_file("b.cast", timed_file([(0.5, "^[32m$^[m "), (2.0, "ls\r\napp\r\n$ "), (3.0, "")]))
+    write_file("list", "take a.cast\nsplice by 'not found' into b.cast")
+    expect run_command("edit list -o old.cast") == refusal(
+      "list: line 2: a.cast from 0s to 3s has no picture in common with b.cast from 0s on"
+    )
+    expect read_file("old.cast") == "kept"
+  })
+}
+
 test "drawing that was taken for a pause is flagged" with scenarios {
   with_tool(() => {
     report = report_on([(0.0, "$ "), (5.0, "^Pq~^\\")], "trim pauses to 1s", exit_code: 3)

@@ -3,10 +3,10 @@
 import bytes
 import splitmix { mix }
 import xxh
-import ./cast { Point }
+import ./cast { Cast, Point }
 import ./jumps
 import ./pen { Pen }
-import ./player { Player }
+import ./player { Player, screen_at }
 import ./rows { Cell, Row }
 import ./screen { Screen }
 
@@ -16,6 +16,11 @@ pub spec fn are_alike(a: Screen, b: Screen) -> Bool {
 
   jumps.states(jumps.Jump {}, jumps.difference(a, b))
     and a.settings.is_on(:show_cursor) == b.settings.is_on(:show_cursor)
+}
+
+// Whether a take has this picture when so many of its events have happened.
+pub spec fn shows(recording: Cast, index: Int, picture: Screen) -> Bool {
+  screen_at(recording, index) is some(screen) and are_alike(picture, screen)
 }
 
 pub fn is_same(a: Screen, b: Screen) -> Bool {
