@@ -231,6 +231,26 @@ test "a list that keeps only a typo ends on the picture that it comes back to" w
   })
 }
 
+test "unseen output after a typo doesn't keep the cuts on its two sides apart" with scenarios {
+  with_tool(() => {
+    pieces: [(F64, Str)] = [(0.0, "$ "), (3.0, "x"), (4.0, rub), (4.0, "^[m"), (6.0, "a")]
+    expect report_on(pieces, "trim typos/trim pauses to 1s/cut from 4s to 5s") == [
+      "join at 1s (line 4): nothing changes, from a.cast 1s to a.cast 5s",
+      "wrote out.cast: 2s = 2s kept + 0s held",
+    ]
+  })
+}
+
+test "a found join that shares its instant with a jump still ends with its route" with scenarios {
+  with_tool(() => {
+    pieces: [(F64, Str)] = [(0.0, "$ "), (3.0, "a"), (4.0, "b"), (5.0, "")]
+    expect report_on(pieces, "trim pauses to 1s/cut from 'a' to 'b'", exit_code: 3)[..2] == [
+      "JUMP at 1s (line 2): nothing changes, but another join is at the same instant, from a.cast 1s to a.cast 3s",
+      "JUMP at 1s (line 3): 1 cell changes in row 1, the cursor moves 1 cell",
+    ]
+  })
+}
+
 const failed_grep: [(F64, Str)] = [
   (0.0, "$ "),
   (1.0, "ls\r\n"),
