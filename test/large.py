@@ -1,5 +1,5 @@
 #!/usr/bin/env python3
-"""Edits a take far longer than any website's clip, and one with the largest screen that a file can ask for."""
+"""Edits takes far longer than any website's clip, and one with the largest screen that a file can ask for."""
 import json, os, subprocess, time
 
 PROGRAM = os.environ["PROGRAM"]
@@ -44,7 +44,31 @@ assert report[-1] == f"wrote film.cast: {COMMANDS * 37 // 4}s = {COMMANDS * 9}s 
 assert "mkae" not in open("film.cast", encoding="utf-8").read()
 assert screen("film.cast", "end") == screen("long.cast", "end")
 
+
+def attempt(goes_wrong_at):
+    """20,000 pieces: for each command a typo, a pause of three seconds, and a line of output."""
+    for number in range(4000):
+        start, verdict = number * 7, "failed" if number >= goes_wrong_at else "passed"
+        yield from [(start, "$ "), (start + 1, "n"), (start + 2, "\b\x1b[K"), (start + 3, f"make {number}\r\n")]
+        yield start + 6, f"\x1b[32m{verdict}\x1b[m {'.' * 100}\r\n"
+
+
+write_take("first.cast", 120, 40, attempt(2000))
+write_take("retake.cast", 120, 40, attempt(4000))
+open("list", "w").write("take first.cast\nsplice by end into retake.cast\n")
+assert run("edit", "list", "-o", "film.cast", "--strict", "--tolerance", "0").splitlines() == [
+    "join at 14003s (line 2): nothing changes, from first.cast 14003s to retake.cast 14003s",
+    "wrote film.cast: 27999s = 27999s kept + 0s held",
+]
+open("list", "w").write("take first.cast\ntrim typos\ntrim pauses to 2s\nsplice by end into retake.cast\n")
+report = run("edit", "list", "-o", "film.cast", "--strict", "--tolerance", "0").splitlines()
+assert len(report) == 8002 and report[-1] == "wrote film.cast: 19999s = 19999s kept + 0s held"
+assert screen("film.cast", "end") == screen("retake.cast", "end")
+
 write_take("huge.cast", 65535, 65535, [(1, "a"), (2, "\x1b[65535;65535Hb\r\n\x1b[?1049h"), (3, "\x1b[?1049lc"), (4, "")])
 open("list", "w").write("take huge.cast\ncut from 1s to 2s\n")
 assert run("edit", "list", "-o", "film.cast").startswith("JUMP at 1s")
+assert screen("film.cast", "end") == screen("huge.cast", "end")
+open("list", "w").write("take huge.cast\ntrim typos\ntrim pauses to 500ms\nsplice by 1s into huge.cast\n")
+assert run("edit", "list", "-o", "film.cast").endswith("2s = 2s kept + 0s held\n")
 assert screen("film.cast", "end") == screen("huge.cast", "end")
