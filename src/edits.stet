@@ -239,6 +239,23 @@ pub spec fn ends_as_asked(span: Clip, next: Line?, recording: Cast) -> Bool {
   }
 }
 
+// Each kind of trimming stays as it was, unless the line is about that kind.
+pub spec fn switches_as_asked(now: Trimming, line: Line, earlier: Trimming) -> Bool {
+  pauses: Limit? = match line.step {
+    :switch(:trim_pauses(time), _) => Limit { time, line: line.number }
+    :switch(:keep_pauses, _) => none
+    else => earlier.pauses
+  }
+
+  typos: Int? = match line.step {
+    :switch(:trim_typos, _) => line.number
+    :switch(:keep_typos, _) => none
+    else => earlier.typos
+  }
+
+  now.pauses == pauses and now.typos == typos
+}
+
 const no_lead = Lead { line: 0, cause: :no_cut }
 const no_span = Clip { source: 0, from: Point {}, to: Point {}, lead: no_lead }
 
@@ -268,6 +285,7 @@ pub spec fn is_asked(
       names,
       source.cast,
     )
+    and switches_as_asked(span.trimming, lines[number], earlier.trimming)
     and ends_as_asked(span, lines.get(number + 1), source.cast)
 }
 
@@ -402,6 +420,8 @@ pub spec fn Plan.obeys(self, lines: [Line]) -> Bool {
   @spans.size == lines.size
     and are_asked(@spans, lines, @names, @sources)
     and @kept == shown_of(@spans, lines)
+    and trims.is_trimmed(@clips, @kept, @sources)
+    and (@clips == @kept or @kept.any(clip => clip.trimming != Trimming {}))
 }
 
 fn load_takes(lines: [Line], load: fn(Str) -> Cast fails Mistake) -> (List<Text>, List<Player>) {
@@ -424,8 +444,10 @@ pub fn plan(lines: [Line], load: fn(Str) -> Cast fails Mistake) -> Plan {
   spans = spans_of(lines, names, edit sources)
   var kept = spans.filter(span => not span.is_empty())
   if skips_to_last_instant(spans, lines) { kept.push(spans[spans.size - 1]) }
-  if kept.is_empty() { fail Mistake { message: "the list keeps nothing" } }
+  prove kept == shown_of(spans, lines)
   clips = trims.trimmed(edit sources, kept)
+  if clips.is_empty() { fail Mistake { message: "the list keeps nothing" } }
+  prove are_asked(spans, lines, names, sources)
   Plan { names, sources, kept, clips, spans: proof_only(spans) }
 }
 
@@ -444,4 +466,22 @@ pub proof fn no_time_is_lost(made: Plan, lines: [Line]) {
   prove made.spans[lines.size - 1].hold == 0
   prove made.spans[..lines.size - 1].sum(span => span.hold) == lines[1..].sum(line => held_by(line))
   prove made.spans.sum(span => span.hold) == lines[1..].sum(line => held_by(line))
+}
+
+// A list with no `trim` or `keep` shows its spans whole.
+pub proof fn nothing_is_trimmed_unasked(made: Plan, lines: [Line]) {
+  require made.obeys(lines), every line in lines { line.step is not :switch(_, _) }
+  claim made.clips == shown_of(made.spans, lines)
+
+  prove every i in 0..lines.size { made.spans[i].trimming == Trimming {} } by {
+    trimming_stays_off(made, lines, i)
+  }
+}
+
+proof fn trimming_stays_off(made: Plan, lines: [Line], number: Int) {
+  require made.obeys(lines), every line in lines { line.step is not :switch(_, _) }
+  require 0 <= number < lines.size
+  claim made.spans[number].trimming == Trimming {}
+
+  if number > 0 { trimming_stays_off(made, lines, number - 1) }
 }

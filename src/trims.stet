@@ -2,7 +2,7 @@
 import ./cast { Cast, Point }
 import ./edits { Clip, Lead }
 import ./pictures { Frame }
-import ./player { Player }
+import ./player { Player, screen_at }
 import ./times { Micros }
 
 // How much of a pause is kept, and the line that says so.
@@ -13,32 +13,120 @@ pub data Trimming { pauses: Limit? = none, typos: Int? = none }
 
 data Cut { from: Point, to: Point, lead: Lead }
 
+// A cut between these moments loses no marker, and goes on with the picture that it left. Unless it
+// may be a typo, it loses no other picture either.
+pub spec fn is_seamless(recording: Cast, from: Point, to: Point, may_be_typo: Bool) -> Bool {
+  opaque
+
+  from.is_at_or_before(to)
+    and to.index <= recording.events.size
+    and every i in from.index..to.index { recording.events[i].change is not :marker(_) }
+    and screen_at(recording, from.index) is some(first)
+    and every i in from.index + 1..to.index + 1 {
+      pictures.shows(recording, i, first) or (may_be_typo and i < to.index)
+    }
+}
+
+// The parts run from the clip's start to its end and its hold, with seamless cuts between them.
+pub spec fn are_parts(parts: [Clip], clip: Clip, recording: Cast) -> Bool {
+  opaque
+
+  parts.size > 0
+    and (parts.size == 1 or clip.trimming != Trimming {})
+    and parts[0].from == clip.from
+    and parts[parts.size - 1].to == clip.to
+    and parts[parts.size - 1].hold == clip.hold
+    and every part in parts {
+      part.source == clip.source and part.from.is_at_or_before(part.to)
+    }
+    and every i in 1..parts.size {
+      parts[i - 1].hold == 0
+        and is_seamless(recording, parts[i - 1].to, parts[i].from, clip.trimming.typos is not none)
+    }
+}
+
+// A group of parts for each clip.
+pub spec data Split { groups: List<List<Clip>> }
+
+pub spec fn are_split(groups: [List<Clip>], clips: [Clip], sources: [Player]) -> Bool {
+  groups.size == clips.size and every i, parts in groups {
+    sources.get(clips[i].source) is some(source) and are_parts(parts, clips[i], source.cast)
+  }
+}
+
+// The parts in their order, without the empty ones but perhaps the last.
+pub spec fn is_left_of(left: [Clip], parts: [Clip]) -> Bool {
+  shown = parts.filter(part => not part.is_empty())
+  left == shown or (parts.last() is some(last) and last.is_empty() and left == shown + [last])
+}
+
+pub spec fn is_trimmed(left: [Clip], clips: [Clip], sources: [Player]) -> Bool {
+  opaque
+
+  left.sum(clip => clip.hold) == clips.sum(clip => clip.hold) and any made: Split {
+    are_split(made.groups, clips, sources)
+      and is_left_of(left, made.groups.flat_map(parts => parts))
+  }
+}
+
 // Returns the clips that are left. They may have more joins, but no more jumps.
 pub fn trimmed(edit sources: List<Player>, clips: [Clip]) -> List<Clip> {
+  require every i in 0..clips.size - 1 { not clips[i].is_empty() }
+  claim edits.same_takes(sources, old sources)
+  claim is_trimmed(result, clips, sources)
+  claim if clips.all(clip => clip.trimming == Trimming {}) { result == clips }
+
   var parts = List<Clip>()
-  for clip in clips {
-    for part in split(clip, cuts_in(edit sources[clip.source], clip)) {
-      lead = if parts.last() is some(earlier) { part.lead.after(earlier) } else { part.lead }
-      parts.push(Clip { ..part, lead })
-    }
+  spec var groups = List<List<Clip>>()
+  for number, clip in clips {
+    invariant edits.same_takes(sources, old sources)
+    invariant are_split(groups, clips[..number], old sources)
+    invariant parts == groups.flat_map(group => group)
+    invariant parts.sum(part => part.hold) == clips[..number].sum(done => done.hold)
+    invariant if clips.all(each => each.trimming == Trimming {}) { parts == clips[..number] }
+
+    lead = if parts.last() is some(earlier) { clip.lead.after(earlier) } else { clip.lead }
+    group = split(edit sources[clip.source], clip, lead)
+    spec groups = groups + [group]
+    parts.extend(group)
   }
 
   // Even if all that a list skips to is a typo, it ends on the picture that the typo comes back to.
-  last = parts[parts.size - 1]
   var left = parts.filter(part => not part.is_empty())
-  if last.is_empty() and (last.lead.cause is :asked or clips[clips.size - 1].is_empty()) {
+  if parts.last() is some(last)
+      and last.is_empty()
+      and (last.lead.cause is :asked or clips[clips.size - 1].is_empty()) {
     left.push(last)
+  }
+
+  spec made = Split { groups }
+  prove are_split(made.groups, clips, sources)
+    and is_left_of(left, made.groups.flat_map(group => group))
+  prove is_trimmed(left, clips, sources)
+  prove if clips.size > 0 and clips.all(clip => clip.trimming == Trimming {}) {
+    parts[..parts.size - 1].filter(part => not part.is_empty()) == parts[..parts.size - 1]
   }
 
   left
 }
 
 // Returns the parts before, between and after the cuts, even if they're empty.
-fn split(clip: Clip, cuts: [Cut]) -> List<Clip> {
-  var parts = List<Clip>(), rest = clip
-  for cut in cuts {
-    parts.push(Clip { ..rest, to: cut.from, hold: 0 })
-    rest = Clip { ..rest, from: cut.to, lead: cut.lead }
+fn split(edit source: Player, clip: Clip, lead: Lead) -> List<Clip> {
+  require clip.lies_in(source.cast)
+  claim identical(source.cast, old source.cast) and are_parts(result, clip, source.cast)
+  claim result.sum(part => part.hold) == clip.hold
+  claim if clip.trimming == Trimming {} { result == [Clip { ..clip, lead }] }
+
+  var parts = List<Clip>(), rest = Clip { ..clip, lead }
+  for cut in cuts_in(edit source, clip) {
+    invariant identical(source.cast, old source.cast)
+    invariant are_parts(parts + [rest], clip, source.cast)
+    invariant parts.sum(part => part.hold) == 0
+
+    confirm(edit source, rest, cut)
+    part = Clip { ..rest, to: cut.from, hold: 0 }
+    parts.push(part)
+    rest = Clip { ..rest, from: cut.to, lead: cut.lead.after(part) }
   }
 
   parts.push(rest)
@@ -54,7 +142,6 @@ fn cuts_in(edit source: Player, clip: Clip) -> List<Cut> {
     cuts = with_pauses(source.cast, clip, frames, cuts, limit)
   }
 
-  for cut in cuts { confirm(edit source, cut) }
   cuts
 }
 
@@ -127,9 +214,15 @@ fn excess(recording: Cast, start: Point, end: Point, spent: Int, limit: Limit) -
 }
 
 // A cut was chosen by fingerprints, so it's tried on the screens before it's trusted.
-fn confirm(edit source: Player, cut: Cut) {
-  if cut.from.index == cut.to.index { return }
+fn confirm(edit source: Player, rest: Clip, cut: Cut) {
+  require rest.from.is_at_or_before(cut.from) and cut.from.is_at_or_before(cut.to)
+  require cut.to.is_at_or_before(rest.to)
+  require cut.lead.cause is not :typo or rest.trimming.typos is not none
+  claim identical(source.cast, old source.cast)
+  claim is_seamless(source.cast, cut.from, cut.to, rest.trimming.typos is not none)
+
   source.seek(cut.from.index)
+  if cut.from.index == cut.to.index { return }
   first = copy source.screen
   for index in cut.from.index..cut.to.index {
     source.seek(index + 1)
@@ -137,5 +230,17 @@ fn confirm(edit source: Player, cut: Cut) {
     if is_marker(source.cast, index) or not (is_in_typo or pictures.is_same(first, source.screen)) {
       panic("trimming would lose a marker or a picture")
     }
+  }
+}
+
+// A part that has a marker isn't empty, so it's among what's left.
+pub proof fn no_marker_is_lost(parts: [Clip], clip: Clip, recording: Cast, index: Int) {
+  require are_parts(parts, clip, recording), clip.from.index <= index < clip.to.index
+  require recording.events.get(index)?.change is some(:marker(_))
+  claim any part in parts { part.from.index <= index < part.to.index }
+
+  if parts.size > 1 and index < parts[parts.size - 1].from.index {
+    shorter = Clip { ..clip, to: parts[parts.size - 2].to, hold: 0 }
+    no_marker_is_lost(parts[..parts.size - 1], shorter, recording, index)
   }
 }
