@@ -1,5 +1,4 @@
 // The colors and styles that text is drawn in, and the sequence that sets them (SGR).
-import bytes { Bytes }
 import ./sequences { Parameter, parameter_value }
 
 // `basic` is one of the first 16 by its short code. It's kept apart from `indexed`, since many
@@ -22,9 +21,6 @@ pub data Pen {
   strike: Bool = false,
   overline: Bool = false,
 }
-
-// Its bytes go into a picture's fingerprint.
-pub Pen is Bytes
 
 // Applies the parameters of ESC [ … m. Returns false if it had to ignore any of them.
 pub fn Pen.apply(edit self, parameters: Str) -> Bool {

@@ -1,11 +1,10 @@
 // Tells when two moments have the same picture. A take has too many screens to keep or to compare
 // in pairs, so a search goes by fingerprints, and then compares the screens that it has chosen.
-import bytes
 import splitmix { mix }
 import xxh
 import ./cast { Cast, Point }
 import ./jumps
-import ./pen { Pen }
+import ./pen { Color, Pen }
 import ./player { Player, screen_at }
 import ./rows { Cell, Row }
 import ./screen { Screen }
@@ -40,6 +39,36 @@ pub data Frame {
 
 fn mixed(fingerprint: u64, number: u64) -> u64 { mix(fingerprint +% splitmix.increment) ^ number }
 
+fn with_color(fingerprint: u64, color: Color) -> u64 {
+  number: Int = match color {
+    :usual => 0
+    :basic(index) => 0x100 + Int(index)
+    :indexed(index) => 0x200 + Int(index)
+    :rgb(red, green, blue) => (1 << 24) | (Int(red) << 16) | (Int(green) << 8) | Int(blue)
+  }
+
+  mixed(fingerprint, u64(number))
+}
+
+fn with_pen(fingerprint: u64, pen: Pen) -> u64 {
+  var styles = Int(pen.underline)
+  for is_on in [
+    pen.bold,
+    pen.dim,
+    pen.italic,
+    pen.blink,
+    pen.reverse,
+    pen.hidden,
+    pen.strike,
+    pen.overline,
+  ] {
+    styles = styles * 2 + if is_on { 1 } else { 0 }
+  }
+
+  colored = with_color(with_color(fingerprint, pen.foreground), pen.background)
+  mixed(with_color(colored, pen.underline_color), u64(styles))
+}
+
 // The size and the color scheme.
 fn fingerprint_of_setup(screen: Screen) -> u64 {
   is_reversed = screen.settings.is_on(:reverse_video)
@@ -59,7 +88,7 @@ fn fingerprint_of_row(row: Row) -> u64 {
   for column in 0..row.cells.size {
     cell = jumps.look(row, column)
     if cell == Cell {} { continue }
-    if cell.pen != pen { fingerprint = xxh.xxh64(bytes.encode(cell.pen), fingerprint) }
+    if cell.pen != pen { fingerprint = with_pen(fingerprint, cell.pen) }
     pen = cell.pen
     fingerprint = mixed(fingerprint, u64((column << 32) | (Int(cell.glyph) << 8) | Int(cell.width)))
     if not cell.marks.is_empty() { fingerprint = xxh.xxh64(cell.marks, fingerprint) }

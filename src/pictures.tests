@@ -39,6 +39,12 @@ test likeness {
   "", "^[?5h"                        => "neither"
 }
 
+test "every style and color makes a picture of its own" {
+  codes = "0 1 2 3 4 4:2 4:3 4:4 4:5 5 7 8 9 53 31 32 41 38:5:1 38:2::0:0:1 38:2::0:1:0 38:2::1:0:0 58:5:1"
+  found = codes.split(' ').map(code => frame_of(screen_after("^[{code}ma")).picture)
+  expect Set.of(found).size == found.size
+}
+
 test "screens of different sizes never have the same picture" {
   (a, b) = (screen_after("", "20x4"), screen_after("", each("21x4", "20x5", "4x20")))
   expect not is_same(a, b) and frame_of(a).picture != frame_of(b).picture
