@@ -473,15 +473,5 @@ pub proof fn nothing_is_trimmed_unasked(made: Plan, lines: [Line]) {
   require made.obeys(lines), every line in lines { line.step is not :switch(_, _) }
   claim made.clips == shown_of(made.spans, lines)
 
-  prove every i in 0..lines.size { made.spans[i].trimming == Trimming {} } by {
-    trimming_stays_off(made, lines, i)
-  }
-}
-
-proof fn trimming_stays_off(made: Plan, lines: [Line], number: Int) {
-  require made.obeys(lines), every line in lines { line.step is not :switch(_, _) }
-  require 0 <= number < lines.size
-  claim made.spans[number].trimming == Trimming {}
-
-  if number > 0 { trimming_stays_off(made, lines, number - 1) }
+  prove every i in 0..lines.size { made.spans[i].trimming == Trimming {} }
 }

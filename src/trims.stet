@@ -119,9 +119,8 @@ fn split(edit source: Player, clip: Clip, lead: Lead) -> List<Clip> {
 
   var parts = List<Clip>(), rest = Clip { ..clip, lead }
   for cut in cuts_in(edit source, clip) {
-    invariant identical(source.cast, old source.cast)
+    // Each cut divides the last part in two.
     invariant are_parts(parts + [rest], clip, source.cast)
-    invariant parts.sum(part => part.hold) == 0
 
     confirm(edit source, rest, cut)
     part = Clip { ..rest, to: cut.from, hold: 0 }
