@@ -29,6 +29,10 @@ This is demo/hello.edits. Each line carries on from the moment where the one bef
 | `cut from PLACE to PLACE` | Leaves out what's between them. |
 | `hold TIME at PLACE` | Freezes the picture there. |
 | `splice at PLACE into FILE [from PLACE]` | Leaves this take, and goes on in another, or anywhere in the same one. |
+| `splice by PLACE into FILE [from PLACE]` | The same, at the last picture up to the first place that FILE also shows. |
+| `trim pauses to TIME [from PLACE]` | From there on, shortens each longer pause to that time, which must be above zero. |
+| `trim typos [from PLACE]` | From there on, cuts out what's typed and rubbed out again. |
+| `keep pauses [from PLACE]`, `keep typos [from PLACE]` | From there on, stops that trimming. |
 
 | Place | The moment |
 |-|-|
@@ -44,10 +48,48 @@ Text is found on the screen, whatever its colors, even if it wraps. Single quote
 A cut removes time, and not what that time left on the screen. If a failed command is still showing
 when the cut ends, it's in the result, and the join is flagged. Splice to a retake instead.
 
+## Letting the editor find the cuts
+    take first.cast
+    trim typos
+    trim pauses to 500ms
+    splice by "not found" into retake.cast
+
+Two moments have the same picture if a join between them would say "nothing changes", and the cursor
+shows in both or neither. The editor cuts and splices only between such moments.
+
+`trim` and `keep` keep the take up to their place, by default `here`, and last through later splices.
+Places are found in the untrimmed takes. Each span between two of the list's places is then trimmed by
+itself, typos first, so a hold is never shortened. A marker ends a pause, and no typo contains one.
+
+**A pause** is time in which the picture stays the same, even if there's output. A long one keeps its
+first part. The time on both sides of a removed typo is one pause.
+
+**A typo** leaves a picture and comes back to it, while the cursor shows and stays in its row, and
+nothing outside that row changes. It's cut up to the last time that the picture comes back. That's a
+guess, so watch the result.
+- It misses a typo across a wrap, one that's mended in place without coming back to an earlier
+  picture, one that's abandoned with Enter or Ctrl-C, and one in a program that hides the cursor or
+  updates another row as you type, such as an editor's status line.
+- It takes by mistake a spinner or a blinking message with the cursor showing, a progress line that's
+  then erased, and anything that you do and undo on purpose, such as going through the shell's history
+  or moving the cursor left and back. Put `keep typos` before those, and `trim typos from …` after.
+
+**`splice by`** looks at this take's pictures from `here` up to its first place, and picks the last one
+with any text that FILE also shows, from its own place on. It leaves when that picture last appeared,
+or at `here` if it has shown ever since. It goes on at FILE's first moment with that picture, so the
+pace is the retake's. If there's no picture in common, the edit fails. The whole screen has to match,
+so a clock in the prompt or a window of another size prevents it.
+
 ## The report
     join at 0.677323s (line 2): nothing changes
     join at 4.482399s (line 4): nothing changes
     wrote tmp/hello.cast: 6.837383s = 3.837383s kept + 3s held
+
+Trimmed time doesn't count as kept. Cuts that touch make one join, whose line is that of the last `cut`
+or `splice` among them, or else of `trim typos`, or else of `trim pauses`. If the editor found any of
+them, the report says where the join leaves and where it goes on:
+
+    join at 2s (line 2): nothing changes, from a.cast 2s to a.cast 5s
 
 A line starts with `JUMP` if more than 3 cells change, if the cursor moves more than 3 cells, or if
 the size or the color scheme changes. `--tolerance CELLS` replaces the 3. Joins at the same instant
@@ -67,6 +109,14 @@ recording and exits with 3 if there's any `JUMP` or `UNSURE`.
 - The spans and holds are those that the lines ask for, in their order. A time, `start`, `end`, `here`
   and an offset each give exactly that moment. For text, the proof says only that the moment is just
   before or just after a piece of output from `here` on. Which piece is only tested.
+- `splice by` leaves between `here` and its first place, and goes on at the retake's first moment, from
+  its own place on, with the picture that it left. That it picks the last picture in common, one with
+  text, and the moment when that appeared, is only tested.
+- Trimming is on just where the lines say, and a span is whole where it's off. It only takes stretches
+  out of a span, and keeps all the time that's held. Each stretch has no marker and ends on the picture
+  that it starts with, and unless typos are being trimmed it has no other picture. That much is
+  **checked on every cut**, since the search goes by fingerprints: if it's not so, the program stops
+  and writes nothing. Below, a span is what trimming leaves.
 - The recording's length is the kept spans plus the holds, to the microsecond. Assembling it fails
   only if that's over 31 years.
 - The spans follow one another in order. If a span starts on its take's screen, then every moment of
@@ -94,6 +144,9 @@ recording and exits with 3 if there's any `JUMP` or `UNSURE`.
 - That a real terminal agrees, or else the edit says `UNSURE`. Films are compared with their takes on
   tmux, cell by cell: bash, less, top and vim, sweeps of controls, sequences, modes and characters, and
   generated output that runs into the edges. No xterm or web player has been tried.
+- Which stretches are typos and pauses, how much of a pause stays, and the line and the places that the
+  report gives for the joins that they make. These and `splice by` are compared with a slow model, on
+  generated takes and lists.
 - That a right bridge is always found, on generated screens.
 - Parsing an edit list, reading a take, loading the one that a name means, and finding text. That a
   good list is accepted is only tested too, though a plain time is proved to be if it's in range.
@@ -101,5 +154,6 @@ recording and exits with 3 if there's any `JUMP` or `UNSURE`.
   on generated bytes that are split anywhere.
 - That a take is recognized through a link, and that an edit saves all of its result or none.
 
-A 25 MB take with 2,000 cuts takes about 6 seconds. Memory is about three times the takes' size, and
-80 bytes for each cell in use on a screen.
+A 25 MB take with 2,000 cuts takes about 6 seconds. Trimming 20,000 pieces of output, or each
+`splice by` between two such takes, takes about a second on a full 80x24 screen, and 4 to 7 on a full
+200x60 one. Memory is about three times the takes' size, and 80 bytes for each cell in use on a screen.
