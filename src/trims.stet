@@ -56,8 +56,12 @@ pub spec fn are_split(groups: [List<Clip>], clips: [Clip], sources: [Player]) ->
 
 // The parts in their order, without the empty ones but perhaps the last.
 pub spec fn is_left_of(left: [Clip], parts: [Clip]) -> Bool {
-  shown = parts.filter(part => not part.is_empty())
-  left == shown or (parts.last() is some(last) and last.is_empty() and left == shown + [last])
+  shown = parts.filter(part => part.from != part.to or part.hold > 0)
+  left == shown
+    or (parts.last() is some(last)
+      and last.from == last.to
+      and last.hold == 0
+      and left == shown + [last])
 }
 
 pub spec fn is_trimmed(left: [Clip], clips: [Clip], sources: [Player]) -> Bool {
