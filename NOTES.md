@@ -1,9 +1,7 @@
 # Notes
 
 ## Open questions about the spec
-- **Should `UNSURE` cover a pause that's trimmed from the end of what's kept of a take?** It does, though
-  trimmed time isn't kept. The editor may take a drawing that it doesn't follow, such as an image, for
-  a pause, and would otherwise drop it with no warning.
+None.
 
 ## Rules that must always hold
 1. After a join, every kept moment shows exactly the screen that it showed in its source take.
@@ -15,6 +13,8 @@
 6. A take has everything that the program printed, in order, up to when the recorder was stopped.
 7. A cut or splice that the editor finds never changes the picture. Rules 1 to 4 hold for it too.
 8. Trimming loses no marker, no part of a hold, and no picture except those inside a typo.
+9. After an edit with `--still` succeeds, the still is the saved recording's screen at that place.
+10. That recording is byte for byte what the edit would have written without `--still`.
 
 ## Other rules that a user would notice
 - Takes and finished recordings are asciicast version 2, and other versions are refused.
@@ -64,6 +64,8 @@
   change counts twice, and kept output between them doesn't count.
 - `UNSURE` is about all of a take up to the last moment that's kept of it before trimming, even what's
   cut, and even if no join follows. `tput init` and `reset` send sequences that cause it.
+- `UNSURE` covers a pause that's trimmed from the end too, since the editor may take a drawing that it
+  doesn't follow, such as an image, for a pause.
 - A take that starts partway opens with its screen already drawn, which isn't a join.
 - Trimming and `splice by` see the picture after each piece of output, even if it lasts no time, and
   never one inside a piece.
@@ -73,6 +75,10 @@
   ends on that instant. So it does if the last span is nothing but a typo.
 - The result has the title and theme of the first take that it shows, and the markers of kept spans.
   It has no keystrokes, and no limit on idle time, which would shorten the holds.
+- An edit fails if its still would be the list, a take or the recording itself, as with `-o clip.txt`.
+- An edit that can't write its still leaves the old recording, and one that can't write its recording
+  leaves the old still. The still is put in place first, so a kill or a failing disk just then can
+  leave a new still beside the old recording, until the edit is run again.
 - Splicing takes of different sizes resizes the player at the join.
 - The recorded program gets TERM=xterm-256color, and no COLUMNS or LINES. Without `--size` it follows
   the window's size, or has 80x24 if there's no window.
