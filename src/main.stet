@@ -6,17 +6,16 @@ import io
 import printf
 import sockets
 import system
-import ./cast { Dimensions, Point }
+import ./cast { Dimensions }
 import ./files
 import ./film
 import ./jumps
 import ./places
-import ./player { Player }
 import ./preview
 import ./recorder
 import ./report { Report, jumps_at }
+import ./stills
 import ./times
-import ./words { Words }
 
 // Only these two change any file, and each has claims about which.
 claim never uses files except [files.read, files.save_film, recorder.record]
@@ -65,14 +64,12 @@ fn until_stopped<E>(work: fn() fails E) {
 fn show(file: cli.File, written: Str) {
   claim never uses files except [files.read]
 
-  var line = Words.of(written)
-  place = places.parse(edit line)
-  line.expect_end()
-  var source = Player.new(files.load_take(file.path(), file.text()))
-  point = places.locate(edit source, Point {}, place)
-  source.seek(point.index)
-  Console.print("--- {times.text(point.time)} of {times.text(source.cast.length)} ---")
-  Console.print(source.screen.text())
+  place = places.parse_alone(written)
+  recording = files.load_take(file.path(), file.text())
+  length = recording.length
+  still = stills.find(recording, place)
+  Console.print("--- {times.text(still.time)} of {times.text(length)} ---")
+  Console.print(still.text)
 }
 
 fn play(file: cli.File) {

@@ -26,6 +26,14 @@ pub fn parse(edit words: Words) -> Place {
   Place { anchor }
 }
 
+// Reads a place that stands by itself, as on the command line.
+pub fn parse_alone(written: Str) -> Place {
+  var line = Words.of(written)
+  place = parse(edit line)
+  line.expect_end()
+  place
+}
+
 pub fn parse_time(edit words: Words) -> Micros {
   words.bare_as(times.parse) else fail words.expected("a time, such as 1.5s")
 }
