@@ -5,7 +5,9 @@ limits src/main.stet
   // An edit list may name a take in any folder.
   may read anything
   only src/files may use system.any_path
-  may edit $--out, $-o
+  // A still goes beside the `-o` file, in any folder, and a limit has no way to name that. The claims
+  // in src/main.stet and src/files.stet say which files are written.
+  may edit anything
   // `record` runs whichever command its user names.
   may run anything
   only src/main may use exec.any_program

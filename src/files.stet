@@ -1,9 +1,11 @@
 // Reads takes and edit lists from the disk, and saves what's made of them.
 import cli
+import file_changes { Writer, save_by_writer }
 import io
-import system
+import system { Setting }
 import ./cast { Cast }
 import ./edits { Plan }
+import ./stills { Still }
 import ./words { Mistake }
 
 pub fn load_take(path: Path, name: Str) -> Cast {
@@ -43,22 +45,86 @@ fn is_take(path: Path, list: cli.File, name: Str) -> Bool {
   io.is_same_file(path, take_path(list, name))
 }
 
-// Saves all of the film or none of it, and never over what it was made from.
-pub fn save_film(film: Cast, out: Path, list: cli.File, take_names: [Text]) {
-  claim before io.save(path, contents, _) { path == out and cast.is_file_of(contents, film) }
+fn is_input(path: Path, list: cli.File, take_names: [Text]) -> Bool {
+  claim if succeeds and not result {
+    io.is_same_file(path, list.path()) returned false
+      and every name in take_names { is_take(path, list, name) returned false }
+  }
+
+  io.is_same_file(path, list.path()) or take_names.any(name => is_take(path, list, name))
+}
+
+pub data StillFile { name: Setting, still: Still }
+
+pub fn StillFile.beside(out: cli.File, take still: Still) -> StillFile {
+  name = out.setting().with_extension("txt")
+    else fail Mistake { message: "{out.text()} isn't a file's name" }
+
+  StillFile { name, still }
+}
+
+fn StillFile.path(self) -> Path { "{@name}" }
+
+// Saves all of the film or none of it, and never over what it was made from. So too for its still.
+pub fn save_film(film: Cast, out: Path, list: cli.File, take_names: [Text], still: StillFile?) {
+  claim never uses files except [files.read, io.save, save_by_writer, Writer.add, Writer.sync]
+  claim before io.save(path, _, _) { is_input(path, list, take_names) returned false }
+  claim before io.save(path, contents, _) {
+    if still is some(file) {
+      path == file.path() and contents == file.still.text + "\n"
+    } else {
+      path == out and cast.is_file_of(contents, film)
+    }
+  }
+
   claim if succeeds { io.save returned _ }
-  claim never uses files except [files.read, io.save]
-  claim before io.save(_, _, _) {
-    io.is_same_file(out, list.path()) returned false
-      and every name in take_names { is_take(out, list, name) returned false }
+
+  // With a still, the recording has the same place and the same bytes as without.
+  claim before save_by_writer(path, _, _) {
+    path == out and is_input(out, list, take_names) returned false
+  }
+
+  claim before Writer.add(_, contents) { cast.is_file_of(contents, film) }
+  claim if succeeds and still is not none {
+    save_by_writer returned _ and Writer.add returned _ and Writer.add.calls.size == 1
   }
 
   // Nothing can fail here once the old recording has been replaced.
-  claim if fails { io.save never returned _ }
+  claim if fails { save_by_writer never returned _ }
+  claim if fails and still is none { io.save never returned _ }
 
-  if io.is_same_file(out, list.path()) or take_names.any(name => is_take(out, list, name)) {
+  if is_input(out, list, take_names) {
     fail Mistake { message: "the output would overwrite the edit list or one of its takes" }
   }
 
-  io.save(out, film.file())
+  if still is some(file) {
+    if is_input(file.path(), list, take_names) {
+      fail Mistake { message: "the still would overwrite the edit list or one of its takes" }
+    }
+
+    save_with_still(film, out, file)
+  } else {
+    io.save(out, film.file())
+  }
+}
+
+// The still is saved once the film's draft is on the disk, and before that replaces the old
+// recording. So if either can't be written, both of the old files stay.
+fn save_with_still(film: Cast, out: Path, file: StillFile) {
+  expect_apart(file.path(), out)
+  save_by_writer(out, draft => {
+    draft.add(film.file())
+    draft.sync()
+    io.save(file.path(), file.still.text + "\n")
+
+    // A link from one name to the other only shows once the file exists.
+    expect_apart(file.path(), out)
+  })
+}
+
+// `is_within` also knows two spellings of a name that isn't taken yet.
+fn expect_apart(still: Path, out: Path) {
+  if io.is_same_file(still, out) or io.is_within(still, out) {
+    fail Mistake { message: "the still and the recording would be the same file" }
+  }
 }

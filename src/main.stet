@@ -7,7 +7,7 @@ import printf
 import sockets
 import system
 import ./cast { Dimensions }
-import ./files
+import ./files { StillFile }
 import ./film
 import ./jumps
 import ./places
@@ -33,6 +33,7 @@ data Edit {
   // flag a join that changes more cells, or moves the cursor further
   tolerance: Size = jumps.usual_tolerance,
   strict: Bool,  // exit with 3 if anything is flagged
+  still: Text?,  // also write the finished recording's screen at this place, to a .txt beside it
 }
 
 data Record {
@@ -41,7 +42,11 @@ data Record {
 }
 
 Takes is cli.Cli
-Edit is cli.Cli { out as "-o --out FILE", tolerance as "--tolerance CELLS" }
+
+Edit is cli.Cli {
+  out as "-o --out FILE", tolerance as "--tolerance CELLS", still as "--still PLACE"
+}
+
 Record is cli.Cli { out as "-o --out FILE", size as "--size COLUMNSxROWS" }
 
 fn record(arguments: [Text], options: Record) {
@@ -90,7 +95,7 @@ fn print_report(report: Report) {
 
 fn apply_edits(list: cli.File, options: Edit) -> u8 {
   // What's saved is the film of this list's plan, and it's kept away from all of that plan's takes.
-  claim before files.save_film(saved, out, guarded_list, names) {
+  claim before files.save_film(saved, out, guarded_list, names, _) {
     out == options.out.path()
       and guarded_list == list
       and any files.load_plan(given) returned planned {
@@ -134,7 +139,11 @@ fn apply_edits(list: cli.File, options: Edit) -> u8 {
   var report = Report {}
   report.add_warnings(plan)
   made = film.assemble(take plan.sources, plan.clips)
-  files.save_film(made.cast, options.out.path(), list, plan.names)
+  still = options.still.map(written => {
+    StillFile.beside(options.out, stills.find_as_saved(made.cast, places.parse_alone(written)))
+  })
+
+  files.save_film(made.cast, options.out.path(), list, plan.names, still)
   report.add_joins(made, plan.clips, plan.names, options.tolerance)
   print_report(report)
 
@@ -143,6 +152,10 @@ fn apply_edits(list: cli.File, options: Edit) -> u8 {
   Console.print(
     "wrote {options.out.text()}: {times.text(made.cast.length)} = {kept} kept + {held} held"
   )
+
+  if still is some(file) {
+    Console.print("wrote {file.name}: the screen at {times.text(file.still.time)}")
+  }
 
   if options.strict and report.flags > 0 { 3 } else { 0 }
 }

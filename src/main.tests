@@ -386,12 +386,15 @@ test "an edit never overwrites its list or a take" with scenarios {
   })
 }
 
+fn make_link(target: Path, at: Path) {
+  main_host().edit_disk(disk => with Fs, Disk, FileInfo, FileControl = edit disk {
+    file_details.make_symlink(target, at)
+  })
+}
+
 test "an edit never overwrites a take that goes by another name" with scenarios {
   with_tool(() => {
-    main_host().edit_disk(disk => with Fs, Disk, FileInfo, FileControl = edit disk {
-      file_details.make_symlink("retake.cast", "link.cast")
-    })
-
+    make_link("retake.cast", at: "link.cast")
     before = read_file("retake.cast")
     expect run_command("edit demo/list -o {each("link.cast", "./demo/../retake.cast")}")
       == refusal("the output would overwrite the edit list or one of its takes")
@@ -401,6 +404,126 @@ test "an edit never overwrites a take that goes by another name" with scenarios 
 
 test "whatever fails, the finished recording is the old one or the new one" with scenarios {
   with_tool(() => check_all_or_nothing("edit demo/list -o old.cast"))
+}
+
+const made_ok: [(F64, Str)] = [(0.0, "$ "), (1.0, "make\r\n"), (5.0, "^[32mok^[m\r\n$ "), (6.0, "")]
+
+// Edits the take above. A slash in `lines` stands for a new line.
+fn edit_make(lines: Str, options: Str) -> CommandResult {
+  write_file("a.cast", timed_file(made_ok))
+  write_file("list", "take a.cast\n" + lines.replace("/", "\n"))
+  run_command("edit list {options}")
+}
+
+test "a still is saved beside the recording" with scenarios {
+  with_tool(() => {
+    expect edit_make("", "-o out.cast --still end") == CommandResult {
+      stdout: "wrote out.cast: 6s = 6s kept + 0s held\nwrote out.txt: the screen at 6s\n",
+    }
+
+    expect read_file("out.txt") == "$ make\nok\n$\n"
+  })
+}
+
+test "a still is found in the finished recording, and replaces the old one" with scenarios {
+  with_tool(() => {
+    write_file("site/hello.v2.txt", "$ old\n")
+    lines = `trim pauses to 1s/hold 500ms at "make"`
+    expect edit_make(lines, "-o site/hello.v2.cast").exit_code == 0
+    expect read_file("site/hello.v2.txt") == "$ old\n"
+
+    report = """
+      join at 2.5s (line 2): nothing changes, from a.cast 2s to a.cast 5s
+      wrote site/hello.v2.cast: 3.5s = 3s kept + 0.5s held
+      wrote site/hello.v2.txt: the screen at 2.5s
+
+      """
+    expect edit_make(lines, `-o site/hello.v2.cast --still '"ok"'`)
+      == CommandResult { stdout: report }
+    expect read_file("site/hello.v2.txt") == "$ make\nok\n$\n"
+  })
+}
+
+test "a dot in a folder's name, or at the start of a file's, isn't an extension" with scenarios {
+  with_tool(() => {
+    write_file("site.new/index.html", "\n")
+    expect edit_make("", `-o site.new/hello --still '"make" + 250ms'`) == CommandResult {
+      stdout: "wrote site.new/hello: 6s = 6s kept + 0s held\nwrote site.new/hello.txt: the screen at 1.25s\n",
+    }
+
+    expect read_file("site.new/hello.txt") == "$ make\n"
+    expect edit_make("hold 2s at end", "-o .clip --still 7.5s") == CommandResult {
+      stdout: "wrote .clip: 8s = 6s kept + 2s held\nwrote .clip.txt: the screen at 7.5s\n",
+    }
+
+    expect read_file(".clip.txt") == "$ make\nok\n$\n"
+  })
+}
+
+test "a strict edit that exits with 3 still saves its still" with scenarios {
+  with_tool(() => {
+    write_file("b.cast", timed_file([
+      (0.0, "$ "),
+      (0.5, "make\r\n"),
+      (1.5, "built\r\n$ "),
+      (2.0, ""),
+    ]))
+    report = """
+      JUMP at 2s (line 2): 6 cells change in rows 2-3, the cursor moves 22 cells
+      wrote out.cast: 2.5s = 2.5s kept + 0s held
+      wrote out.txt: the screen at 2s
+
+      """
+    expect edit_make(
+      `splice at 2s into b.cast from "built"`,
+      `-o out.cast --still '"built"' --strict`,
+    ) == CommandResult { exit_code: 3, stdout: report }
+    expect read_file("out.txt") == "$ make\nbuilt\n$\n"
+  })
+}
+
+test "a still of what was cut fails the edit, which saves nothing" with scenarios {
+  with_tool(() => {
+    expect edit_make("cut from 3s to end", `-o old.cast --still '"ok"'`)
+      == refusal(`"ok" isn't on the screen after 0s`)
+    expect edit_make("cut from 2s to 4s", "-o old.cast --still 5s")
+      == refusal("that's outside the take, which runs from 0s to 4s")
+    expect read_file("old.cast") == "kept" and read_file("old.txt") is none
+  })
+}
+
+test "a still never overwrites the list or a take" with scenarios {
+  with_tool(() => {
+    write_file("list.txt", "take take.txt")
+    write_file("take.txt", timed_file(made_ok))
+    make_link("take.txt", at: "link.txt")
+    expect run_command("edit list.txt --still end -o {each("list", "demo/../take", "link")}.cast")
+      == refusal("the still would overwrite the edit list or one of its takes")
+    expect read_file("list.txt") == "take take.txt" and read_file("take.txt") == timed_file(made_ok)
+  })
+}
+
+test "a still and its recording are never one file" with scenarios {
+  with_tool(() => {
+    make_link("old.cast", at: "old.txt")
+    make_link("ahead.txt", at: "ahead.cast")
+    make_link("back.cast", at: "back.txt")
+    expect edit_make(
+      "",
+      "--still end -o {each("new.txt", "old.txt", "old.cast", "ahead.cast", "back.cast")}",
+    ) == refusal("the still and the recording would be the same file")
+    expect read_file("old.cast") == "kept" and read_file("new.txt") is none
+  })
+}
+
+test "if the still or the recording can't be written, the other stays as it was" with scenarios {
+  with_tool(() => {
+    (blocked, other) = each(("out.txt", "out.cast"), ("out.cast", "out.txt"))
+    write_file("{blocked}/inside", "")
+    write_file(other, "kept")
+    expect edit_make("", "-o out.cast --still end") == refusal("\"{blocked}\": it's a folder")
+    expect read_file(other) == "kept"
+  })
 }
 
 fn screen_of(process: HostProcess) -> Screen { screen_after(process.terminal_output(), "80x24") }

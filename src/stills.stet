@@ -13,3 +13,10 @@ pub fn find(take recording: Cast, place: Place) -> Still {
   source.seek(point.index)
   Still { time: point.time, text: source.screen.text() }
 }
+
+// Reads the film back from the bytes that are saved for it, so that this sees just what `show`
+// will.
+pub fn find_as_saved(film: Cast, place: Place) -> Still {
+  saved = cast.parse(film.file()) catch _ { panic("a finished recording can't be read back") }
+  find(saved, place)
+}
