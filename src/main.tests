@@ -526,6 +526,52 @@ test "if the still or the recording can't be written, the other stays as it was"
   })
 }
 
+test "a still is what `show` prints or refuses, and doesn't change the recording" with scenarios {
+  with_tool(() => {
+    plain = run_command("edit demo/list -o plain.cast")
+    for place in [
+      "start",
+      "here",
+      "end",
+      "2s",
+      "6.5s",
+      "end - 1s",
+      `"clean" + 1s`,
+      `before "make"`,
+      `2nd "$ "`,
+      `gone "clean"`,
+      "",
+      "soon",
+      "1s 2s",
+      `"open`,
+      `"mkae"`,
+      `9th "$ "`,
+      `gone "done"`,
+      "end + 1ms",
+    ] {
+      shown = run_command("show plain.cast '{place}'")
+      edited = run_command("edit demo/list -o new.cast --still '{place}'")
+      if shown.exit_code == 0 {
+        (heading, rows) = shown.stdout.cut('\n')
+        time = heading.words().get(1) else panic("it has the time")
+        report = plain.stdout.replace("plain.", "new.") + "wrote new.txt: the screen at {time}\n"
+        expect edited == CommandResult { stdout: report }
+        expect read_file("new.txt") == rows and read_file("new.cast") == read_file("plain.cast")
+      } else {
+        expect edited == shown and edited.exit_code == 1
+      }
+    }
+  })
+}
+
+test "whatever fails, the recording is the old one or the new one, and a rerun mends its still"
+    with scenarios {
+  with_tool(() => {
+    expect edit_make("", "-o out.cast --still end").exit_code == 0
+    check_all_or_nothing("edit demo/list -o out.cast --still end", reads: ["show out.cast"])
+  })
+}
+
 fn screen_of(process: HostProcess) -> Screen { screen_after(process.terminal_output(), "80x24") }
 
 test "plays each event at its time, and lasts as long as the recording" with scenarios {

@@ -25,6 +25,13 @@ def screen(name, place):
     return run("show", name, place).split("\n", 1)[1]
 
 
+def check_still(place):
+    """Runs the edit that made film.cast again, with a still."""
+    run("edit", "list", "-o", "again.cast", "--still", place)
+    assert open("again.cast", "rb").read() == open("film.cast", "rb").read()
+    assert open("again.txt", encoding="utf-8").read() == screen("film.cast", place)
+
+
 def session():
     """Ten seconds for each command: a typo that's rubbed out, and then a hundred colored lines."""
     for number in range(COMMANDS):
@@ -43,6 +50,7 @@ assert len(report) == COMMANDS + 1
 assert report[-1] == f"wrote film.cast: {COMMANDS * 37 // 4}s = {COMMANDS * 9}s kept + {COMMANDS // 4}s held"
 assert "mkae" not in open("film.cast", encoding="utf-8").read()
 assert screen("film.cast", "end") == screen("long.cast", "end")
+check_still(f'"{COMMANDS - 1}-99 "')
 
 
 def attempt(goes_wrong_at):
@@ -68,6 +76,7 @@ assert screen("film.cast", "end") == screen("retake.cast", "end")
 write_take("huge.cast", 65535, 65535, [(1, "a"), (2, "\x1b[65535;65535Hb\r\n\x1b[?1049h"), (3, "\x1b[?1049lc"), (4, "")])
 open("list", "w").write("take huge.cast\ncut from 1s to 2s\n")
 assert run("edit", "list", "-o", "film.cast").startswith("JUMP at 1s")
+check_still("end")
 assert screen("film.cast", "end") == screen("huge.cast", "end")
 open("list", "w").write("take huge.cast\ntrim typos\ntrim pauses to 500ms\nsplice by 1s into huge.cast\n")
 assert run("edit", "list", "-o", "film.cast").endswith("2s = 2s kept + 0s held\n")
