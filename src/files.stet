@@ -81,12 +81,18 @@ pub fn save_film(film: Cast, out: Path, list: cli.File, take_names: [Text], stil
 
   // With a still, the recording has the same place and the same bytes as without.
   claim before save_by_writer(path, _, _) {
-    path == out and is_input(out, list, take_names) returned false
+    still is not none and path == out and is_input(out, list, take_names) returned false
   }
 
+  claim save_by_writer.calls.size <= 1
   claim before Writer.add(_, contents) { cast.is_file_of(contents, film) }
   claim if succeeds and still is not none {
     save_by_writer returned _ and Writer.add returned _ and Writer.add.calls.size == 1
+  }
+
+  // The recording never takes its still's place.
+  claim if succeeds and still is not none {
+    after io.save(path, _, _) returned _ { io.is_same_file(path, out) returned false }
   }
 
   // Nothing can fail here once the old recording has been replaced.

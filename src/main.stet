@@ -109,6 +109,22 @@ fn apply_edits(list: cli.File, options: Edit) -> u8 {
       }
   }
 
+  // There's a still just if one is asked for. It's of the film that's saved, at the place that's
+  // given.
+  claim before files.save_film(saved, _, _, _, beside) {
+    if beside is some(file) {
+      files.StillFile.beside(options.out, file.still) returned file
+        and any places.parse_alone(written) returned place {
+          options.still == written and stills.find_as_saved(saved, place) returned file.still
+        }
+    } else {
+      options.still is none
+    }
+  }
+
+  // An edit that can't save has no report.
+  claim before Console.print(_) { files.save_film returned _ }
+
   claim if succeeds { files.save_film returned _ }
   claim never uses files except [files.read, files.save_film]
 
