@@ -76,6 +76,7 @@ None.
 - The result has the title and theme of the first take that it shows, and the markers of kept spans.
   It has no keystrokes, and no limit on idle time, which would shorten the holds.
 - An edit fails if its still would be the list, a take or the recording itself, as with `-o clip.txt`.
+  If a link leads both names to a file that doesn't exist yet, that file is left with the still's text.
 - An edit that can't write its still leaves the old recording, and one that can't write its recording
   leaves the old still. The still is put in place first, so a kill or a failing disk just then can
   leave a new still beside the old recording, until the edit is run again.

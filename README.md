@@ -104,6 +104,19 @@ A line starts with `UNSURE` if a take has something that a join can't be trusted
 It exits with 1 if it fails, and with 2 for a wrong command line. With `--strict`, it writes the
 recording and exits with 3 if there's any `JUMP` or `UNSURE`.
 
+## Saving a still
+    tmp/takes edit demo/hello.edits -o tmp/hello.cast --still '"Hello, world" + 1s'
+
+`--still PLACE` also writes what `show` would print for that place of the finished recording, without
+its first line. So a time counts holds, and leaves out what was cut. The file has the `-o` name with
+`.txt` in place of its last extension, or added if there's none, and replaces any old one. It's written
+even if `--strict` exits with 3. The report ends with its name and the place's time:
+
+    wrote tmp/hello.txt: the screen at 3.491126s
+
+The edit fails, with no report and no new recording, if `show` would refuse the place, if the still
+can't be written, or if it would be the list, a take or the recording itself.
+
 ## What's proved, checked and tested
 **Proved,** of an edit that succeeds, from the parsed lines of its list to the bytes that it saves:
 - The spans and holds are those that the lines ask for, in their order. A time, `start`, `end`, `here`
@@ -132,11 +145,16 @@ recording and exits with 3 if there's any `JUMP` or `UNSURE`.
   the report. That starts with `JUMP` just if the joins at its instant are over the limits above, and
   `--strict` then exits with 3. So at an instant that isn't flagged, the joins change no more cells of
   text than the tolerance. The rest of the line is only tested.
+- A still is the text of a screen of the recording, as read back from the bytes that are saved. Its
+  place gives the moment as a list's does, so for text, which piece of output is only tested. The
+  recording's bytes are fixed by the same header and events with a still as without.
 
 **Proved,** of the files that it changes:
-- `edit` saves only its `-o` file, and only after the system has said that this isn't the list or one of
-  its takes. `record` writes or removes only a file that it has just created, though the recorded
-  program can do anything. `show` and `play` change no file.
+- `edit` saves only its `-o` file and, if asked, its still, and each only after the system has said that
+  it isn't the list or one of its takes. It succeeds only if the system says that the two are different
+  files, and prints no report until they're saved. The still's name is only tested.
+- `record` writes or removes only a file that it has just created, though the recorded program can do
+  anything. `show` and `play` change no file.
 
 "Screen" and "control sequence" there mean what this program's own emulator and parser make of them.
 
@@ -152,8 +170,11 @@ recording and exits with 3 if there's any `JUMP` or `UNSURE`.
   good list is accepted is only tested too, though a plain time is proved to be if it's in range.
 - Recording, on real pseudo-terminals, with floods, resizes, signals and a file that can't grow, and
   on generated bytes that are split anywhere.
-- That a take is recognized through a link, and that an edit saves all of its result or none.
+- That a take is recognized through a link, and that an edit saves all of its recording or none.
+- That a still and its refusals match what `show` prints, and that if the still or the recording can't
+  be written, the other stays as it was.
 
 A 25 MB take with 2,000 cuts takes about 6 seconds. Trimming 20,000 pieces of output, or each
 `splice by` between two such takes, takes about a second on a full 80x24 screen, and 4 to 7 on a full
 200x60 one. Memory is about three times the takes' size, and 80 bytes for each cell in use on a screen.
+A still adds the time that `show` would take, and about the recording's size in memory.
