@@ -125,17 +125,17 @@ can't be written, or if it would be the list, a take or the recording itself.
 - `splice by` leaves between `here` and its first place, and goes on at the retake's first moment, from
   its own place on, with the picture that it left. That it picks the last picture in common, one with
   text, and the moment when that appeared, is only tested.
-- Trimming is on just where the lines say, and a span is whole where it's off. It only takes stretches
-  out of a span, and keeps all the time that's held. Each stretch has no marker and ends on the picture
-  that it starts with, and unless typos are being trimmed it has no other picture. That much is
-  **checked on every cut**, since the search goes by fingerprints: if it's not so, the program stops
-  and writes nothing. Below, a span is what trimming leaves.
+- Trimming cuts only where the lines turn it on, and never shortens a hold. Below, a span is what
+  trimming leaves.
+- What trimming cuts out has no marker, and ends on the picture that it starts with. Unless typos are
+  being trimmed, it has no other picture. That's **checked on every cut**: if it's not so, the program
+  stops and writes nothing.
 - The recording's length is the kept spans plus the holds, to the microsecond. Assembling it fails
   only if that's over 31 years.
-- The spans follow one another in order. If a span starts on its take's screen, then every moment of
-  it, and of its hold, has the screen that it had in the take, and the recording ends on the last
-  one's. That start is **checked on every join**: the bridge is played, and if the screen is wrong the
-  program stops and writes nothing.
+- The spans follow one another in order, and the recording ends on the last one's last screen. Every
+  moment of a span, and of its hold, has the screen that it had in the take. For a span's first moment
+  that's **checked on every join**: the program plays what it has drawn there, the bridge, and if the
+  screen is wrong it stops and writes nothing.
 - Every piece of output ends between characters and outside any control sequence, and cuts fall only
   between pieces. Regrouping a take into such pieces loses and reorders nothing, though a sequence
   that the take never finishes is left out. That a bridge is such a piece is checked on every join.
@@ -144,19 +144,22 @@ can't be written, or if it would be the list, a take or the recording itself.
 - Every join is measured between the last screen before it and the first after it, and gets a line of
   the report. That starts with `JUMP` just if the joins at its instant are over the limits above, and
   `--strict` then exits with 3. So at an instant that isn't flagged, the joins change no more cells of
-  text than the tolerance. The rest of the line is only tested.
-- A still is the text of a screen of the recording, as read back from the bytes that are saved. Its
-  place gives the moment as a list's does, so for text, which piece of output is only tested. The
-  recording's bytes are fixed by the same header and events with a still as without.
+  text than the tolerance. The rest of the report, including `UNSURE`, is only tested.
+- A still is taken from the saved recording's screen at its place. Parsing that place, finding its
+  text, reading the recording back and turning the screen into plain text are only tested.
+- `--still` changes no byte of the recording.
 
 **Proved,** of the files that it changes:
 - `edit` saves only its `-o` file and, if asked, its still, and each only after the system has said that
-  it isn't the list or one of its takes. It succeeds only if the system says that the two are different
-  files, and prints no report until they're saved. The still's name is only tested.
+  it isn't the list or one of its takes. That the still gets the right name is only tested.
+- `edit` prints no report until its files are saved, and fails if the system says that the still and the
+  recording are one file. That the old recording is then left as it was is only tested.
 - `record` writes or removes only a file that it has just created, though the recorded program can do
   anything. `show` and `play` change no file.
 
 "Screen" and "control sequence" there mean what this program's own emulator and parser make of them.
+The proofs are about one run at a time. Two edits to the same `-o` at once can both succeed, and leave
+one's still beside the other's recording.
 
 **Only tested:**
 - That a real terminal agrees, or else the edit says `UNSURE`. Films are compared with their takes on
@@ -172,7 +175,8 @@ can't be written, or if it would be the list, a take or the recording itself.
   on generated bytes that are split anywhere.
 - That a take is recognized through a link, and that an edit saves all of its recording or none.
 - That a still and its refusals match what `show` prints, and that if the still or the recording can't
-  be written, the other stays as it was.
+  be written, the other stays as it was. But a kill or a failing disk between the two saves can leave a
+  new still beside the old recording.
 
 A 25 MB take with 2,000 cuts takes about 6 seconds. Trimming 20,000 pieces of output, or each
 `splice by` between two such takes, takes about a second on a full 80x24 screen, and 4 to 7 on a full
