@@ -572,6 +572,33 @@ test "whatever fails, the recording is the old one or the new one, and a rerun m
   })
 }
 
+const secret_then_vi: [(F64, Str)] = [
+  (0.0, "$ export KEY=s3cret\r\n$ vi\r\n"),
+  (1.0, "^[?1049h^[Hediting"),
+  (2.0, " more"),
+  (4.0, "^[?1049l$ "),
+  (5.0, ""),
+]
+
+test "the shell behind a full-screen program is published only if it's uncovered" with scenarios {
+  with_tool(() => {
+    lines = "take a.cast from 'editing'\ncut from 1.5s to before 'more'\n"
+    join = "join at 0.5s (line 2): nothing changes\n"
+    write_file("a.cast", timed_file(secret_then_vi))
+    write_file("list", lines)
+    expect run_command("edit list -o out.cast --strict")
+      == CommandResult { stdout: "{join}wrote out.cast: 3.5s = 3.5s kept + 0s held\n" }
+    expect run_command("show out.cast 3s").stdout
+      == "--- 3s of 3.5s ---\n$ export KEY=s3cret\n$ vi\n$\n"
+
+    write_file("list", lines + "cut from 3s to end")
+    expect run_command("edit list -o out.cast --strict")
+      == CommandResult { stdout: "{join}wrote out.cast: 1.5s = 1.5s kept + 0s held\n" }
+    expect run_command("show out.cast").stdout == "--- 1.5s of 1.5s ---\nediting more\n"
+    expect not (read_file("out.cast") else panic("it was written")).contains("s3cret")
+  })
+}
+
 fn screen_of(process: HostProcess) -> Screen { screen_after(process.terminal_output(), "80x24") }
 
 test "plays each event at its time, and lasts as long as the recording" with scenarios {
