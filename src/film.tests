@@ -113,3 +113,63 @@ test "every second of a film shows the screen that the edit list calls for" (see
     expect viewer.screen == screen
   }
 }
+
+// Each either leaves the whole shell showing, or none of it.
+const program_pieces: [Str] = [
+  "~",
+  "text\r\n",
+  "^[31m",
+  "^[2;2H^7",
+  "^[?1049h",
+  "^[?1049h",
+  "^[?47h",
+  "^[?1049l",
+  "^[?47l",
+  "^[?25;1047l",
+  "\u{9b}?10\r49l",
+  "^[?1049l^[?1049h",
+  "^[?1049l^[2J",
+  "^c",
+]
+
+// Edits takes that start with this shell and then cover it, and never keeps their first second.
+fn edited_behind(shell: Str, seed: u64) -> Cast {
+  var rng = random.new(seed)
+  takes = ["6x4", "6x4", "9x3"].map(dimensions => {
+    pieces = List.filled_by(ticks, _ => program_pieces[rng.below(program_pieces.size)])
+    take_of([shell, "^[?1049h"] + pieces, dimensions)
+  })
+
+  var tick = 2 + rng.below(3), list = "take 0 from {tick}s\n"
+  for _ in 0..rng.below(4) {
+    tick += rng.below(2)
+    match rng.below(3) {
+      0 => list.add("hold 1s at {tick}s\n")
+      1 => {
+        list.add("cut from {tick}s to {tick + 1}s\n")
+        tick += 1
+      }
+      else => {
+        from = 2 + rng.below(3)
+        list.add("splice at {tick}s into {rng.below(3)} from {from}s\n")
+        tick = from
+      }
+    }
+  }
+
+  edited(list + "cut from {tick + 1}s to end", takes).cast
+}
+
+fn texts_shown(take recording: Cast) -> List<Text> {
+  var viewer = Player.new(recording)
+  List.filled_by(viewer.cast.events.size + 1, index => {
+    viewer.seek(index)
+    viewer.screen.text()
+  })
+}
+
+test "a shell makes a difference to the file just if it makes one to a viewer" (seed: u64) {
+  one = edited_behind("ABC\r\nDE", seed)
+  other = edited_behind("VWX\r\nYZ", seed)
+  expect (file_of(one) == file_of(other)) == (texts_shown(one) == texts_shown(other))
+}
