@@ -67,6 +67,9 @@ None.
 - `UNSURE` covers a pause that's trimmed from the end too, since the editor may take a drawing that it
   doesn't follow, such as an image, for a pause.
 - A take that starts partway opens with its screen already drawn, which isn't a join.
+- The opening or a join writes the screen behind a full-screen program only if the output that's kept
+  up to the next join uncovers it. A piece that leaves the program, and clears all of that screen or
+  covers it again, doesn't. Kept output is never changed, even a finished recording's joins.
 - Trimming and `splice by` see the picture after each piece of output, even if it lasts no time, and
   never one inside a piece.
 - A pause or a typo that's trimmed from the very start or end of the result isn't a join. One that's

@@ -62,12 +62,12 @@ fn Painter.paint_screen(edit self, from: Screen, to: Screen) {
   if not switches {
     @paint_rows(from.rows, to.rows)
   } else if to.covered is some(main) {
-    @paint_rows(main_rows(from), main.rows)
+    @paint_rows(from.main_rows(), main.rows)
     @save_cursor(main.saved, enter_alternate)
     @output.add("{esc}[2J")
     @paint_rows(List.filled(to.size.rows, Row.new()), to.rows)
   } else {
-    @paint_rows(main_rows(from), to.rows)
+    @paint_rows(from.main_rows(), to.rows)
     if to.has_switched { @save_cursor(to.saved, enter_alternate + leave_alternate) }
   }
 
@@ -75,10 +75,6 @@ fn Painter.paint_screen(edit self, from: Screen, to: Screen) {
   if to.top > 0 or to.bottom < to.size.rows { @output.add("{esc}[{to.top + 1};{to.bottom}r") }
   if not to.settings.is_on(:wrap) { @output.add(Mode.wrap.sequence(false)) }
   @place_cursor(to)
-}
-
-fn main_rows(screen: Screen) -> [Row] {
-  if screen.covered is some(main) { main.rows } else { screen.rows }
 }
 
 // Painting needs absolute positions, and a character set that leaves letters alone.

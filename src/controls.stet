@@ -27,6 +27,21 @@ pub fn Screen.perform(edit self, action: Action) -> Bool {
   true
 }
 
+// Whether the output leaves the alternate screen, even if it then goes back.
+pub fn uncovers(output: Whole) -> Bool {
+  var found = false
+  output.each_action(action => match action {
+    :escape("c") => found = true
+    :csi(csi) if csi.marker == "?" and csi.command == "l" => if csi.numbers()
+        .any(number => number is 47 | 1047 | 1049) {
+      found = true
+    }
+    else => {}
+  })
+
+  found
+}
+
 fn Screen.perform_control(edit self, code: Int) {
   match code {
     0x08 => @move_to_column(@column() - 1)

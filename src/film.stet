@@ -3,9 +3,10 @@ part proofs/film
 
 import ./bridge
 import ./cast { Cast, Header, Point }
+import ./covers
 import ./edits { Clip, screen_in }
 import ./jumps { Jump }
-import ./player { Player, screen_at }
+import ./player { Player, same_front, screen_at }
 import ./screen { Screen }
 import ./times { Micros }
 import ./words { Mistake }
@@ -31,11 +32,12 @@ pub spec fn stands_for(at: Point, start: Point, moment: Point, clip: Clip) -> Bo
     and (delay == 0 or (moment == clip.to and 0 <= delay <= clip.hold))
 }
 
-// Every moment of the clip is a moment of the film, at which it has the same screen.
+// Every moment of the clip is a moment of the film, at which it has the same screen, apart from
+// any rows that a full-screen program covers.
 pub spec fn shows_exactly(film: Cast, start: Point, source: Cast, clip: Clip) -> Bool {
   every moment: Point, at: Point {
     if source.has(moment) and stands_for(at, start, moment, clip) {
-      film.has(at) and screen_at(film, at.index) == screen_at(source, moment.index)
+      film.has(at) and same_front(screen_at(film, at.index), screen_at(source, moment.index))
     }
   }
 }
@@ -92,8 +94,10 @@ pub fn assemble(take sources: List<Player>, clips: [Clip]) -> Film {
 
   // Nothing is drawn after the last clip.
   claim if succeeds {
-    screen_at(result.cast, result.cast.events.size)
-      == screen_in(old sources, clips[clips.size - 1], clips[clips.size - 1].to)
+    same_front(
+      screen_at(result.cast, result.cast.events.size),
+      screen_in(old sources, clips[clips.size - 1], clips[clips.size - 1].to),
+    )
   }
 
   // Every join is listed once, in order, and is measured on the screens that meet there.
@@ -115,8 +119,10 @@ pub fn assemble(take sources: List<Player>, clips: [Clip]) -> Film {
     }
 
     invariant if number > 0 {
-      screen_at(film.cast, film.cast.events.size)
-        == screen_in(old sources, clips[number - 1], clips[number - 1].to)
+      same_front(
+        screen_at(film.cast, film.cast.events.size),
+        screen_in(old sources, clips[number - 1], clips[number - 1].to),
+      )
     }
 
     invariant joins.map(join => join.clip) == range_list(0, number).filter(i => is_joined(clips, i))
@@ -132,13 +138,25 @@ pub fn assemble(take sources: List<Player>, clips: [Clip]) -> Film {
     edit source = sources[clip.source]
     source.seek(clip.from.index)
     film.seek(film.cast.events.size)
-    if number > 0 and not clip.continues(clips[number - 1]) {
-      add_join(edit joins, film, source, clips, number, proof_only(old sources))
+    if number == 0 or not clip.continues(clips[number - 1]) {
+      if number > 0 {
+        add_join(edit joins, film, source, clips, number, proof_only(old sources))
+      }
+
+      kept = source.cast.events[clip.from.index..kept_until(clips, number)]
+      stand_in = covers.stand_in(film.screen, source.screen, kept)
+      bridge_to(edit film, stand_in else source.screen)
     }
 
-    bridge_to(edit film, source.screen)
+    prove same_front(film.screen, source.screen)
     starts.push(film.cast.end())
+    is_on_stand_in = film.screen != source.screen
     copy_clip(edit film, source.cast, clip)
+    if is_on_stand_in { confirm_fronts(edit film, starts[number], edit source, clip) }
+    prove same_front(
+      screen_at(film.cast, starts[number].index),
+      screen_at(source.cast, clip.from.index),
+    )
     proof screens_stay_equal(
       film.cast,
       starts[number],
@@ -160,6 +178,14 @@ pub fn assemble(take sources: List<Player>, clips: [Clip]) -> Film {
   Film { cast: film.cast, starts, joins }
 }
 
+// Returns how many of its take's events have happened at the next join after this clip's start, or
+// else at the film's end.
+fn kept_until(clips: [Clip], number: Size) -> Size {
+  var last = number
+  while last + 1 < clips.size and clips[last + 1].continues(clips[last]) { last += 1 }
+  clips[last].to.index
+}
+
 fn add_join(
   edit joins: List<Join>,
   film: Player,
@@ -169,7 +195,10 @@ fn add_join(
   sources: ProofOnly<List<Player>>,
 ) {
   proved require is_joined(clips, number) and film.cast.length == total_length(clips[..number])
-  proved require screen_in(sources, clips[number - 1], clips[number - 1].to) == film.screen
+  proved require same_front(
+    film.screen,
+    screen_in(sources, clips[number - 1], clips[number - 1].to),
+  )
   proved require screen_in(sources, clips[number], clips[number].from) == source.screen
   proved require are_joins(joins, sources, clips)
   claim are_joins(joins, sources, clips)
@@ -182,7 +211,7 @@ fn add_join(
 // A bridge takes no time. It's played before it's trusted, so a wrong one is never written.
 fn bridge_to(edit film: Player, wanted: Screen) {
   claim extends(old film.cast, film.cast) and film.cast.length == old film.cast.length
-  claim screen_at(film.cast, film.cast.events.size) == wanted
+  claim screen_at(film.cast, film.cast.events.size) == wanted and film.screen == wanted
 
   drawing = bridge.between(film.screen, wanted)
   if film.screen.size != wanted.size { film.add(:resize(wanted.size)) }
@@ -193,11 +222,10 @@ fn bridge_to(edit film: Player, wanted: Screen) {
 
 fn copy_clip(edit film: Player, source: Cast, clip: Clip) {
   proved require clip.lies_in(source)
-  proved require screen_at(film.cast, film.cast.events.size) == screen_at(source, clip.from.index)
   claim extends(old film.cast, film.cast)
   claim film.cast.length == old film.cast.length + clip.span() + clip.hold
   claim film.cast.events.size == old film.cast.events.size + clip.to.index - clip.from.index
-  claim carries(film.cast, (old film.cast).end(), source, clip)
+  claim keeps_pace(film.cast, (old film.cast).end(), source, clip)
 
   spec start = film.cast.end()
   shift = film.cast.length - clip.from.time
@@ -209,4 +237,22 @@ fn copy_clip(edit film: Player, source: Cast, clip: Clip) {
   }
 
   film.wait_until(clip.to.time + shift + clip.hold)
+}
+
+// A clip that starts on a stand-in is compared with its take wherever that could show.
+fn confirm_fronts(edit film: Player, start: Point, edit source: Player, clip: Clip) {
+  claim identical(film.cast, old film.cast) and identical(source.cast, old source.cast)
+  claim is_confirmed(film.cast, start, source.cast, clip.from, clip.to.index)
+
+  for index in clip.from.index..clip.to.index {
+    invariant identical(film.cast, old film.cast) and identical(source.cast, old source.cast)
+    invariant is_confirmed(film.cast, start, source.cast, clip.from, index)
+
+    source.seek(index + 1)
+    film.seek(start.index + index + 1 - clip.from.index)
+    if player.reaches_behind(source.cast.events[index].change)
+        and film.screen.front() != source.screen.front() {
+      panic("a screen that was left out of the film is uncovered")
+    }
+  }
 }

@@ -1,6 +1,6 @@
 import random
 import ./pieces { random_output }
-import ./samples { file_of, size, take_of }
+import ./samples { file_of, size, take_of, whole }
 import ./sequences { Splitter }
 
 fn edited(list: Str, takes: [Cast]) -> Film {
@@ -110,7 +110,7 @@ test "every second of a film shows the screen that the edit list calls for" (see
   expect viewer.cast.length == expected.size * times.second
   for second, screen in expected {
     viewer.seek(viewer.cast.point_at(second * times.second).index)
-    expect viewer.screen == screen
+    expect viewer.screen.front() == screen.front()
   }
 }
 
@@ -172,4 +172,17 @@ test "a shell makes a difference to the file just if it makes one to a viewer" (
   one = edited_behind("ABC\r\nDE", seed)
   other = edited_behind("VWX\r\nYZ", seed)
   expect (file_of(one) == file_of(other)) == (texts_shown(one) == texts_shown(other))
+}
+
+test "neither a hold nor a resize changes whether a shell is written" {
+  var source = take_of(["shell", "^[?1049h", "~"])
+  source.add(:resize(size("9x3")))
+  source.wait_until(5_000_000)
+  source.add(:output(whole("^[?1049l")))
+  list = "take 0 from 2s\nhold 1s at 3s\n"
+  expect not file_of(edited(list + "cut from 4.5s to end", [source]).cast).contains("shell")
+  uncovered = edited(list, [source]).cast
+  expect uncovered.events[1..].map(event => copy event.change)
+    == source.events[2..].map(event => copy event.change)
+  expect texts_shown(uncovered).last() == "shell"
 }

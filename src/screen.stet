@@ -59,8 +59,35 @@ pub fn Screen.new(size: Dimensions) -> Screen {
   }
 }
 
+// The covered rows are put aside for output that doesn't uncover them, so what it draws can't
+// depend on them.
 pub fn Screen.feed(edit self, output: Whole) {
+  if @covered is none or uncovers(output) { return @perform_all(output) }
+  aside = @swap_covered([])
+  @perform_all(output)
+  _ = @swap_covered(aside)
+}
+
+fn Screen.perform_all(edit self, output: Whole) {
   output.each_action(action => { _ = @perform(action) })
+}
+
+fn Screen.swap_covered(edit self, take rows: List<Row>) -> List<Row> {
+  edit main = @covered else panic("the main screen is covered")
+  replace(edit main.rows, rows)
+}
+
+// This screen, with other rows behind its full-screen program if it has one.
+pub fn Screen.covering(self, take rows: List<Row>) -> Screen {
+  main = @covered else return self
+  Screen { ..self, covered: Covered { rows, saved: main.saved } }
+}
+
+// All but the rows that a full-screen program covers.
+pub fn Screen.front(self) -> Screen { @covering([]) }
+
+pub fn Screen.main_rows(self) -> [Row] {
+  if @covered is some(main) { main.rows } else { @rows }
 }
 
 // Returns the characters that a viewer can read, with a line for each row up to the last in use.

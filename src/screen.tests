@@ -1,4 +1,6 @@
-import ./samples { screen_after, size }
+import random
+import ./pieces { random_output }
+import ./samples { screen_after, size, whole }
 
 // The rows of a 6 by 3 screen, with a slash between them, and then the cursor's row and column.
 fn drawn(output: Str) -> Text {
@@ -64,4 +66,15 @@ test "a smaller window crops both screens, and keeps the cursor's row" {
   expect screen.text() == "xyz" and screen.cursor.column == 2
   screen.leave_alternate()
   expect screen.text() == "2\nab"
+}
+
+test "putting the covered rows aside changes nothing" (seed: u64) {
+  var rng = random.new(seed), screen = screen_after("shell^[?1049h", "6x4")
+  for _ in 0..40 {
+    output = whole(random_output(edit rng, 3))
+    var plain = copy screen
+    plain.perform_all(output)
+    screen.feed(output)
+    expect screen == plain
+  }
 }

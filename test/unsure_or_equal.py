@@ -68,6 +68,13 @@ def takes_that_reach_one_picture_by_different_ways_go_on_as_they_should():
     assert compared == 15 * 12, compared  # Six ways may restore the cursor, and six may leave.
 
 
+def a_shell_that_was_left_out_is_drawn_at_the_join_before_it_is_uncovered():
+    pieces = ["^[31m$ vi\r\n", "^[?1049h^[m^[H~", " one", " two", "^[?1049l$ "]
+    write_take("a.cast", pieces)
+    assert not edit("take a.cast from 2s\ncut from 3.25s to 3.75s")
+    assert not (difference := difference_from(pieces)), difference
+
+
 def a_reset_forgets_whatever_was_set_or_saved():
     states = ["^[?6h", "^[?7l", "^[4h", "^[?25l", "^[1;44m", "^(0", "^)0\x0e", "^[3;3H", "^[2;3r", "^[3g"]
     saves = ["", "^7", "^7^[?6l^[?1049h^[?1049l"]
@@ -190,6 +197,7 @@ with tmux_server():
     what_tmux_shows_differently_is_flagged()
     takes_that_reach_one_picture_by_different_ways_go_on_as_they_should()
     a_saved_cursor_is_bridged_even_if_a_switch_of_screens_saved_the_same_one()
+    a_shell_that_was_left_out_is_drawn_at_the_join_before_it_is_uncovered()
     every_sequence_is_followed_or_flagged()
     every_character_is_drawn_the_same_or_flagged()
     a_take_may_stop_inside_any_sequence()
