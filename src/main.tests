@@ -599,6 +599,22 @@ test "the shell behind a full-screen program is published only if it's uncovered
   })
 }
 
+test "text that a space or an erasure brings back is found again" with scenarios {
+  with_tool(() => {
+    pieces: [(F64, Str)] = [
+      (0.0, "[ ] Tests^[1;2H"),
+      (1.0, "x\u{8}"),
+      (2.0, each(" \u{8}", "^[X")),
+      (3.0, "\r\nsaved: [ ] Tests"),
+      (4.0, ""),
+    ]
+
+    expect report_on(pieces, "cut from before '[x]' to '[ ] Tests'")
+      == ["join at 1s (line 2): nothing changes", "wrote out.cast: 3s = 3s kept + 0s held"]
+    expect run_command(`show a.cast '2nd "[ ] Tests"'`).stdout == "--- 2s of 4s ---\n[ ] Tests\n"
+  })
+}
+
 fn screen_of(process: HostProcess) -> Screen { screen_after(process.terminal_output(), "80x24") }
 
 test "plays each event at its time, and lasts as long as the recording" with scenarios {
