@@ -1,6 +1,6 @@
 import random
 import ./pieces { random_output }
-import ./samples { take_of }
+import ./samples { drawings, take_of }
 
 // Returns the number of events that have happened at the place and its time, or else the mistake.
 fn found(here_seconds: Int, written: Str) -> Text {
@@ -96,6 +96,36 @@ test "from any moment, text is counted once each time that it's printed" (seed: 
   for count in 1..=later.size + 1 {
     expect index_of(edit source, drawn("word", count), here_seconds) == later.get(count - 1)
   }
+}
+
+// The model is a screen of 4x2 as one string, with a space beyond each end.
+test "a copy is found each time that it's completed, by whatever means" (seed: u64) {
+  text = each("a b", "a a", "a ", " b", "aa")
+  var rng = random.new(seed), cells = " ".repeat(10), pieces = List<Text>(), expected = List<Int>()
+  for _ in 0..40 {
+    at = rng.below(8)
+    (output, shown) = [
+      ("a", "a"),
+      ("a", "a"),
+      ("b", "b"),
+      (" ", " "),
+      ("^[X", " "),
+      ("^[8ma^[m", " "),
+    ][rng.below(6)]
+    earlier = replace(edit cells, cells[..at + 1] + shown + cells[at + 2..])
+    is_drawn = List.filled_by(10, start => start).any(start => {
+      ends_here = start + text.trim_end().size == at + 2
+      cells[start..].starts_with(text) and (ends_here or not earlier[start..].starts_with(text))
+    })
+
+    // A full-screen program may cover the screen from a change that draws no copy until the next.
+    leave = if pieces.last()?.ends_with("h") == true { "^[?1049l" } else { "" }
+    enter = if not is_drawn and rng.below(4) == 0 { "^[?1049h" } else { "" }
+    if is_drawn { expected.push(pieces.size) }
+    pieces.push("{leave}^[{at / 4 + 1};{at % 4 + 1}H{output}{enter}")
+  }
+
+  expect drawings(take_of(pieces.map(piece => piece[..]), "4x2"), text) == expected
 }
 
 fn drawn(text: Str, count: Count) -> Anchor {

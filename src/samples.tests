@@ -1,6 +1,9 @@
 // Helpers that the tests of several modules share.
-import ./cast { Cast, Dimensions, Header }
+import ./cast { Cast, Dimensions, Header, Point }
+import ./places { Place }
+import ./player { Player }
 import ./screen { Screen }
+import ./search { Needle }
 import ./sequences { Whole }
 import ./times
 
@@ -39,4 +42,15 @@ pub fn screen_after(output: Str, dimensions: Str = "20x4") -> Screen {
   var screen = Screen.new(size(dimensions))
   screen.feed(whole(output))
   screen
+}
+
+// Returns the index of each event from `here` on that a place counts as a drawing of the text.
+pub fn drawings(recording: Cast, text: Str, here: Point = Point {}) -> List<Int> {
+  needle = Needle.of(text) else panic("it can be looked for")
+  var source = Player.new(recording), found = List<Int>()
+  loop {
+    place = Place { anchor: :before(needle, found.size + 1) }
+    point = places.locate(edit source, here, place) catch _ { return found }
+    found.push(point.index)
+  }
 }
