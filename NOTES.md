@@ -56,6 +56,8 @@ None.
 - Text that's already showing is found only when it's drawn again, even in the same place, where
   its last character is what counts. Leaving a full-screen program doesn't draw what it covered, so
   name that moment by `gone` and some of the program's text.
+- A copy that leaves the screen and comes back in a later piece is found again, whatever completes
+  it, even a space or an erasure.
 - Text that is drawn and removed within one piece of output was never visible, and isn't found.
   Several copies that are drawn in one piece count as one.
 - A place that's earlier than the edits have reached, or outside the take, is an error.

@@ -149,8 +149,7 @@ fn before_drawn(edit source: Player, here: Point, needle: Needle, count: Count) 
   was_showing = needle.is_newly_on(edit screen)
   was_covered = needle.mark_covered(edit screen)
   for index in here.index..source.cast.events.size {
-    player.apply(edit screen, source.cast.events[index].change)
-    if needle.is_newly_on(edit screen) { found += 1 }
+    if needle.is_drawn_by(source.cast.events[index].change, edit screen) { found += 1 }
     if found == count { return source.cast.before(index) }
   }
 

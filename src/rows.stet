@@ -10,8 +10,10 @@ pub data Cell {
   marks: Text = "",  // accents and joiners, which take no room of their own
   width: u8 = 1,     // A wide character has 2, and the cell that it spills into has 0.
   pen: Pen = Pen {},
-  link: Text = "",               // the parameters and address of a hyperlink
-  sighting: Sighting = :unseen,  // changes only in a search, on its own copy of the screen
+  link: Text = "",  // the parameters and address of a hyperlink
+  // These two change only in a search, on its own copy of the screen.
+  sighting: Sighting = :unseen,
+  starts_copy: Bool = false,  // whether the text started here when the search last looked
 }
 
 const blank = Cell {}
@@ -56,6 +58,7 @@ pub fn Row.put(edit self, column: Size, take cell: Cell) {
   if cell.width == 2 { @cells[column + 1] = Cell { width: 0 } }
   if @cells[column].sighting is not :unseen and @cells[column].glyph == cell.glyph {
     cell.sighting = :redrawn
+    cell.starts_copy = @cells[column].starts_copy
   }
 
   @cells[column] = cell
@@ -68,6 +71,10 @@ pub fn Row.add_mark(edit self, column: Size, mark: Char) {
 }
 
 pub fn Row.mark_seen(edit self, column: Size) { @cells[column].sighting = :seen }
+
+pub fn Row.mark_start(edit self, column: Size, starts_copy: Bool) {
+  @cells[column].starts_copy = starts_copy
+}
 
 pub fn Row.erase(edit self, from: Size, to: Size, background: Color) {
   if from >= to { return }

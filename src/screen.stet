@@ -95,11 +95,26 @@ pub fn Screen.text(self) -> Text {
   @rows.map(row => copy row.text().trim_end()).join("\n").trim_end()
 }
 
-pub fn Screen.mark_seen(edit self, row: Size, column: Size) { @rows[row].mark_seen(column) }
+// The rows that show, or those behind a full-screen program.
+pub type Layer = shown | covered
 
-pub fn Screen.mark_covered_seen(edit self, row: Size, column: Size) {
+pub fn Screen.rows_in(self, layer: Layer) -> [Row] {
+  if layer is :shown { return @rows }
+  if @covered is some(main) { main.rows } else { [] }
+}
+
+pub fn Screen.mark_seen(edit self, layer: Layer, row: Size, column: Size) {
+  @row_in(layer, row).mark_seen(column)
+}
+
+pub fn Screen.mark_start(edit self, layer: Layer, row: Size, column: Size, starts_copy: Bool) {
+  @row_in(layer, row).mark_start(column, starts_copy)
+}
+
+fn Screen.row_in(self, layer: Layer, row: Size) -> edit Row {
+  if layer is :shown { return @rows[row] }
   edit main = @covered else panic("the main screen is covered")
-  main.rows[row].mark_seen(column)
+  main.rows[row]
 }
 
 // Crops or pads the screen as xterm does, without wrapping its lines again.

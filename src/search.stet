@@ -1,8 +1,9 @@
 // Looks for text as a viewer would: on the screen, whatever sequences drew it there.
 import unicode
-import ./cast { Extent }
+import ./cast { Change, Extent }
+import ./player
 import ./rows { Cell, Row }
-import ./screen { Screen }
+import ./screen { Layer, Screen }
 
 // A row and a column.
 type Spot = (Size, Size)
@@ -64,14 +65,20 @@ fn Needle.spots_at(self, lines: [Row], columns: Extent, row: Size, column: Size)
   spots
 }
 
-// Returns the spots of each copy of the needle in these rows.
-fn Needle.copies(self, lines: [Row], columns: Extent) -> List<List<Spot>> {
+// The spots of each copy of a needle, and where those that have gone since the last look started.
+data Survey { copies: List<List<Spot>> = [], lost: List<Spot> = [] }
+
+fn Needle.survey(self, screen: Screen, layer: Layer) -> Survey {
   glyph = @cells[@first].glyph
-  var found = List<List<Spot>>()
+  lines = screen.rows_in(layer)
+  var found = Survey {}
   for number, row in lines {
     for column, cell in row.cells {
-      if cell.glyph == glyph and @spots_at(lines, columns, number, column) is some(spots) {
-        found.push(spots)
+      if cell.glyph != glyph { continue }
+      if @spots_at(lines, screen.size.columns, number, column) is some(spots) {
+        found.copies.push(spots)
+      } else if cell.starts_copy {
+        found.lost.push((number, column))
       }
     }
   }
@@ -79,36 +86,52 @@ fn Needle.copies(self, lines: [Row], columns: Extent) -> List<List<Spot>> {
   found
 }
 
-pub fn Needle.is_on(self, screen: Screen) -> Bool {
-  not @copies(screen.rows, screen.size.columns).is_empty()
+fn Survey.mark_starts(self, edit screen: Screen, layer: Layer) {
+  for (row, column) in @lost { screen.mark_start(layer, row, column, false) }
+  for spots in @copies { screen.mark_start(layer, spots[0].0, spots[0].1, true) }
 }
 
-// Returns whether the needle has been drawn since this was last called. It leaves a mark on the
-// cells that show it, which scrolls with them, so an old prompt is never taken for a new one.
-pub fn Needle.is_newly_on(self, edit screen: Screen) -> Bool {
-  copies = @copies(screen.rows, screen.size.columns)
-  has_new = copies.any(spots => is_new(screen, spots))
-  for spots in copies {
-    for (row, column) in spots { screen.mark_seen(row, column) }
+// The marks scroll with their cells, so an old prompt is never taken for a new one.
+fn Survey.mark_seen(self, edit screen: Screen, layer: Layer) {
+  @mark_starts(edit screen, layer)
+  for spots in @copies {
+    for (row, column) in spots { screen.mark_seen(layer, row, column) }
   }
+}
 
+pub fn Needle.is_on(self, screen: Screen) -> Bool { not @survey(screen, :shown).copies.is_empty() }
+
+// Returns whether the needle has been drawn since this was last called.
+pub fn Needle.is_newly_on(self, edit screen: Screen) -> Bool {
+  found = @survey(screen, :shown)
+  has_new = found.copies.any(spots => is_new(screen.rows, spots))
+  found.mark_seen(edit screen, :shown)
   has_new
 }
 
-// A copy that's printed over itself may arrive in several pieces, so only its end counts.
-fn is_new(screen: Screen, spots: [Spot]) -> Bool {
-  sightings = spots.map(((row, column)) => screen.rows[row].cell(column).sighting)
-  sightings.has(:unseen) or sightings.last() == :redrawn
+// A space or an erasure can make a copy out of characters that were all seen before. And one that's
+// printed over itself may arrive in several pieces, so only its end counts.
+fn is_new(lines: [Row], spots: [Spot]) -> Bool {
+  sightings = spots.map(((row, column)) => lines[row].cell(column).sighting)
+  not lines[spots[0].0].cell(spots[0].1).starts_copy
+    or sightings.has(:unseen)
+    or sightings.last() == :redrawn
 }
 
 // Marks the copies behind a full-screen program, since uncovering them doesn't draw them. Returns
 // whether there are any.
 pub fn Needle.mark_covered(self, edit screen: Screen) -> Bool {
-  main = screen.covered else return false
-  copies = @copies(main.rows, screen.size.columns)
-  for spots in copies {
-    for (row, column) in spots { screen.mark_covered_seen(row, column) }
-  }
+  found = @survey(screen, :covered)
+  found.mark_seen(edit screen, :covered)
+  not found.copies.is_empty()
+}
 
-  not copies.is_empty()
+// Applies a change to a screen whose copies are marked, and returns whether it draws the needle.
+pub fn Needle.is_drawn_by(self, change: Change, edit screen: Screen) -> Bool {
+  may_change_main = screen.covered is none or player.reaches_behind(change)
+  player.apply(edit screen, change)
+
+  // The same piece may have broken a copy and then covered it.
+  if may_change_main { @survey(screen, :covered).mark_starts(edit screen, :covered) }
+  @is_newly_on(edit screen)
 }
