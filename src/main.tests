@@ -615,6 +615,43 @@ test "text that a space or an erasure brings back is found again" with scenarios
   })
 }
 
+test "a join doesn't draw a prompt that never left, but does draw what it brings" with scenarios {
+  with_tool(() => {
+    write_file("a.cast", timed_file([
+      (0.0, "$ "),
+      (1.0, "l"),
+      (2.0, "s"),
+      (3.0, "\r\napp\r\n$ "),
+      (4.0, ""),
+    ]))
+    write_file("list", "take a.cast\ncut from 0.5s to 'ls'")
+    report = """
+      join at 0.5s (line 2): 2 cells change in row 1, the cursor moves 2 cells
+      wrote out.cast: 2.5s = 2.5s kept + 0s held
+      wrote out.txt: the screen at 1.5s
+
+      """
+    expect run_command(`edit list -o out.cast --still '2nd "$ "'`)
+      == CommandResult { stdout: report }
+    expect run_command(`show out.cast '"$ ls"'`).stdout == "--- 0.5s of 2.5s ---\n$ ls\n"
+  })
+}
+
+test "the demo's second prompt is the same to a still, to `show` and to another list"
+    with scenarios {
+  with_tool(() => {
+    for (name, contents) in demo { write_file("demo/{name}", contents) }
+    write_file("demo/list", "take first.cast\nsplice by gone 'eh' into retake.cast")
+    expect run_command(`edit demo/list -o out.cast --still '2nd "$ "'`).stdout
+      .ends_with("wrote out.txt: the screen at 3.753248s\n")
+    expect read_file("out.txt") == "$ echo Hello, world\nHello, world\n$\n"
+    expect run_command(`show out.cast '2nd "$ "'`).stdout.starts_with("--- 3.753248s ")
+
+    write_file("list", "take out.cast\ncut from 2nd '$ ' to end")
+    expect run_command("edit list -o again.cast").stdout.starts_with("wrote again.cast: 3.753248s ")
+  })
+}
+
 fn screen_of(process: HostProcess) -> Screen { screen_after(process.terminal_output(), "80x24") }
 
 test "plays each event at its time, and lasts as long as the recording" with scenarios {
