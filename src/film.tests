@@ -1,13 +1,18 @@
 import random
 import ./pieces { random_output }
-import ./samples { file_of, size, take_of, whole }
+import ./rows { Row }
+import ./samples { drawings, file_of, size, take_of, whole }
 import ./sequences { Splitter }
 
-fn edited(list: Str, takes: [Cast]) -> Film {
-  plan = edits.plan(
+fn planned(list: Str, takes: [Cast]) -> edits.Plan {
+  edits.plan(
     edits.parse(list),
     name => copy takes[name.to_int() else panic("takes are named by number")],
   )
+}
+
+fn edited(list: Str, takes: [Cast]) -> Film {
+  plan = planned(list, takes)
   assemble(plan.sources, plan.clips)
 }
 
@@ -185,4 +190,52 @@ test "neither a hold nor a resize changes whether a shell is written" {
   expect uncovered.events[1..].map(event => copy event.change)
     == source.events[2..].map(event => copy event.change)
   expect texts_shown(uncovered).last() == "shell"
+}
+
+// The last two leave a wrap pending and a character to repeat, for which a bridge prints again.
+const prompt_pieces: [Str] = [
+  "\r$ ", "\r\n$ ", "\r\n$ ", "^[3Gls", "^[31m", "^[m", "\r^[K", "\r\n", "\r^[?1049h", "^[?1049l",
+  "^[6Gx", "\r$",
+]
+
+fn prompt_rows(lines: [Row]) -> List<Int> {
+  List.filled_by(lines.size, number => number).filter(number => lines[number].text().has('$'))
+}
+
+test "a film draws text where its takes do, and where a join brings it" (seed: u64) {
+  var rng = random.new(seed)
+  takes = ["6x4", "6x4", "9x2"].map(dimensions => {
+    take_of(List.filled_by(30, _ => prompt_pieces[rng.below(prompt_pieces.size)]), dimensions)
+  })
+
+  var tick = rng.below(20), list = "take 0 from {tick}s\n"
+  for _ in 0..8 {
+    from = rng.below(20)
+    list.add("splice at {tick + 1 + rng.below(5)}s into {rng.below(3)} from {from}s\n")
+    tick = from
+  }
+
+  plan = planned(list, takes)
+  film = assemble(plan.sources, plan.clips)
+  var viewer = Player.new(cast.parse(file_of(film.cast))), expected = List<Int>()
+  for number, clip in plan.clips {
+    before = copy viewer.screen
+    start = film.starts[number].index
+    viewer.seek(start)
+    var known = prompt_rows(before.rows)
+    if viewer.screen.covered is none {
+      main = before.main_rows()
+      known += prompt_rows(main)
+        .filter(row => viewer.screen.rows.get(row)?.text() == main[row].text())
+    }
+
+    if prompt_rows(viewer.screen.rows).any(row => not known.has(row)) { expected.push(start - 1) }
+    for index in drawings(plan.sources[clip.source].cast, "$ ", clip.from) {
+      if index < clip.to.index { expected.push(start + index - clip.from.index) }
+    }
+
+    viewer.seek(start + clip.to.index - clip.from.index)
+  }
+
+  expect drawings(viewer.cast, "$ ") == expected
 }
