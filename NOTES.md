@@ -58,6 +58,11 @@ None.
   name that moment by `gone` and some of the program's text.
 - A copy that leaves the screen and comes back in a later piece is found again, whatever completes
   it, even a space or an erasure.
+- In a finished recording, text that shows in the same place just before and just after a join isn't
+  drawn by that join, even if its color or the screen's size changes. Nor is a row that a join uncovers
+  as it was, or what a join puts behind a full-screen program. Other text that a join or the opening
+  brings is found there. Their drawing starts with `ESC [ 0;00;000 m`, and in an older recording
+  without that, it counts as a take's own.
 - Text that is drawn and removed within one piece of output was never visible, and isn't found.
   Several copies that are drawn in one piece count as one.
 - A place that's earlier than the edits have reached, or outside the take, is an error.

@@ -1,4 +1,5 @@
 // The output that stands in for what was cut: it turns the screen before a join into the one after.
+import ./cast { Event }
 import ./modes { Mode, Settings }
 import ./pen { Pen }
 import ./rows { Row }
@@ -9,15 +10,36 @@ const esc = "\u{1b}"
 const enter_alternate = "\u{1b}[?1049h"
 const leave_alternate = "\u{1b}[?1049l"
 
+// A bridge starts with this, so that a search of the saved file can tell it from a take's own
+// output. To a terminal it only resets the pen, which a bridge goes on to set anyway.
+const signature = "\u{1b}[0;00;000m"
+
 // Returns output after which a terminal that had `from` has `to`, and so goes on as `to` would. It
 // redraws only the rows that differ. If the sizes differ, resize the terminal to `to`'s first.
 pub fn between(from: Screen, to: Screen) -> Whole {
-  Whole.of(drawing(from, to)) else panic("a bridge ends inside a control sequence")
+  output = if from == to { "" } else { signature + drawing(from, to) }
+  Whole.of(output) else panic("a bridge ends inside a control sequence")
+}
+
+// Returns how many events the bridge at the start of these has, or none if there isn't one. It has
+// two if it resizes the terminal first.
+pub fn length_in(events: [Event]) -> Size? {
+  first = try events.first()
+  if drawing_in(first) is not none { return 1 }
+  second = try events.get(1)
+  if first.change is not :resize(_) or first.time != second.time { return none }
+
+  // A resize that's followed by a bridge with no reset is a take's own.
+  if (try drawing_in(second)).contains("{esc}c") { 2 } else { none }
+}
+
+// Returns none unless the event is a bridge's output.
+fn drawing_in(event: Event) -> Str? {
+  :output(whole) = event.change else return none
+  whole.text.strip_prefix(signature)
 }
 
 fn drawing(from: Screen, to: Screen) -> Text {
-  if from == to { return "" }
-
   // Terminals don't agree on what a resize leaves behind, so start again from a blank screen.
   if from.size != to.size {
     return "{release(from)}{esc}c{drawing(Screen.new(to.size), to)}"

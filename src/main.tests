@@ -590,6 +590,8 @@ test "the shell behind a full-screen program is published only if it's uncovered
       == CommandResult { stdout: "{join}wrote out.cast: 3.5s = 3.5s kept + 0s held\n" }
     expect run_command("show out.cast 3s").stdout
       == "--- 3s of 3.5s ---\n$ export KEY=s3cret\n$ vi\n$\n"
+    expect run_command(`show out.cast '"$ vi"'`)
+      == refusal(`"$ vi" is behind a full-screen program at 0.5s, and isn't drawn again`)
 
     write_file("list", lines + "cut from 3s to end")
     expect run_command("edit list -o out.cast --strict")
@@ -649,6 +651,20 @@ test "the demo's second prompt is the same to a still, to `show` and to another 
 
     write_file("list", "take out.cast\ncut from 2nd '$ ' to end")
     expect run_command("edit list -o again.cast").stdout.starts_with("wrote again.cast: 3.753248s ")
+  })
+}
+
+test "text stays through a join whose resize crops it" with scenarios {
+  with_tool(() => {
+    write_file("b.cast", file_of(take_of(["^[1mtop", "\rtop", "^[2J"], "9x2")))
+    pieces: [(F64, Str)] = [(0.0, "top^[5Hbottom"), (1.0, "")]
+    _ = report_on(pieces, "splice at end into b.cast from 1s", exit_code: 3)
+    expect run_command(`show out.cast '2nd "top"'`).stdout == "--- 2s of 4s ---\ntop\n"
+
+    write_file("list", "take out.cast\ncut from gone 'top' to end")
+    report = run_command("edit list -o again.cast").stdout
+    expect report.count("UNSURE") == 1 and report.contains("is resized")
+    expect report.ends_with("3s = 3s kept + 0s held\n")
   })
 }
 

@@ -1,4 +1,5 @@
 // How a person names a moment of a take, by time or by visible text, and how it's found.
+import ./bridge
 import ./cast { Cast, Point }
 import ./player { Player }
 import ./search { Needle }
@@ -145,12 +146,21 @@ fn past_event(before: Point) -> Point { Point { ..before, index: before.index + 
 
 fn before_drawn(edit source: Player, here: Point, needle: Needle, count: Count) -> Point {
   source.seek(here.index)
-  var screen = copy source.screen, found = 0
+  events = source.cast.events
+  var screen = copy source.screen, found = 0, played = here.index
   was_showing = needle.is_newly_on(edit screen)
-  was_covered = needle.mark_covered(edit screen)
-  for index in here.index..source.cast.events.size {
-    if needle.is_drawn_by(source.cast.events[index].change, edit screen) { found += 1 }
-    if found == count { return source.cast.before(index) }
+  var covered_at: Micros? = if needle.mark_covered(edit screen) { here.time } else { none }
+  while played < events.size {
+    if bridge.length_in(events[played..]) is some(length) {
+      if needle.is_brought_by(events[played..played + length], edit screen) { found += 1 }
+      if covered_at is none and needle.is_on(screen, :covered) { covered_at = events[played].time }
+      played += length
+    } else {
+      if needle.is_drawn_by(events[played].change, edit screen) { found += 1 }
+      played += 1
+    }
+
+    if found == count { return source.cast.before(played - 1) }
   }
 
   since = times.text(here.time)
@@ -158,8 +168,8 @@ fn before_drawn(edit source: Player, here: Point, needle: Needle, count: Count) 
     "is drawn only {found.with_noun("time", "times")} after {since}"
   } else if was_showing {
     "is already on the screen at {since}, and isn't drawn again; `here` names that moment"
-  } else if was_covered {
-    "is behind a full-screen program at {since}, and isn't drawn again"
+  } else if covered_at is some(time) {
+    "is behind a full-screen program at {times.text(time)}, and isn't drawn again"
   } else {
     "isn't on the screen after {since}"
   }
@@ -173,6 +183,9 @@ fn before_gone(edit source: Player, here: Point, needle: Needle) -> Point {
   var has_shown = needle.is_on(screen)
   for index in here.index..source.cast.events.size {
     player.apply(edit screen, source.cast.events[index].change)
+
+    // A join's resize may crop text that its drawing then puts back.
+    if bridge.length_in(source.cast.events[index..]) == 2 { continue }
     is_showing = needle.is_on(screen)
     if has_shown and not is_showing { return source.cast.before(index) }
     has_shown = is_showing

@@ -1,6 +1,6 @@
 // Looks for text as a viewer would: on the screen, whatever sequences drew it there.
 import unicode
-import ./cast { Change, Extent }
+import ./cast { Change, Event, Extent }
 import ./player
 import ./rows { Cell, Row }
 import ./screen { Layer, Screen }
@@ -99,7 +99,9 @@ fn Survey.mark_seen(self, edit screen: Screen, layer: Layer) {
   }
 }
 
-pub fn Needle.is_on(self, screen: Screen) -> Bool { not @survey(screen, :shown).copies.is_empty() }
+pub fn Needle.is_on(self, screen: Screen, layer: Layer = :shown) -> Bool {
+  not @survey(screen, layer).copies.is_empty()
+}
 
 // Returns whether the needle has been drawn since this was last called.
 pub fn Needle.is_newly_on(self, edit screen: Screen) -> Bool {
@@ -134,4 +136,31 @@ pub fn Needle.is_drawn_by(self, change: Change, edit screen: Screen) -> Bool {
   // The same piece may have broken a copy and then covered it.
   if may_change_main { @survey(screen, :covered).mark_starts(edit screen, :covered) }
   @is_newly_on(edit screen)
+}
+
+// Likewise for a bridge, which prints much that was there already. So this goes by where the copies
+// are before and after it.
+pub fn Needle.is_brought_by(self, bridge: [Event], edit screen: Screen) -> Bool {
+  var known = Set.of(@survey(screen, :shown).copies)
+  covered = @survey(screen, :covered).copies
+  unseen = Set.of(covered.filter(spots => is_new(screen.rows_in(:covered), spots)))
+  covered_texts = screen.rows_in(:covered).map(row => row.text())
+  for event in bridge { player.apply(edit screen, event.change) }
+
+  // A row that it uncovers just as it was isn't drawn.
+  if screen.covered is none {
+    known.extend(covered.filter(spots => {
+      not unseen.has(spots)
+        and spots.all(((row, _)) => screen.rows.get(row)?.text() == covered_texts[row])
+    }))
+  }
+
+  // Nor is what it puts behind a full-screen program, when that's uncovered later.
+  var behind = @survey(screen, :covered)
+  behind.copies.retain(spots => not unseen.has(spots))
+  behind.mark_seen(edit screen, :covered)
+
+  found = @survey(screen, :shown)
+  found.mark_seen(edit screen, :shown)
+  found.copies.any(spots => not known.has(spots))
 }
