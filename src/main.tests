@@ -693,6 +693,30 @@ test "stopping a preview puts the terminal back" with scenarios {
   })
 }
 
+const whole_lines = """
+  \{"version": 2, "width": 20, "height": 5}
+  [0, "o", "$ make\\r\\n"]
+  [1.5, "o", "compiling\\r\\n"]
+
+  """
+
+const cut_short = "takes: k.cast is cut short, so its last line is left out\n"
+
+test "a take that stops inside its last line is read without it" with scenarios {
+  with_tool(() => {
+    write_file("k.cast", whole_lines + `[2, "o", "linki`)
+    expect run_command("show k.cast end")
+      == CommandResult { stdout: "--- 1.5s of 1.5s ---\n$ make\ncompiling\n", stderr: cut_short }
+
+    write_file(
+      "k.cast",
+      whole_lines + each("[2, \"o\", \"linki\n", `[2, "o"]`, `{"a":1,"a":2}`, "[\n["),
+    )
+    expect run_command("show k.cast end")
+      == refusal(`k.cast: line 4: expected an event, such as [1.5, "o", "text"]`)
+  })
+}
+
 test "recording never overwrites a take" with scenarios {
   with_tool(() => {
     expect run_command("record -o old.cast sh") == refusal(`"old.cast": it already exists`)
