@@ -717,6 +717,36 @@ test "a take that stops inside its last line is read without it" with scenarios 
   })
 }
 
+test "a take that's cut off anywhere after its header keeps all of its whole events"
+    with scenarios {
+  with_tool(() => {
+    command = each("show k.cast", "play k.cast", "edit list -o out.cast --strict")
+    write_file("list", "take k.cast\nhold 1s at end\nsplice at end into k.cast from end")
+    var file = whole_lines.lines()[0] + "\n"
+    for line in [`[0.5,"o","é漢😀\"]"]`, `[1e0, "m", "\u001b"]`] {
+      write_file("k.cast", file)
+      shorter = run_command(command)
+      saved = read_file("out.cast")
+      expect shorter.exit_code == 0 and shorter.stderr == ""
+      for length in 1..line.size {
+        write_file("k.cast", concat([file, line.bytes[..length]]))
+        expect run_command(command) == CommandResult { ..shorter, stderr: cut_short }
+        expect read_file("out.cast") == saved
+      }
+
+      // A line that lacks only its ending is whole.
+      write_file("k.cast", file + line + "\r\n")
+      longer = run_command(command)
+      for ending in ["", "\r", "\r\n "] {
+        write_file("k.cast", file + line + ending)
+        expect run_command(command) == longer
+      }
+
+      file += line + "\r\n"
+    }
+  })
+}
+
 test "recording never overwrites a take" with scenarios {
   with_tool(() => {
     expect run_command("record -o old.cast sh") == refusal(`"old.cast": it already exists`)
