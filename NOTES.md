@@ -15,9 +15,13 @@ None.
 8. Trimming loses no marker, no part of a hold, and no picture except those inside a typo.
 9. After an edit with `--still` succeeds, the still is the saved recording's screen at that place.
 10. That recording is byte for byte what the edit would have written without `--still`.
+11. A take that's cut off anywhere after its header keeps all of its whole events.
 
 ## Other rules that a user would notice
 - Takes and finished recordings are asciicast version 2, and other versions are refused.
+- A take's last line is left out if it follows the header, has no line feed, and is neither blank nor
+  whole JSON. `show`, `play` and `edit` then warn that the take is `cut short`, which `play` does after
+  playing. That isn't a flag for `--strict`. Any other bad line is refused.
 - A take's size isn't limited. Any up to 65535x65535 is accepted, even if it uses up the memory.
 - The screen is xterm's, except that erasing spares the last column while a wrap is pending, a saved
   cursor forgets that wrap, and the alternate screen always starts blank. A player that differs in

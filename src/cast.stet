@@ -211,6 +211,23 @@ fn Cast.read_event(edit self, line: [u8], edit splitter: Splitter) {
   }
 }
 
+// A recorder that's killed as it writes may leave part of a line, with no line ending.
+pub fn without_torn_line(file: [u8]) -> [u8] {
+  // Neither the header nor any line that has its ending is lost.
+  claim result.is_prefix_of(file) and not file[result.size..].has('\n')
+  claim result == file or result.ends_with("\n")
+
+  newline = file.find_last('\n') else return file
+  last = file[newline + 1..]
+  if last.trim().is_empty() or is_json(last) { file } else { file[..newline + 1] }
+}
+
+fn is_json(line: [u8]) -> Bool {
+  options = json.Options { allow_duplicates: true, keep_deeper_raw: true }
+  _ = json.parse_with(line, options) catch e { return e.cause is not :not_json }
+  true
+}
+
 // A control sequence that's spread over several events is moved to the one that finishes it.
 pub fn parse(file: [u8]) -> Cast {
   (first, rest) = file.cut('\n')

@@ -8,11 +8,25 @@ import ./edits { Plan }
 import ./stills { Still }
 import ./words { Mistake }
 
-pub fn load_take(path: Path, name: Str) -> Cast {
+// Also returns whether the take is cut short, in which case it's read without its last line.
+pub fn read_take(path: Path, name: Str) -> (Cast, Bool) {
   contents = io.read(path) catch e { fail Mistake { message: e.unquoted() } }
-  cast.parse(contents) catch e {
+  whole = cast.without_torn_line(contents)
+  recording = cast.parse(whole) catch e {
     fail Mistake { message: "{name}: line {e.line}: {e.damage.message}" }
   }
+
+  (recording, whole.size < contents.size)
+}
+
+pub fn warn_cut_short(name: Str) {
+  io.print_error("takes: {name} is cut short, so its last line is left out")
+}
+
+pub fn load_take(path: Path, name: Str) -> Cast {
+  (recording, is_cut_short) = read_take(path, name)
+  if is_cut_short { warn_cut_short(name) }
+  recording
 }
 
 // An edit list is its user's own, so it may name a take anywhere. A relative name starts from the

@@ -80,8 +80,13 @@ fn show(file: cli.File, written: Str) {
 fn play(file: cli.File) {
   claim never uses files except [files.read]
 
-  recording = files.load_take(file.path(), file.text())
-  until_stopped(() => preview.play(recording))
+  (recording, is_cut_short) = files.read_take(file.path(), file.text())
+  until_stopped(() => {
+    preview.play(recording)
+
+    // Playing clears the screen, which would wipe out an earlier warning.
+    if is_cut_short { files.warn_cut_short(file.text()) }
+  })
 }
 
 fn print_report(report: Report) {

@@ -35,7 +35,7 @@ fn Tape.add_line(edit self, line: Str) {
   // A signal mustn't cost the output that was just read.
   tasks.uncanceled(forever, () => {
     @file.write_at(@written, line) catch e {
-      @file.resize(@written)  // Half a line would make the whole take unreadable.
+      @file.resize(@written)  // Other programs may refuse a take that has half a line.
       fail e
     }
   })
