@@ -513,6 +513,7 @@ test "a still and its recording are never one file" with scenarios {
       "--still end -o {each("new.txt", "old.txt", "old.cast", "ahead.cast", "back.cast")}",
     ) == refusal("the still and the recording would be the same file")
     expect read_file("old.cast") == "kept" and read_file("new.txt") is none
+    expect read_file("back.cast") is none
   })
 }
 

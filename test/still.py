@@ -56,3 +56,12 @@ os.mkfifo(still)
 done = edit(site / "link.cast")
 assert (done.returncode, done.stdout) == (1, b""), done
 assert recording.read_text() == "old" and set(site.iterdir()) == names
+
+# Two edits at once leave a still and a recording that belong together.
+Path("work/other").write_text("take b.cast\n")
+Path("work/b.cast").write_text('{"version":2,"width":20,"height":5}\n[1,"o","other"]\n')
+for _ in range(30):
+    edits = [subprocess.Popen([PROGRAM, "edit", name, "-o", out, "--still", "end"], cwd="work", stdout=subprocess.DEVNULL)
+             for name, out in [("list", site / "c.cast"), ("other", "../site.new/c.cast")]]
+    assert [process.wait(60) for process in edits] == [0, 0]
+    assert (site / "c.txt").read_bytes() == run("show", site / "c.cast").stdout.split(b"\n", 1)[1]
