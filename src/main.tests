@@ -2,8 +2,8 @@
 // most of it is tested by test/record.py.
 import file_details
 import server/scenarios {
-  CommandResult, HostProcess, check_all_or_nothing, main_host, read_file, run_command,
-  start_command, write_file,
+  CommandResult, HostProcess, check_all_or_nothing, check_concurrent, main_host, read_file,
+  run_command, start_command, write_file,
 }
 import ./samples { file_of, screen_after, take_of, timed_file }
 import ./screen { Screen }
@@ -570,6 +570,37 @@ test "whatever fails, the recording is the old one or the new one, and a rerun m
   with_tool(() => {
     expect edit_make("", "-o out.cast --still end").exit_code == 0
     check_all_or_nothing("edit demo/list -o out.cast --still end", reads: ["show out.cast"])
+  })
+}
+
+test "edits with stills that overlap leave what they would one after the other" with scenarios {
+  with_tool(() => {
+    write_file("other", "take demo/first.cast")
+    check_concurrent(
+      "edit demo/list -o c.cast --still end",
+      "edit other -o {each("c.cast", "demo/../c.cast")} --still end",
+    )
+  })
+}
+
+const linked_names: [Str] = ["c.cast", "c.txt", "third"]
+
+test "however its two names are linked, an edit saves both of its files or makes none"
+    with scenarios {
+  with_tool(() => {
+    for name in linked_names {
+      target = each(linked_names)
+      if target != name {
+        make_link(system.any_path(target), at: system.any_path(name))
+      }
+    }
+
+    if edit_make("", "-o c.cast --still end").exit_code == 0 {
+      expect read_file("c.txt") == "$ make\nok\n$\n"
+      expect run_command("show c.cast").stdout == "--- 6s of 6s ---\n$ make\nok\n$\n"
+    } else {
+      expect linked_names.all(name => read_file(name) is none)
+    }
   })
 }
 
