@@ -16,6 +16,8 @@ None.
 9. After an edit with `--still` succeeds, the still is the saved recording's screen at that place.
 10. That recording is byte for byte what the edit would have written without `--still`.
 11. A take that's cut off anywhere after its header keeps all of its whole events.
+12. When edits with `--still` to one `-o` overlap, the still and the recording that they leave come from
+    the same edit.
 
 ## Other rules that a user would notice
 - Takes and finished recordings are asciicast version 2, and other versions are refused.
@@ -90,7 +92,9 @@ None.
 - The result has the title and theme of the first take that it shows, and the markers of kept spans.
   It has no keystrokes, and no limit on idle time, which would shorten the holds.
 - An edit fails if its still would be the list, a take or the recording itself, as with `-o clip.txt`.
-  If a link leads both names to a file that doesn't exist yet, that file is left with the still's text.
+  If a link leads both names to a file that doesn't exist yet, that file isn't made.
+- Edits with `--still` take turns to save, by an flock on the folder of `-o`, and wait as long as that
+  takes. It leaves no file, and a killed edit releases it.
 - An edit that can't write its still leaves the old recording, and one that can't write its recording
   leaves the old still. The still is put in place first, so a kill or a failing disk just then can
   leave a new still beside the old recording, until the edit is run again.

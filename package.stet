@@ -5,6 +5,8 @@ limits src/main.stet
   // An edit list may name a take in any folder.
   may read anything
   only src/files may use system.any_path
+  // It only asks whether a still and its recording would be one file.
+  only src/files may use file_details.resolve_link
   // A still goes beside the `-o` file, in any folder, and a limit has no way to name that. The claims
   // in src/main.stet and src/files.stet say which files are written.
   may edit anything

@@ -1,6 +1,7 @@
 // Reads takes and edit lists from the disk, and saves what's made of them.
 import cli
 import file_changes { Writer, save_by_writer }
+import file_details
 import io
 import system { Setting }
 import ./cast { Cast }
@@ -78,10 +79,18 @@ pub fn StillFile.beside(out: cli.File, take still: Still) -> StillFile {
 }
 
 fn StillFile.path(self) -> Path { "{@name}" }
+fn StillFile.folder(self) -> Path { "{@name.parent_folder()}/" }
 
 // Saves all of the film or none of it, and never over what it was made from. So too for its still.
 pub fn save_film(film: Cast, out: Path, list: cli.File, take_names: [Text], still: StillFile?) {
-  claim never uses files except [files.read, io.save, save_by_writer, Writer.add, Writer.sync]
+  claim never uses files except [
+    files.read,
+    io.lock,
+    io.save,
+    save_by_writer,
+    Writer.add,
+    Writer.sync,
+  ]
   claim before io.save(path, _, _) { is_input(path, list, take_names) returned false }
   claim before io.save(path, contents, _) {
     if still is some(file) {
@@ -103,6 +112,13 @@ pub fn save_film(film: Cast, out: Path, list: cli.File, take_names: [Text], stil
   claim if succeeds and still is not none {
     save_by_writer returned _ and Writer.add returned _ and Writer.add.calls.size == 1
   }
+
+  // Only the still's folder is locked, which makes no file, and that comes before both saves.
+  claim before io.lock(path, _, is_shared) {
+    still is some(file) and path == file.folder() and not is_shared
+  }
+
+  claim before save_by_writer(_, _, _) { io.lock returned _ }
 
   // The recording never takes its still's place.
   claim if succeeds and still is not none {
@@ -132,19 +148,24 @@ pub fn save_film(film: Cast, out: Path, list: cli.File, take_names: [Text], stil
 // recording. So if either can't be written, both of the old files stay.
 fn save_with_still(film: Cast, out: Path, file: StillFile) {
   expect_apart(file.path(), out)
+
+  // Edits take turns. The lock is on the folder since a save replaces a file, and the system
+  // releases it if this edit is killed.
+  _turn = io.lock(file.folder()) catch e { fail io.error(out, e.reason) }
   save_by_writer(out, draft => {
     draft.add(film.file())
     draft.sync()
     io.save(file.path(), file.still.text + "\n")
 
-    // A link from one name to the other only shows once the file exists.
+    // If a disk ignores case, that only shows once the file exists.
     expect_apart(file.path(), out)
   })
 }
 
-// `is_within` also knows two spellings of a name that isn't taken yet.
+// `is_within` also knows two spellings of a name that isn't taken yet, but not a link to one.
 fn expect_apart(still: Path, out: Path) {
-  if io.is_same_file(still, out) or io.is_within(still, out) {
+  if io.is_same_file(still, out)
+      or io.is_within(file_details.resolve_link(still), file_details.resolve_link(out)) {
     fail Mistake { message: "the still and the recording would be the same file" }
   }
 }

@@ -596,7 +596,8 @@ test "however its two names are linked, an edit saves both of its files or makes
     }
 
     if edit_make("", "-o c.cast --still end").exit_code == 0 {
-      expect read_file("c.txt") == "$ make\nok\n$\n"
+      // `read_file` doesn't follow a link.
+      expect (read_file("c.txt") else read_file("third")) == "$ make\nok\n$\n"
       expect run_command("show c.cast").stdout == "--- 6s of 6s ---\n$ make\nok\n$\n"
     } else {
       expect linked_names.all(name => read_file(name) is none)
