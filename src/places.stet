@@ -151,6 +151,8 @@ fn before_drawn(edit source: Player, here: Point, needle: Needle, count: Count) 
   was_showing = needle.is_newly_on(edit screen)
   var covered_at: Micros? = if needle.mark_covered(edit screen) { here.time } else { none }
   while played < events.size {
+    invariant played >= here.index
+
     if bridge.length_in(events[played..]) is some(length) {
       if needle.is_brought_by(events[played..played + length], edit screen) { found += 1 }
       if covered_at is none and needle.is_on(screen, :covered) { covered_at = events[played].time }
