@@ -245,9 +245,6 @@ fn confirm_fronts(edit film: Player, start: Point, edit source: Player, clip: Cl
   claim is_confirmed(film.cast, start, source.cast, clip.from, clip.to.index)
 
   for index in clip.from.index..clip.to.index {
-    invariant identical(film.cast, old film.cast) and identical(source.cast, old source.cast)
-    invariant is_confirmed(film.cast, start, source.cast, clip.from, index)
-
     source.seek(index + 1)
     film.seek(start.index + index + 1 - clip.from.index)
     if player.reaches_behind(source.cast.events[index].change)
