@@ -157,6 +157,10 @@ can't be written, or if it would be the list, a take or the recording itself.
 - `record` writes or removes only a file that it has just created, though the recorded program can do
   anything. `show` and `play` change no file.
 
+**Only those proofs confine what it writes.** Its limits in package.stet let it edit any file that its
+user can, and nothing checks more as it runs. A limit can name the `-o` file or a fixed folder, but not
+a still beside an `-o` in any folder. The limits do keep the use of files to two modules.
+
 "Screen" and "control sequence" there mean what this program's own emulator and parser make of them.
 The proofs are about one run at a time. Two edits to the same `-o` at once can both succeed, and leave
 one's still beside the other's recording.

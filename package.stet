@@ -10,6 +10,7 @@ limits src/main.stet
   // A still goes beside the `-o` file, in any folder, and a limit has no way to name that. The claims
   // in src/main.stet and src/files.stet say which files are written.
   may edit anything
+  only src/files, src/recorder may use files
   // `record` runs whichever command its user names.
   may run anything
   only src/main may use exec.any_program
