@@ -73,6 +73,16 @@ report = run("edit", "list", "-o", "film.cast", "--strict", "--tolerance", "0").
 assert len(report) == 8002 and report[-1] == "wrote film.cast: 19999s = 19999s kept + 0s held"
 assert screen("film.cast", "end") == screen("retake.cast", "end")
 
+# The long session again, inside a full-screen program that's left only at its very end.
+end = COMMANDS * 10
+write_take("vi.cast", 120, 40, [(0, "s3cret\r\n"), (0, "\x1b[?1049h"), *session(), (end + 1, "\x1b[?1049l")])
+for ending, is_uncovered in ("", True), (f"cut from {end}s to end", False):
+    cuts = "".join(f"cut from {start + 0.5}s to {start + 2}s\n" for start in range(0, end, 10))
+    open("list", "w").write(f"take vi.cast from 0s\n{cuts}{ending}")
+    run("edit", "list", "-o", "film.cast", "--strict", "--tolerance", "0")
+    assert ("s3cret" in open("film.cast", encoding="utf-8").read()) == is_uncovered
+    assert screen("film.cast", "end") == screen("vi.cast", "end" if is_uncovered else f"{end}s")
+
 write_take("huge.cast", 65535, 65535, [(1, "a"), (2, "\x1b[65535;65535Hb\r\n\x1b[?1049h"), (3, "\x1b[?1049lc"), (4, "")])
 open("list", "w").write("take huge.cast\ncut from 1s to 2s\n")
 assert run("edit", "list", "-o", "film.cast").startswith("JUMP at 1s")
