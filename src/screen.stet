@@ -84,7 +84,12 @@ pub fn Screen.covering(self, take rows: List<Row>) -> Screen {
 }
 
 // All but the rows that a full-screen program covers.
-pub fn Screen.front(self) -> Screen { @covering([]) }
+pub fn Screen.front(self) -> Screen {
+  // Claims about a film compare fronts, so this mustn't leave out anything that a viewer sees.
+  claim Screen { ..result, covered: @covered } == self
+
+  @covering([])
+}
 
 pub fn Screen.main_rows(self) -> [Row] {
   if @covered is some(main) { main.rows } else { @rows }
