@@ -2,8 +2,8 @@
 
 Records terminal sessions on Linux, cuts the mistakes out, and splices takes into one recording.
 At each join it draws whatever the following output depends on, such as the screen's contents, the
-colors, the cursor and the shell's screen behind a full-screen program. It flags the joins where the
-picture jumps. Takes and results are asciicast version 2 files, which the asciinema player reads.
+colors and the cursor. It flags the joins where the picture jumps. Takes and results are asciicast
+version 2 files, which the asciinema player reads.
 
     stet build -o tmp/takes
 
@@ -12,6 +12,9 @@ picture jumps. Takes and results are asciicast version 2 files, which the asciin
     tmp/takes show demo/first.cast '"not found"'         # the time and the screen at a place
     tmp/takes edit demo/hello.edits -o tmp/hello.cast
     tmp/takes play tmp/hello.cast                        # q stops it
+
+If a killed recorder left part of a line at the end of a take, the take is read without it, with a
+warning that it's `cut short`.
 
 ## Edit lists
 This is demo/hello.edits. Each line carries on from the moment where the one before it left off.
@@ -43,10 +46,16 @@ This is demo/hello.edits. Each line carries on from the moment where the one bef
 | `gone "text"` | Just after the text has left the screen |
 | `PLACE + 1s`, `PLACE - 200ms` | That much later or earlier |
 
-Text is found on the screen, whatever its colors, even if it wraps. Single quotes work too.
+Text is found on the screen, whatever its colors, even if it wraps. Single quotes work too. Text that
+leaves and comes back is drawn again, but text that stays in its place across a join isn't.
 
 A cut removes time, and not what that time left on the screen. If a failed command is still showing
 when the cut ends, it's in the result, and the join is flagged. Splice to a retake instead.
+
+The shell's screen behind a full-screen program is drawn at the opening or a join only if the result
+goes on to uncover it. So a clip that starts and ends inside `vi` doesn't hold what you typed before.
+But kept output is copied as it is, and in a finished recording that includes its joins. To take a
+shell out of one that uncovers it, edit the original takes again.
 
 ## Letting the editor find the cuts
     take first.cast
@@ -115,7 +124,8 @@ even if `--strict` exits with 3. The report ends with its name and the place's t
     wrote tmp/hello.txt: the screen at 3.491126s
 
 The edit fails, with no report and no new recording, if `show` would refuse the place, if the still
-can't be written, or if it would be the list, a take or the recording itself.
+can't be written, or if it would be the list, a take or the recording itself. Edits with `--still` in
+one folder take turns to save, and need permission to read that folder.
 
 ## What's proved, checked and tested
 **Proved,** of an edit that succeeds, from the parsed lines of its list to the bytes that it saves:
@@ -133,9 +143,11 @@ can't be written, or if it would be the list, a take or the recording itself.
 - The recording's length is the kept spans plus the holds, to the microsecond. Assembling it fails
   only if that's over 31 years.
 - The spans follow one another in order, and the recording ends on the last one's last screen. Every
-  moment of a span, and of its hold, has the screen that it had in the take. For a span's first moment
-  that's **checked on every join**: the program plays what it has drawn there, the bridge, and if the
-  screen is wrong it stops and writes nothing.
+  moment of a span, and of its hold, has the screen that it had in the take, apart from any rows that a
+  full-screen program covers. For a span's first moment that's **checked on every join**: the program
+  plays what it has drawn there, the bridge, and if the screen is wrong it stops and writes nothing.
+  Where covered rows were left out, it's **checked** in the same way after each resize, and each piece
+  of output that leaves the program.
 - Every piece of output ends between characters and outside any control sequence, and cuts fall only
   between pieces. Regrouping a take into such pieces loses and reorders nothing, though a sequence
   that the take never finishes is left out. That a bridge is such a piece is checked on every join.
@@ -162,8 +174,7 @@ user can, and nothing checks more as it runs. A limit can name the `-o` file or 
 a still beside an `-o` in any folder. The limits do keep the use of files to two modules.
 
 "Screen" and "control sequence" there mean what this program's own emulator and parser make of them.
-The proofs are about one run at a time. Two edits to the same `-o` at once can both succeed, and leave
-one's still beside the other's recording.
+The proofs are about one run at a time.
 
 **Only tested:**
 - That a real terminal agrees, or else the edit says `UNSURE`. Films are compared with their takes on
@@ -173,6 +184,11 @@ one's still beside the other's recording.
   report gives for the joins that they make. These and `splice by` are compared with a slow model, on
   generated takes and lists.
 - That a right bridge is always found, on generated screens.
+- That a covered shell which no viewer sees makes no difference to the file, and that a film counts
+  text as its takes do, plus what its joins bring. Both are tried on generated takes and lists.
+- That a take which is cut off at any byte after its header is read as its whole lines are.
+- That two edits with `--still` to one `-o` leave a still and a recording from the same edit, wherever
+  one is paused for the other, and that a killed edit doesn't block the next.
 - Parsing an edit list, reading a take, loading the one that a name means, and finding text. That a
   good list is accepted is only tested too, though a plain time is proved to be if it's in range.
 - Recording, on real pseudo-terminals, with floods, resizes, signals and a file that can't grow, and
@@ -186,3 +202,4 @@ A 25 MB take with 2,000 cuts takes about 6 seconds. Trimming 20,000 pieces of ou
 `splice by` between two such takes, takes about a second on a full 80x24 screen, and 4 to 7 on a full
 200x60 one. Memory is about three times the takes' size, and 80 bytes for each cell in use on a screen.
 A still adds the time that `show` would take, and about the recording's size in memory.
+A list that starts inside a long full-screen program can take about twice as long as one that doesn't.
