@@ -13,8 +13,10 @@ version 2 files, which the asciinema player reads.
     tmp/takes edit demo/hello.edits -o tmp/hello.cast
     tmp/takes play tmp/hello.cast                        # q stops it
 
-If a killed recorder left part of a line at the end of a take, the take is read without it, with a
-warning that it's `cut short`.
+A recorder that's killed can leave part of a line at the end of its take. So a last line is left out if
+it follows the header, has no line feed, and is neither blank nor whole JSON. `show`, `play` and `edit`
+then warn that the take is `cut short`, which `play` does after playing, and `--strict` doesn't count
+that as a flag. Any other bad line is refused.
 
 ## Edit lists
 This is demo/hello.edits. Each line carries on from the moment where the one before it left off.
@@ -52,10 +54,11 @@ leaves and comes back is drawn again, but text that stays in its place across a 
 A cut removes time, and not what that time left on the screen. If a failed command is still showing
 when the cut ends, it's in the result, and the join is flagged. Splice to a retake instead.
 
-The shell's screen behind a full-screen program is drawn at the opening or a join only if the result
-goes on to uncover it. So a clip that starts and ends inside `vi` doesn't hold what you typed before.
-But kept output is copied as it is, and in a finished recording that includes its joins. To take a
-shell out of one that uncovers it, edit the original takes again.
+A full-screen program covers the shell's screen. The opening or a join writes that covered screen only
+if the output that's kept up to the next join uncovers it. A piece of output that leaves the program,
+and also clears that screen or covers it again, doesn't count. So a clip that starts and ends inside
+`vi` doesn't hold what you typed before. But kept output is copied as it is, and in a finished recording
+that includes its joins. To take a shell out of one that uncovers it, edit the original takes again.
 
 ## Letting the editor find the cuts
     take first.cast
@@ -123,9 +126,33 @@ even if `--strict` exits with 3. The report ends with its name and the place's t
 
     wrote tmp/hello.txt: the screen at 3.491126s
 
-The edit fails, with no report and no new recording, if `show` would refuse the place, if the still
-can't be written, or if it would be the list, a take or the recording itself. Edits with `--still` in
-one folder take turns to save, and need permission to read that folder.
+The edit fails, with no report and no new recording, if `show` would refuse the place, or if the still
+would be the list, a take or the recording itself, as with `-o clip.txt`. If a link leads both names to
+a file that doesn't exist yet, that file isn't made.
+
+If either file can't be written, the edit fails and both of the old ones stay. The still is put in place
+first, so a kill or a failing disk just then can leave a new still beside the old recording, until you
+run the edit again.
+
+Edits with `--still` take turns to save, by an flock on the folder of `-o`. So they need permission to
+read that folder, and they wait for as long as anything else locks it. The lock leaves no file, and a
+killed edit releases it.
+
+## Known limits
+- Window titles and clipboard writes in kept output are published, though no viewer sees them. Many
+  prompts put the user, the host and the folder in the title.
+- A blank cell matches a space, so `"$ "` also finds a `$` that's being typed. Text that only looks the
+  same isn't found, such as an `é` whose accent is a separate character. Typed text is drawn when it's
+  complete, so `before` lands just before its last letter.
+- A still replaces any .txt of its name, even one that was never a still. It breaks lines where the
+  screen did, even inside a long command.
+- A hold inside a synchronized update keeps that update open, so a player may hold the picture before.
+- A take that's cut off at the end of a line reads as a shorter take, with no warning.
+- `record` uses 80x24 if its output is piped. It takes a change in the window's pixels for a resize,
+  which makes the take `UNSURE`. It loses a take that the recorded command removes.
+- `play` draws bare line feeds wrongly if its input isn't the terminal. It leaves extended keys, origin
+  mode and cleared tab stops behind. It warns of a window of the wrong size only by the recording's
+  first size. If a recording ends on a question to the terminal, the answer can be typed at your prompt.
 
 ## What's proved, checked and tested
 **Proved,** of an edit that succeeds, from the parsed lines of its list to the bytes that it saves:
@@ -195,8 +222,7 @@ The proofs are about one run at a time.
   on generated bytes that are split anywhere.
 - That a take is recognized through a link, and that an edit saves all of its recording or none.
 - That a still and its refusals match what `show` prints, and that if the still or the recording can't
-  be written, the other stays as it was. But a kill or a failing disk between the two saves can leave a
-  new still beside the old recording.
+  be written, the other stays as it was.
 
 A 25 MB take with 2,000 cuts takes about 6 seconds. Trimming 20,000 pieces of output, or each
 `splice by` between two such takes, takes about a second on a full 80x24 screen, and 4 to 7 on a full
