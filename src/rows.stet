@@ -1,19 +1,14 @@
 // One row of a screen.
 import ./pen { Color, Pen }
-
-// What a search for text knows of a cell. It's `redrawn` if it was seen, and has since been printed
-// over with the same character.
-pub type Sighting = unseen | seen | redrawn
+import ./sightings { Sighting }
 
 pub data Cell {
   glyph: Char = ' ',
   marks: Text = "",  // accents and joiners, which take no room of their own
   width: u8 = 1,     // A wide character has 2, and the cell that it spills into has 0.
   pen: Pen = Pen {},
-  link: Text = "",  // the parameters and address of a hyperlink
-  // These two change only in a search, on its own copy of the screen.
-  sighting: Sighting = :unseen,
-  starts_copy: Bool = false,  // whether the text started here when the search last looked
+  link: Text = "",                   // the parameters and address of a hyperlink
+  sighting: Sighting = Sighting {},  // what a search for text knows of the cell
 }
 
 const blank = Cell {}
@@ -56,11 +51,7 @@ pub fn Row.put(edit self, column: Size, take cell: Cell) {
   @part_at(end)
   @cells.grow_to(end, blank)
   if cell.width == 2 { @cells[column + 1] = Cell { width: 0 } }
-  if @cells[column].sighting is not :unseen and @cells[column].glyph == cell.glyph {
-    cell.sighting = :redrawn
-    cell.starts_copy = @cells[column].starts_copy
-  }
-
+  if @cells[column].glyph == cell.glyph { cell.sighting = @cells[column].sighting.reprinted() }
   @cells[column] = cell
   @trim()
 }
@@ -70,11 +61,7 @@ pub fn Row.add_mark(edit self, column: Size, mark: Char) {
   @cells[@start_of(column)].marks.push_char(mark)
 }
 
-pub fn Row.mark_seen(edit self, column: Size) { @cells[column].sighting = :seen }
-
-pub fn Row.mark_start(edit self, column: Size, starts_copy: Bool) {
-  @cells[column].starts_copy = starts_copy
-}
+pub fn Row.sighting(self, column: Size) -> edit Sighting { @cells[column].sighting }
 
 pub fn Row.erase(edit self, from: Size, to: Size, background: Color) {
   if from >= to { return }

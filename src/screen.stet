@@ -1,5 +1,6 @@
-// A terminal emulator. A Screen holds all that decides how later output is drawn, and nothing else,
-// so two that are equal stay equal whatever is printed on them.
+// A terminal emulator. A Screen holds all that decides how later output is drawn, so two that are
+// equal stay equal whatever is printed on them. Its cells also have room for the marks that a
+// search for text leaves on a screen of its own, which src/sightings.stet explains.
 part controls
 
 import unicode
@@ -9,6 +10,7 @@ import ./modes { Mode, Settings }
 import ./pen { Pen }
 import ./rows { Cell, Row }
 import ./sequences { Action, Csi, Whole }
+import ./sightings { Sighting }
 
 // Either of two character sets can be the one that turns letters into the lines of boxes.
 pub data Charsets {
@@ -108,18 +110,10 @@ pub fn Screen.rows_in(self, layer: Layer) -> [Row] {
   if @covered is some(main) { main.rows } else { [] }
 }
 
-pub fn Screen.mark_seen(edit self, layer: Layer, row: Size, column: Size) {
-  @row_in(layer, row).mark_seen(column)
-}
-
-pub fn Screen.mark_start(edit self, layer: Layer, row: Size, column: Size, starts_copy: Bool) {
-  @row_in(layer, row).mark_start(column, starts_copy)
-}
-
-fn Screen.row_in(self, layer: Layer, row: Size) -> edit Row {
-  if layer is :shown { return @rows[row] }
+pub fn Screen.sighting(self, layer: Layer, row: Size, column: Size) -> edit Sighting {
+  if layer is :shown { return @rows[row].sighting(column) }
   edit main = @covered else panic("the main screen is covered")
-  main.rows[row]
+  main.rows[row].sighting(column)
 }
 
 // Crops or pads the screen as xterm does, without wrapping its lines again.

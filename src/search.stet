@@ -4,6 +4,7 @@ import ./cast { Change, Event, Extent }
 import ./player
 import ./rows { Cell, Row }
 import ./screen { Layer, Screen }
+import ./sightings
 
 // A row and a column.
 type Spot = (Size, Size)
@@ -77,7 +78,7 @@ fn Needle.survey(self, screen: Screen, layer: Layer) -> Survey {
       if cell.glyph != glyph { continue }
       if @spots_at(lines, screen.size.columns, number, column) is some(spots) {
         found.copies.push(spots)
-      } else if cell.starts_copy {
+      } else if cell.sighting.starts_copy {
         found.lost.push((number, column))
       }
     }
@@ -87,15 +88,16 @@ fn Needle.survey(self, screen: Screen, layer: Layer) -> Survey {
 }
 
 fn Survey.mark_starts(self, edit screen: Screen, layer: Layer) {
-  for (row, column) in @lost { screen.mark_start(layer, row, column, false) }
-  for spots in @copies { screen.mark_start(layer, spots[0].0, spots[0].1, true) }
+  for (row, column) in @lost { screen.sighting(layer, row, column).starts_copy = false }
+  for spots in @copies {
+    screen.sighting(layer, spots[0].0, spots[0].1).starts_copy = true
+  }
 }
 
-// The marks scroll with their cells, so an old prompt is never taken for a new one.
 fn Survey.mark_seen(self, edit screen: Screen, layer: Layer) {
   @mark_starts(edit screen, layer)
   for spots in @copies {
-    for (row, column) in spots { screen.mark_seen(layer, row, column) }
+    for (row, column) in spots { screen.sighting(layer, row, column).state = :seen }
   }
 }
 
@@ -111,13 +113,8 @@ pub fn Needle.is_newly_on(self, edit screen: Screen) -> Bool {
   has_new
 }
 
-// A space or an erasure can make a copy out of characters that were all seen before. And one that's
-// printed over itself may arrive in several pieces, so only its end counts.
 fn is_new(lines: [Row], spots: [Spot]) -> Bool {
-  sightings = spots.map(((row, column)) => lines[row].cell(column).sighting)
-  not lines[spots[0].0].cell(spots[0].1).starts_copy
-    or sightings.has(:unseen)
-    or sightings.last() == :redrawn
+  sightings.is_new(spots.map(((row, column)) => lines[row].cell(column).sighting))
 }
 
 // Marks the copies behind a full-screen program, since uncovering them doesn't draw them. Returns
