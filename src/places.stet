@@ -1,8 +1,7 @@
 // How a person names a moment of a take, by time or by visible text, and how it's found.
-import ./bridge
 import ./cast { Cast, Point }
 import ./player { Player }
-import ./search { Needle }
+import ./search { Needle, Search, Step }
 import ./times { Micros }
 import ./words { Mistake, Words }
 
@@ -118,9 +117,18 @@ pub fn locate(edit source: Player, here: Point, place: Place) -> Point {
     :end => source.cast.end()
     :here => here
     :time(time) => at_time(source, time)
-    :drawn(needle, count) => past_event(before_drawn(edit source, here, needle, count))
-    :before(needle, count) => before_drawn(edit source, here, needle, count)
-    :gone(needle) => past_event(before_gone(edit source, here, needle))
+    :drawn(needle, count) => {
+      index = event_that_draws(edit source, here, needle, count)
+      source.cast.after(index)
+    }
+    :before(needle, count) => {
+      index = event_that_draws(edit source, here, needle, count)
+      source.cast.before(index)
+    }
+    :gone(needle) => {
+      index = event_that_removes(edit source, here, needle)
+      source.cast.after(index)
+    }
   }
 
   point = if place.offset == 0 { anchor } else { at_time(source, anchor.time + place.offset) }
@@ -142,35 +150,25 @@ fn at_time(source: Player, time: Int) -> Point {
   source.cast.point_at(time)
 }
 
-fn past_event(before: Point) -> Point { Point { ..before, index: before.index + 1 } }
-
-fn before_drawn(edit source: Player, here: Point, needle: Needle, count: Count) -> Point {
+// Returns the index of the event that draws the needle for the nth time from `here`.
+fn event_that_draws(edit source: Player, here: Point, needle: Needle, count: Count) -> Size {
   source.seek(here.index)
-  events = source.cast.events
-  var screen = copy source.screen, found = 0, played = here.index
-  was_showing = needle.is_newly_on(edit screen)
-  var covered_at: Micros? = if needle.mark_covered(edit screen) { here.time } else { none }
-  while played < events.size {
+  var search = Search.new(needle, copy source.screen, here.time), played = here.index
+  while played < source.cast.events.size {
     invariant played >= here.index
 
-    if bridge.length_in(events[played..]) is some(length) {
-      if needle.is_brought_by(events[played..played + length], edit screen) { found += 1 }
-      if covered_at is none and needle.is_on(screen, :covered) { covered_at = events[played].time }
-      played += length
-    } else {
-      if needle.is_drawn_by(events[played].change, edit screen) { found += 1 }
-      played += 1
-    }
-
-    if found == count { return source.cast.before(played - 1) }
+    step = Step.first_of(source.cast.events[played..])
+    search.play(step)
+    played += step.events.size
+    if search.drawings == count { return played - 1 }
   }
 
   since = times.text(here.time)
-  why = if found > 0 {
-    "is drawn only {found.with_noun("time", "times")} after {since}"
-  } else if was_showing {
+  why = if search.drawings > 0 {
+    "is drawn only {search.drawings.with_noun("time", "times")} after {since}"
+  } else if needle.is_on(source.screen) {
     "is already on the screen at {since}, and isn't drawn again; `here` names that moment"
-  } else if covered_at is some(time) {
+  } else if search.first_covered is some(time) {
     "is behind a full-screen program at {times.text(time)}, and isn't drawn again"
   } else {
     "isn't on the screen after {since}"
@@ -179,20 +177,23 @@ fn before_drawn(edit source: Player, here: Point, needle: Needle, count: Count) 
   fail Mistake { message: "\"{needle.text}\" {why}" }
 }
 
-fn before_gone(edit source: Player, here: Point, needle: Needle) -> Point {
+// Returns the index of the first event from `here` that takes the needle's last copy off the
+// screen.
+fn event_that_removes(edit source: Player, here: Point, needle: Needle) -> Size {
   source.seek(here.index)
-  var screen = copy source.screen
-  var has_shown = needle.is_on(screen)
-  for index in here.index..source.cast.events.size {
-    player.apply(edit screen, source.cast.events[index].change)
+  var screen = copy source.screen, played = here.index
+  var was_showing = needle.is_on(screen)
+  while played < source.cast.events.size {
+    invariant played >= here.index
 
-    // A join's resize may crop text that its drawing then puts back.
-    if bridge.length_in(source.cast.events[index..]) == 2 { continue }
+    step = Step.first_of(source.cast.events[played..])
+    step.apply(edit screen)
+    played += step.events.size
     is_showing = needle.is_on(screen)
-    if has_shown and not is_showing { return source.cast.before(index) }
-    has_shown = is_showing
+    if was_showing and not is_showing { return played - 1 }
+    was_showing = is_showing
   }
 
-  why = if has_shown { "never leaves" } else { "isn't on" }
+  why = if was_showing { "never leaves" } else { "isn't on" }
   fail Mistake { message: "\"{needle.text}\" {why} the screen after {times.text(here.time)}" }
 }

@@ -1,13 +1,18 @@
 // Looks for text as a viewer would: on the screen, whatever sequences drew it there.
 import unicode
-import ./cast { Change, Event, Extent }
+import ./bridge
+import ./cast { Event, Extent }
 import ./player
 import ./rows { Cell, Row }
 import ./screen { Layer, Screen }
 import ./sightings
+import ./times { Micros }
 
 // A row and a column.
 type Spot = (Size, Size)
+
+// Where a copy of the text is: the spot of each of its characters but the spaces.
+type Spots = List<Spot>
 
 // Text to look for, laid out in cells.
 pub type Needle {
@@ -47,9 +52,9 @@ fn shows_at(lines: [Row], columns: Extent, position: Int, wanted: Cell) -> Bool 
   shows(lines[position / columns].cell(position % columns), wanted)
 }
 
-// Returns the row and column of each character but the spaces, if the needle's first such character
-// is here. The rows are read as one long line, so that text which has wrapped is found.
-fn Needle.spots_at(self, lines: [Row], columns: Extent, row: Size, column: Size) -> List<Spot>? {
+// Returns the copy whose first spot is here, if there's one. The rows are read as one long line, so
+// that text which has wrapped is found.
+fn Needle.spots_at(self, lines: [Row], columns: Extent, row: Size, column: Size) -> Spots? {
   var position = row * columns + column - @first, spots = List<Spot>()
   for wanted in @cells {
     // A wide character that doesn't fit in a row goes to the next, and leaves a blank.
@@ -66,8 +71,8 @@ fn Needle.spots_at(self, lines: [Row], columns: Extent, row: Size, column: Size)
   spots
 }
 
-// The spots of each copy of a needle, and where those that have gone since the last look started.
-data Survey { copies: List<List<Spot>> = [], lost: List<Spot> = [] }
+// The copies of a needle, and where those that have gone since the last look started.
+data Survey { copies: List<Spots> = [], lost: List<Spot> = [] }
 
 fn Needle.survey(self, screen: Screen, layer: Layer) -> Survey {
   glyph = @cells[@first].glyph
@@ -101,63 +106,111 @@ fn Survey.mark_seen(self, edit screen: Screen, layer: Layer) {
   }
 }
 
-pub fn Needle.is_on(self, screen: Screen, layer: Layer = :shown) -> Bool {
-  not @survey(screen, layer).copies.is_empty()
-}
-
-// Returns whether the needle has been drawn since this was last called.
-pub fn Needle.is_newly_on(self, edit screen: Screen) -> Bool {
-  found = @survey(screen, :shown)
-  has_new = found.copies.any(spots => is_new(screen.rows, spots))
-  found.mark_seen(edit screen, :shown)
-  has_new
-}
+pub fn Needle.is_on(self, screen: Screen) -> Bool { not @survey(screen, :shown).copies.is_empty() }
 
 fn is_new(lines: [Row], spots: [Spot]) -> Bool {
   sightings.is_new(spots.map(((row, column)) => lines[row].cell(column).sighting))
 }
 
-// Marks the copies behind a full-screen program, since uncovering them doesn't draw them. Returns
-// whether there are any.
-pub fn Needle.mark_covered(self, edit screen: Screen) -> Bool {
-  found = @survey(screen, :covered)
-  found.mark_seen(edit screen, :covered)
-  not found.copies.is_empty()
+// What's played between two looks at the screen: an event of a take's own, or all of a bridge,
+// whose resize may crop text that its drawing then puts back.
+pub data Step { events: [Event], is_bridge: Bool }
+
+pub fn Step.first_of(events: [Event]) -> Step {
+  length = bridge.length_in(events)
+  Step { events: events[..length else 1], is_bridge: length is not none }
 }
 
-// Applies a change to a screen whose copies are marked, and returns whether it draws the needle.
-pub fn Needle.is_drawn_by(self, change: Change, edit screen: Screen) -> Bool {
-  may_change_main = screen.covered is none or player.reaches_behind(change)
-  player.apply(edit screen, change)
+pub fn Step.apply(self, edit screen: Screen) {
+  for event in @events { player.apply(edit screen, event.change) }
+}
+
+// Counts how often a needle is drawn. Between steps, the copies on its screen are marked, as
+// src/sightings.stet explains.
+pub type Search {
+  needle: Needle,
+  screen: Screen,
+  pub readonly drawings: Size = 0,
+  // When a copy was first found covered, at the search's start or after a bridge.
+  pub readonly first_covered: Micros? = none,
+}
+
+// The copies that the screen has at this time don't count, whether they're showing or covered.
+pub fn Search.new(take needle: Needle, take screen: Screen, time: Micros) -> Search {
+  var search = Search { needle, screen }
+  search.survey(:shown).mark_seen(edit search.screen, :shown)
+  search.survey_covered(time).mark_seen(edit search.screen, :covered)
+  search
+}
+
+fn Search.survey(self, layer: Layer) -> Survey { @needle.survey(@screen, layer) }
+
+fn Search.survey_covered(edit self, time: Micros) -> Survey {
+  covered = @survey(:covered)
+  if @first_covered is none and not covered.copies.is_empty() { @first_covered = time }
+  covered
+}
+
+// A step counts once, however many copies it draws.
+pub fn Search.play(edit self, step: Step) {
+  if step.is_bridge { @play_bridge(step) } else { @play_event(step.events[0]) }
+}
+
+fn Search.play_event(edit self, event: Event) {
+  may_change_covered = @screen.covered is none or player.reaches_behind(event.change)
+  player.apply(edit @screen, event.change)
 
   // The same piece may have broken a copy and then covered it.
-  if may_change_main { @survey(screen, :covered).mark_starts(edit screen, :covered) }
-  @is_newly_on(edit screen)
+  if may_change_covered { @survey(:covered).mark_starts(edit @screen, :covered) }
+
+  shown = @survey(:shown)
+  if shown.copies.any(spots => is_new(@screen.rows, spots)) { @drawings += 1 }
+  shown.mark_seen(edit @screen, :shown)
 }
 
-// Likewise for a bridge, which prints much that was there already. So this goes by where the copies
-// are before and after it.
-pub fn Needle.is_brought_by(self, bridge: [Event], edit screen: Screen) -> Bool {
-  var known = Set.of(@survey(screen, :shown).copies)
-  covered = @survey(screen, :covered).copies
-  unseen = Set.of(covered.filter(spots => is_new(screen.rows_in(:covered), spots)))
-  covered_texts = screen.rows_in(:covered).map(row => row.text())
-  for event in bridge { player.apply(edit screen, event.change) }
+// A bridge prints much that was there already, which spoils the marks. So this goes by where the
+// copies are before and after it, and then marks them afresh.
+fn Search.play_bridge(edit self, step: Step) {
+  before = Snapshot.of(@needle, @screen)
+  step.apply(edit @screen)
 
-  // A row that it uncovers just as it was isn't drawn.
-  if screen.covered is none {
-    known.extend(covered.filter(spots => {
-      not unseen.has(spots)
-        and spots.all(((row, _)) => screen.rows.get(row)?.text() == covered_texts[row])
-    }))
+  // What the bridge puts behind a full-screen program won't count when it's uncovered.
+  var covered = @survey_covered(step.events[0].time)
+  covered.copies.retain(spots => not before.has_uncounted(spots))
+  covered.mark_seen(edit @screen, :covered)
+
+  shown = @survey(:shown)
+  if shown.copies.any(spots => not before.accounts_for(spots, @screen)) { @drawings += 1 }
+  shown.mark_seen(edit @screen, :shown)
+}
+
+// A covered copy is `uncounted` if one piece drew it and covered it, so that it has yet to be seen.
+type Status = counted | uncounted
+
+// The copies that a screen had just before a bridge, and the text of its covered rows.
+type Snapshot { shown: Set<Spots>, covered: Map<Spots, Status>, covered_texts: List<Text> }
+
+fn Snapshot.of(needle: Needle, screen: Screen) -> Snapshot {
+  lines = screen.rows_in(:covered)
+  var covered = Map<Spots, Status>()
+  for spots in needle.survey(screen, :covered).copies {
+    covered[spots] = if is_new(lines, spots) { :uncounted } else { :counted }
   }
 
-  // Nor is what it puts behind a full-screen program, when that's uncovered later.
-  var behind = @survey(screen, :covered)
-  behind.copies.retain(spots => not unseen.has(spots))
-  behind.mark_seen(edit screen, :covered)
+  Snapshot {
+    shown: Set.of(needle.survey(screen, :shown).copies),
+    covered,
+    covered_texts: lines.map(row => row.text()),
+  }
+}
 
-  found = @survey(screen, :shown)
-  found.mark_seen(edit screen, :shown)
-  found.copies.any(spots => not known.has(spots))
+fn Snapshot.has_uncounted(self, spots: Spots) -> Bool { @covered.get(spots) == :uncounted }
+
+// Whether a copy that shows after the bridge was there before it: either it was showing, or the
+// bridge has only uncovered its rows, just as they were.
+fn Snapshot.accounts_for(self, spots: Spots, after: Screen) -> Bool {
+  if @shown.has(spots) { return true }
+  after.covered is none
+    and @covered.get(spots) == :counted
+    and spots.all(((row, _)) => after.rows[row].text() == @covered_texts[row])
 }

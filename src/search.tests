@@ -28,7 +28,7 @@ test "some text can't be looked for" {
 }
 
 test "a new prompt is told from old ones, as they scroll away or are cleared" {
-  var screen = screen_after("", "6x2")
+  var search = Search.new(needle("$ "), screen_after("", "6x2"), 0)
   steps = [
     ("$ ", true),
     ("ls", false),
@@ -42,8 +42,9 @@ test "a new prompt is told from old ones, as they scroll away or are cleared" {
   ]
 
   for (output, is_new) in steps {
-    screen.feed(whole(output))
-    expect needle("$ ").is_newly_on(edit screen) == is_new
+    earlier = search.drawings
+    search.play_event(Event { time: 0, change: :output(whole(output)) })
+    expect search.drawings == earlier + if is_new { 1 } else { 0 }
   }
 }
 
