@@ -65,7 +65,7 @@ pub fn release(from: Screen) -> Text {
 type Painter { output: Text = "", pen: Pen = Pen {}, link: Text }
 
 fn Painter.paint_screen(edit self, from: Screen, to: Screen) {
-  // The main screen can only be painted while it's showing. And in some terminals a switch of
+  // Covered rows can only be painted while they're showing. And in some terminals a switch of
   // screens saves the cursor elsewhere, so it has to be saved in the way that the take saved it.
   switches = from.covered != to.covered
     or (to.has_switched and not (from.has_switched and from.saved == to.saved))
@@ -81,15 +81,16 @@ fn Painter.paint_screen(edit self, from: Screen, to: Screen) {
   @reset_cursor()
   if from.tab_stops != to.tab_stops { @set_tab_stops(to.tab_stops) }
 
+  uncovered_rows = from.rows_in(:covered) else from.rows
   if not switches {
     @paint_rows(from.rows, to.rows)
-  } else if to.covered is some(main) {
-    @paint_rows(from.main_rows(), main.rows)
-    @save_cursor(main.saved, enter_alternate)
+  } else if to.covered is some(covered) {
+    @paint_rows(uncovered_rows, covered.rows)
+    @save_cursor(covered.saved, enter_alternate)
     @output.add("{esc}[2J")
     @paint_rows(List.filled(to.size.rows, Row.new()), to.rows)
   } else {
-    @paint_rows(from.main_rows(), to.rows)
+    @paint_rows(uncovered_rows, to.rows)
     if to.has_switched { @save_cursor(to.saved, enter_alternate + leave_alternate) }
   }
 

@@ -83,10 +83,10 @@ fn of_mode(screen: Screen, number: Int, is_on: Bool) -> Dispute? {
 // Terminals agree on entering and leaving by turns, if all that leaving has to bring back is the
 // cursor's place and its pen.
 fn switches_plainly(screen: Screen, enters: Bool) -> Bool {
-  main = screen.covered else return enters
+  covered = screen.covered else return enters
   not enters
-    and main.saved.charsets == screen.cursor.charsets
-    and main.saved.is_relative == screen.cursor.is_relative
+    and covered.saved.charsets == screen.cursor.charsets
+    and covered.saved.is_relative == screen.cursor.is_relative
 }
 
 fn of_print(screen: Screen, glyph: Char) -> Dispute? {

@@ -3,10 +3,10 @@ part proofs/film
 
 import ./bridge
 import ./cast { Cast, Header, Point }
-import ./covers
+import ./covers { same_front }
 import ./edits { Clip, screen_in }
 import ./jumps { Jump }
-import ./player { Player, same_front, screen_at }
+import ./player { Player, screen_at }
 import ./screen { Screen }
 import ./times { Micros }
 import ./words { Mistake }
@@ -32,9 +32,9 @@ pub spec fn stands_for(at: Point, start: Point, moment: Point, clip: Clip) -> Bo
     and (delay == 0 or (moment == clip.to and 0 <= delay <= clip.hold))
 }
 
-// Every moment of the clip is a moment of the film, at which it has the same screen, apart from
-// any rows that a full-screen program covers.
-pub spec fn shows_exactly(film: Cast, start: Point, source: Cast, clip: Clip) -> Bool {
+// Every moment of the clip is a moment of the film, at which it has the same front. That's all of
+// the screen but its covered rows, which src/covers.stet explains.
+pub spec fn shows_same_fronts(film: Cast, start: Point, source: Cast, clip: Clip) -> Bool {
   every moment: Point, at: Point {
     if source.has(moment) and stands_for(at, start, moment, clip) {
       film.has(at) and same_front(screen_at(film, at.index), screen_at(source, moment.index))
@@ -84,11 +84,16 @@ pub fn assemble(take sources: List<Player>, clips: [Clip]) -> Film {
   claim fails == (total_length(clips) > times.max_time)
   claim if succeeds { result.cast.length == total_length(clips) }
 
-  // The clips follow one another, and every kept moment shows the screen that it did in its take.
+  // The clips follow one another, and every kept moment has the front that it had in its take.
   claim if succeeds {
     result.starts.size == clips.size and every number, clip in clips {
       result.starts[number].time == total_length(clips[..number])
-        and shows_exactly(result.cast, result.starts[number], (old sources)[clip.source].cast, clip)
+        and shows_same_fronts(
+          result.cast,
+          result.starts[number],
+          (old sources)[clip.source].cast,
+          clip,
+        )
     }
   }
 
@@ -152,12 +157,15 @@ pub fn assemble(take sources: List<Player>, clips: [Clip]) -> Film {
     starts.push(film.cast.end())
     is_on_stand_in = film.screen != source.screen
     copy_clip(edit film, source.cast, clip)
-    if is_on_stand_in { confirm_fronts(edit film, starts[number], edit source, clip) }
+    if is_on_stand_in {
+      covers.confirm_fronts(edit film, starts[number], edit source, clip.from, clip.to)
+    }
+
     prove same_front(
       screen_at(film.cast, starts[number].index),
       screen_at(source.cast, clip.from.index),
     )
-    proof screens_stay_equal(
+    proof fronts_stay_equal(
       film.cast,
       starts[number],
       source.cast,
@@ -170,7 +178,7 @@ pub fn assemble(take sources: List<Player>, clips: [Clip]) -> Film {
   }
 
   prove every i, clip in clips {
-    shows_exactly(film.cast, starts[i], (old sources)[clip.source].cast, clip)
+    shows_same_fronts(film.cast, starts[i], (old sources)[clip.source].cast, clip)
   } by {
     carried_is_shown(film.cast, starts[i], (old sources)[clip.source].cast, clip)
   }
@@ -237,19 +245,4 @@ fn copy_clip(edit film: Player, source: Cast, clip: Clip) {
   }
 
   film.wait_until(clip.to.time + shift + clip.hold)
-}
-
-// A clip that starts on a stand-in is compared with its take wherever that could show.
-fn confirm_fronts(edit film: Player, start: Point, edit source: Player, clip: Clip) {
-  claim identical(film.cast, old film.cast) and identical(source.cast, old source.cast)
-  claim is_confirmed(film.cast, start, source.cast, clip.from, clip.to.index)
-
-  for index in clip.from.index..clip.to.index {
-    source.seek(index + 1)
-    film.seek(start.index + index + 1 - clip.from.index)
-    if player.reaches_behind(source.cast.events[index].change)
-        and film.screen.front() != source.screen.front() {
-      panic("a screen that was left out of the film is uncovered")
-    }
-  }
 }

@@ -224,9 +224,9 @@ test "a film draws text where its takes do, and where a join brings it" (seed: u
     viewer.seek(start)
     var known = prompt_rows(before.rows)
     if viewer.screen.covered is none {
-      main = before.main_rows()
-      known += prompt_rows(main)
-        .filter(row => viewer.screen.rows.get(row)?.text() == main[row].text())
+      uncovered = before.rows_in(:covered) else before.rows
+      known += prompt_rows(uncovered)
+        .filter(row => viewer.screen.rows.get(row)?.text() == uncovered[row].text())
     }
 
     if prompt_rows(viewer.screen.rows).any(row => not known.has(row)) { expected.push(start - 1) }

@@ -1,6 +1,6 @@
 // Finds what a recording shows at any of its moments.
 import ./cast { Cast, Change, Dimensions, Event }
-import ./screen { Screen, uncovers }
+import ./screen { Screen }
 import ./times { Micros }
 
 pub fn apply(edit screen: Screen, change: Change) {
@@ -16,24 +16,6 @@ pub fn applied(screen: Screen, change: Change) -> Screen? {
   var next = copy screen
   apply(edit next, change)
   next
-}
-
-// Whether what the change does may depend on the rows behind a full-screen program.
-pub fn reaches_behind(change: Change) -> Bool {
-  match change {
-    :output(whole) => uncovers(whole)
-    :resize(_) => true
-    :marker(_) => false
-  }
-}
-
-pub spec fn same_front(one: Screen?, other: Screen?) -> Bool { one?.front() == other?.front() }
-
-pub proof fn fronts_stay_equal(one: Screen, other: Screen, change: Change) {
-  require one.front() == other.front(), not reaches_behind(change)
-  claim if applied(one, change) is some(a) and applied(other, change) is some(b) {
-    a.front() == b.front()
-  }
 }
 
 // What a terminal of this size has after these events.

@@ -30,7 +30,8 @@ pub data Cursor {
   is_relative: Bool = false,
 }
 
-// What the main screen had when a full-screen program switched to the alternate one.
+// What a full-screen program covered when it switched to the alternate screen. src/covers.stet says
+// when a film can do without these rows.
 pub data Covered { rows: List<Row>, saved: Cursor }
 
 pub type Screen {
@@ -75,17 +76,17 @@ fn Screen.perform_all(edit self, output: Whole) {
 }
 
 fn Screen.swap_covered(edit self, take rows: List<Row>) -> List<Row> {
-  edit main = @covered else panic("the main screen is covered")
-  replace(edit main.rows, rows)
+  edit covered = @covered else panic("a full-screen program is running")
+  replace(edit covered.rows, rows)
 }
 
-// This screen, with other rows behind its full-screen program if it has one.
+// This screen, with other covered rows if it has any.
 pub fn Screen.covering(self, take rows: List<Row>) -> Screen {
-  main = @covered else return self
-  Screen { ..self, covered: Covered { rows, saved: main.saved } }
+  covered = @covered else return self
+  Screen { ..self, covered: Covered { rows, saved: covered.saved } }
 }
 
-// All but the rows that a full-screen program covers.
+// All but the covered rows.
 pub fn Screen.front(self) -> Screen {
   // Claims about a film compare fronts, so this mustn't leave out anything that a viewer sees.
   claim Screen { ..result, covered: @covered } == self
@@ -93,27 +94,24 @@ pub fn Screen.front(self) -> Screen {
   @covering([])
 }
 
-pub fn Screen.main_rows(self) -> [Row] {
-  if @covered is some(main) { main.rows } else { @rows }
-}
-
 // Returns the characters that a viewer can read, with a line for each row up to the last in use.
 pub fn Screen.text(self) -> Text {
   @rows.map(row => copy row.text().trim_end()).join("\n").trim_end()
 }
 
-// The rows that show, or those behind a full-screen program.
+// The rows that show, or those that a full-screen program covers.
 pub type Layer = shown | covered
 
-pub fn Screen.rows_in(self, layer: Layer) -> [Row] {
+// Returns none for the covered rows if no full-screen program is running.
+pub fn Screen.rows_in(self, layer: Layer) -> [Row]? {
   if layer is :shown { return @rows }
-  if @covered is some(main) { main.rows } else { [] }
+  (try @covered).rows
 }
 
 pub fn Screen.sighting(self, layer: Layer, row: Size, column: Size) -> edit Sighting {
   if layer is :shown { return @rows[row].sighting(column) }
-  edit main = @covered else panic("the main screen is covered")
-  main.rows[row].sighting(column)
+  edit covered = @covered else panic("a full-screen program is running")
+  covered.rows[row].sighting(column)
 }
 
 // Crops or pads the screen as xterm does, without wrapping its lines again.
@@ -122,7 +120,7 @@ pub fn Screen.resize(edit self, size: Dimensions) {
   fit(edit @rows, edit @cursor, size)
   @saved.row = min(@saved.row, size.rows - 1)
   @saved.column = min(@saved.column, size.columns - 1)
-  if edit @covered is some(main) { fit(edit main.rows, edit main.saved, size) }
+  if edit @covered is some(covered) { fit(edit covered.rows, edit covered.saved, size) }
   @tab_stops = List.filled_by(size.columns, column => @tab_stops.get(column) else (column % 8 == 0))
   @size = size
   @top = 0
@@ -274,8 +272,8 @@ fn Screen.restore_cursor(edit self) {
 // saved cursor of its own.
 fn Screen.enter_alternate(edit self) {
   if @covered is not none { return }
-  main_rows = replace(edit @rows, List.filled(@size.rows, Row.new()))
-  @covered = Covered { rows: main_rows, saved: replace(edit @saved, Cursor {}) }
+  rows = replace(edit @rows, List.filled(@size.rows, Row.new()))
+  @covered = Covered { rows, saved: replace(edit @saved, Cursor {}) }
   @has_switched = true
 }
 

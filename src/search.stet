@@ -2,6 +2,7 @@
 import unicode
 import ./bridge
 import ./cast { Event, Extent }
+import ./covers
 import ./player
 import ./rows { Cell, Row }
 import ./screen { Layer, Screen }
@@ -76,7 +77,7 @@ data Survey { copies: List<Spots> = [], lost: List<Spot> = [] }
 
 fn Needle.survey(self, screen: Screen, layer: Layer) -> Survey {
   glyph = @cells[@first].glyph
-  lines = screen.rows_in(layer)
+  lines = screen.rows_in(layer) else return Survey {}
   var found = Survey {}
   for number, row in lines {
     for column, cell in row.cells {
@@ -157,7 +158,7 @@ pub fn Search.play(edit self, step: Step) {
 }
 
 fn Search.play_event(edit self, event: Event) {
-  may_change_covered = @screen.covered is none or player.reaches_behind(event.change)
+  may_change_covered = @screen.covered is none or covers.touches_covered(event.change)
   player.apply(edit @screen, event.change)
 
   // The same piece may have broken a copy and then covered it.
@@ -174,7 +175,7 @@ fn Search.play_bridge(edit self, step: Step) {
   before = Snapshot.of(@needle, @screen)
   step.apply(edit @screen)
 
-  // What the bridge puts behind a full-screen program won't count when it's uncovered.
+  // A covered copy that the bridge draws won't count when it's uncovered.
   var covered = @survey_covered(step.events[0].time)
   covered.copies.retain(spots => not before.has_uncounted(spots))
   covered.mark_seen(edit @screen, :covered)
@@ -191,7 +192,7 @@ type Status = counted | uncounted
 type Snapshot { shown: Set<Spots>, covered: Map<Spots, Status>, covered_texts: List<Text> }
 
 fn Snapshot.of(needle: Needle, screen: Screen) -> Snapshot {
-  lines = screen.rows_in(:covered)
+  lines = screen.rows_in(:covered) else []
   var covered = Map<Spots, Status>()
   for spots in needle.survey(screen, :covered).copies {
     covered[spots] = if is_new(lines, spots) { :uncounted } else { :counted }

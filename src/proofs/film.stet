@@ -1,6 +1,5 @@
-// Why a film shows each clip exactly: its screen is the take's where the clip starts, and the same
-// events follow at the same pace. If other rows are behind a full-screen program, most events can't
-// reach them, and the screens were compared after those that can.
+// Why a film shows what each clip did: its front is the take's where the clip starts, and the same
+// events follow at the same pace. src/covers.stet says why that's enough on a stand-in.
 part of film
 
 // `later` is `earlier` with more at its end.
@@ -34,25 +33,16 @@ spec fn keeps_pace(film: Cast, start: Point, source: Cast, clip: Clip) -> Bool {
       or end_time <= film.events[start.index + count].time)
 }
 
-// Both can be played up to `end`, and have the same front after each event that reaches behind it.
-spec fn is_confirmed(film: Cast, start: Point, source: Cast, from: Point, end: Int) -> Bool {
-  every i in from.index..end {
-    source.events.get(i) is some(event)
-      and screen_at(film, start.index + i + 1 - from.index) is some(ours)
-      and screen_at(source, i + 1) is some(theirs)
-      and (ours.front() == theirs.front() or not player.reaches_behind(event.change))
-  }
-}
-
 spec fn carries(film: Cast, start: Point, source: Cast, clip: Clip) -> Bool {
   (ours, theirs) = (screen_at(film, start.index), screen_at(source, clip.from.index))
   keeps_pace(film, start, source, clip)
     and same_front(ours, theirs)
-    and (ours == theirs or is_confirmed(film, start, source, clip.from, clip.to.index))
+    and (ours == theirs or covers.is_confirmed(film, start, source, clip.from, clip.to.index))
 }
 
-// The heart of it: equal screens that are given the same event stay equal.
-proof fn screens_stay_equal(film: Cast, start: Point, source: Cast, clip: Clip, count: Int) {
+// The heart of it: the two fronts are still equal after each of the clip's events. If the clip
+// didn't start on a stand-in, so are the whole screens.
+proof fn fronts_stay_equal(film: Cast, start: Point, source: Cast, clip: Clip, count: Int) {
   require carries(film, start, source, clip), 0 <= count <= clip.to.index - clip.from.index
   claim same_front(screen_at(film, start.index + count), screen_at(source, clip.from.index + count))
   claim if screen_at(film, start.index) == screen_at(source, clip.from.index) {
@@ -60,24 +50,24 @@ proof fn screens_stay_equal(film: Cast, start: Point, source: Cast, clip: Clip, 
   }
 
   if count > 0 {
-    screens_stay_equal(film, start, source, clip, count - 1)
+    fronts_stay_equal(film, start, source, clip, count - 1)
     change = source.events[clip.from.index + count - 1].change
     if screen_at(film, start.index + count - 1) is some(ours)
         and screen_at(source, clip.from.index + count - 1) is some(theirs)
-        and not player.reaches_behind(change) {
-      player.fronts_stay_equal(ours, theirs, change)
+        and not covers.touches_covered(change) {
+      covers.change_keeps_fronts_equal(ours, theirs, change)
     }
   }
 }
 
 proof fn carried_is_shown(film: Cast, start: Point, source: Cast, clip: Clip) {
   require carries(film, start, source, clip), clip.lies_in(source)
-  claim shows_exactly(film, start, source, clip)
+  claim shows_same_fronts(film, start, source, clip)
   prove every count in 0..=clip.to.index - clip.from.index {
     same_front(screen_at(film, start.index + count), screen_at(source, clip.from.index + count))
   } by {
     // By induction on the number of events.
-    screens_stay_equal(film, start, source, clip, count)
+    fronts_stay_equal(film, start, source, clip, count)
   }
 }
 
