@@ -118,22 +118,10 @@ pub fn assemble(take sources: List<Player>, clips: [Clip]) -> Film {
   var film = Player.new(Cast.new(Header { ..opening.cast.header, size: opening.screen.size }))
   var starts = List<Point>(), joins = List<Join>()
   for number, clip in clips {
-    invariant film.cast.length == total_length(clips[..number]) and starts.size == number
-    invariant every i in 0..number {
-      carries(film.cast, starts[i], (old sources)[clips[i].source].cast, clips[i])
-    }
-
-    invariant if number > 0 {
-      same_front(
-        screen_at(film.cast, film.cast.events.size),
-        screen_in(old sources, clips[number - 1], clips[number - 1].to),
-      )
-    }
-
+    invariant has_clips(film.cast, starts, old sources, clips, number)
     invariant joins.map(join => join.clip) == range_list(0, number).filter(i => is_joined(clips, i))
     invariant are_joins(joins, old sources, clips)
-    invariant sources.size == (old sources).size
-      and every i in 0..sources.size { identical(sources[i].cast, (old sources)[i].cast) }
+    invariant edits.same_takes(sources, old sources)
 
     proof length_grows(clips, number + 1)
     if film.cast.length + clip.span() + clip.hold > times.max_time {
@@ -143,38 +131,14 @@ pub fn assemble(take sources: List<Player>, clips: [Clip]) -> Film {
     edit source = sources[clip.source]
     source.seek(clip.from.index)
     film.seek(film.cast.events.size)
-    if number == 0 or not clip.continues(clips[number - 1]) {
-      if number > 0 {
-        add_join(edit joins, film, source, clips, number, proof_only(old sources))
-      }
-
-      kept = source.cast.events[clip.from.index..kept_until(clips, number)]
-      stand_in = covers.stand_in(film.screen, source.screen, kept)
-      bridge_to(edit film, stand_in else source.screen)
+    is_at_join = number > 0 and not clip.continues(clips[number - 1])
+    if is_at_join {
+      add_join(edit joins, film, source, clips, number, proof_only(old sources))
     }
 
-    prove same_front(film.screen, source.screen)
+    if is_at_join or number == 0 { add_bridge(edit film, source, kept_until(clips, number)) }
     starts.push(film.cast.end())
-    is_on_stand_in = film.screen != source.screen
-    copy_clip(edit film, source.cast, clip)
-    if is_on_stand_in {
-      covers.confirm_fronts(edit film, starts[number], edit source, clip.from, clip.to)
-    }
-
-    prove same_front(
-      screen_at(film.cast, starts[number].index),
-      screen_at(source.cast, clip.from.index),
-    )
-    proof fronts_stay_equal(
-      film.cast,
-      starts[number],
-      source.cast,
-      clip,
-      clip.to.index - clip.from.index,
-    )
-    prove every i in 0..number {
-      carries(film.cast, starts[i], (old sources)[clips[i].source].cast, clips[i])
-    }
+    add_clip(edit film, edit source, clip)
   }
 
   prove every i, clip in clips {
@@ -216,7 +180,17 @@ fn add_join(
   joins.push(Join { clip: number, time: film.cast.length, line: clips[number].lead.line, jump })
 }
 
-// A bridge takes no time. It's played before it's trusted, so a wrong one is never written.
+// Bridges to the source's screen, or to a stand-in for it that will do until `end` of the source's
+// events have happened. A bridge takes no time.
+fn add_bridge(edit film: Player, source: Player, end: Size) {
+  claim extends(old film.cast, film.cast) and film.cast.length == old film.cast.length
+  claim film.played == film.cast.events.size and same_front(film.screen, source.screen)
+
+  stand_in = covers.stand_in(film.screen, source.screen, source.cast.events[source.played..end])
+  bridge_to(edit film, stand_in else source.screen)
+}
+
+// A bridge is played before it's trusted, so a wrong one is never written.
 fn bridge_to(edit film: Player, wanted: Screen) {
   claim extends(old film.cast, film.cast) and film.cast.length == old film.cast.length
   claim screen_at(film.cast, film.cast.events.size) == wanted and film.screen == wanted
@@ -226,6 +200,29 @@ fn bridge_to(edit film: Player, wanted: Screen) {
   if not drawing.text.is_empty() { film.add(:output(drawing)) }
   film.seek(film.cast.events.size)
   if film.screen != wanted { panic("a bridge doesn't lead to the screen that it should") }
+}
+
+// The film has been played to its end, and the source to the clip's start.
+fn add_clip(edit film: Player, edit source: Player, clip: Clip) {
+  proved require clip.lies_in(source.cast) and source.played == clip.from.index
+  proved require film.played == film.cast.events.size and same_front(film.screen, source.screen)
+  claim identical(source.cast, old source.cast) and extends(old film.cast, film.cast)
+  claim film.cast.length == old film.cast.length + clip.span() + clip.hold
+  claim carries(film.cast, (old film.cast).end(), source.cast, clip)
+  claim same_front(
+    screen_at(film.cast, film.cast.events.size),
+    screen_at(source.cast, clip.to.index),
+  )
+
+  start = film.cast.end()
+  is_on_stand_in = film.screen != source.screen
+  copy_clip(edit film, source.cast, clip)
+  if is_on_stand_in {
+    covers.confirm_fronts(edit film, start, edit source, clip.from, clip.to)
+  }
+
+  prove same_front(screen_at(film.cast, start.index), screen_at(source.cast, clip.from.index))
+  proof fronts_stay_equal(film.cast, start, source.cast, clip, clip.to.index - clip.from.index)
 }
 
 fn copy_clip(edit film: Player, source: Cast, clip: Clip) {

@@ -40,6 +40,29 @@ spec fn carries(film: Cast, start: Point, source: Cast, clip: Clip) -> Bool {
     and (ours == theirs or covers.is_confirmed(film, start, source, clip.from, clip.to.index))
 }
 
+// The film has the first `count` clips one after another, and ends on the last one's front.
+spec fn has_clips(
+  film: Cast,
+  starts: [Point],
+  sources: [Player],
+  clips: [Clip],
+  count: Int,
+) -> Bool {
+  0 <= count <= clips.size
+    and starts.size == count
+    and film.length == total_length(clips[..count])
+    and every i in 0..count {
+      starts[i].time == total_length(clips[..i])
+        and sources.get(clips[i].source) is some(source)
+        and carries(film, starts[i], source.cast, clips[i])
+    }
+    and (count == 0
+      or same_front(
+        screen_at(film, film.events.size),
+        screen_in(sources, clips[count - 1], clips[count - 1].to),
+      ))
+}
+
 // The heart of it: the two fronts are still equal after each of the clip's events. If the clip
 // didn't start on a stand-in, so are the whole screens.
 proof fn fronts_stay_equal(film: Cast, start: Point, source: Cast, clip: Clip, count: Int) {
