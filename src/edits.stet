@@ -43,7 +43,7 @@ pub data Clip {
   trimming: Trimming = Trimming {},
 }
 
-pub fn Clip.span(self) -> Int { @to.time - @from.time }
+pub fn Clip.duration(self) -> Int { @to.time - @from.time }
 
 pub fn Clip.is_empty(self) -> Bool { @from == @to and @hold == 0 }
 
@@ -66,9 +66,9 @@ pub data Plan {
   spans: ProofOnly<List<Clip>>,
 }
 
-pub data Line { number: Int, step: Edit }
+pub data Line { number: Int, instruction: Instruction }
 
-pub type Edit =
+pub type Instruction =
   | open(Text, Place)
   | cut(Place, Place)
   | hold(Micros, Place)
@@ -79,7 +79,7 @@ pub type Edit =
 // What a `trim` or a `keep` says.
 pub type Switch = trim_pauses(Micros) | keep_pauses | trim_typos | keep_typos
 
-fn parse_edit(edit words: Words) -> Edit {
+fn parse_instruction(edit words: Words) -> Instruction {
   if words.eat("take") {
     (file, from) = parse_source(edit words)
     :open(file, from)
@@ -140,16 +140,16 @@ fn parse_from(edit words: Words, take usual: Anchor) -> Place {
   if words.is_empty() { Place { anchor: usual } } else { parse_place_after("from", edit words) }
 }
 
-fn parse_line(written: Str, is_first: Bool) -> Edit? {
+fn parse_line(written: Str, is_first: Bool) -> Instruction? {
   var words = Words.of(written)
   if words.is_empty() { return none }
-  step = parse_edit(edit words)
+  instruction = parse_instruction(edit words)
   words.expect_end()
-  if (step is :open(_, _)) != is_first {
+  if (instruction is :open(_, _)) != is_first {
     fail Mistake { message: "a list starts with one `take`, and goes on to others with `splice`" }
   }
 
-  step
+  instruction
 }
 
 fn on_line(number: Int, mistake: Mistake) -> Mistake {
@@ -160,15 +160,18 @@ fn on_line(number: Int, mistake: Mistake) -> Mistake {
 pub fn parse(list: Str) -> List<Line> {
   var lines = List<Line>()
   for index, written in list.lines() {
-    step = parse_line(written, lines.is_empty()) catch mistake { fail on_line(index + 1, mistake) }
-    if step is some(found) { lines.push(Line { number: index + 1, step: found }) }
+    instruction = parse_line(written, lines.is_empty()) catch mistake {
+      fail on_line(index + 1, mistake)
+    }
+
+    if instruction is some(found) { lines.push(Line { number: index + 1, instruction: found }) }
   }
 
   lines
 }
 
 // Where a line goes on from, and in which take if it names one.
-fn Edit.resumes(self) -> (Text?, Place) {
+fn Instruction.resumes(self) -> (Text?, Place) {
   match self {
     :open(file, from) | :splice(_, file, from) | :splice_by(_, file, from) => (file, from)
     :cut(_, to) => (none, to)
@@ -177,7 +180,7 @@ fn Edit.resumes(self) -> (Text?, Place) {
 }
 
 fn Line.lead(self, earlier: Clip) -> Lead {
-  match @step {
+  match @instruction {
     :open(_, _) | :cut(_, _) | :splice(_, _, _) => Lead { line: @number, cause: :asked }
     :splice_by(_, _, _) => Lead { line: @number, cause: :asked, is_found: true }
     :hold(_, _) | :switch(_, _) => Lead { line: earlier.lead.line, cause: :no_cut }
@@ -186,7 +189,7 @@ fn Line.lead(self, earlier: Clip) -> Lead {
 
 // The trimming that's on after this line.
 fn Line.trimming(self, earlier: Trimming) -> Trimming {
-  :switch(switch, _) = @step else return earlier
+  :switch(switch, _) = @instruction else return earlier
   match switch {
     :trim_pauses(time) => Trimming { ..earlier, pauses: Limit { time, line: @number } }
     :keep_pauses => Trimming { ..earlier, pauses: none }
@@ -204,7 +207,7 @@ pub spec fn starts_as_asked(
   names: [Text],
   recording: Cast,
 ) -> Bool {
-  match line.step {
+  match line.instruction {
     :open(file, from) | :splice(_, file, from) => names.get(span.source) == file
       and places.is_at(recording, Point {}, from, span.from)
       and span.lead.line == line.number
@@ -227,7 +230,7 @@ pub spec fn starts_as_asked(
 
 // Whether the span ends where the next line says, or else with its take.
 pub spec fn ends_as_asked(span: Clip, next: Line?, recording: Cast) -> Bool {
-  match next?.step {
+  match next?.instruction {
     none => span.to == recording.end() and span.hold == 0
     some(:cut(at, _)) | some(:splice(at, _, _)) | some(:switch(_, at)) =>
       places.is_at(recording, span.from, at, span.to) and span.hold == 0
@@ -241,13 +244,13 @@ pub spec fn ends_as_asked(span: Clip, next: Line?, recording: Cast) -> Bool {
 
 // Each kind of trimming stays as it was, unless the line is about that kind.
 pub spec fn switches_as_asked(now: Trimming, line: Line, earlier: Trimming) -> Bool {
-  pauses: Limit? = match line.step {
+  pauses: Limit? = match line.instruction {
     :switch(:trim_pauses(time), _) => Limit { time, line: line.number }
     :switch(:keep_pauses, _) => none
     else => earlier.pauses
   }
 
-  typos: Int? = match line.step {
+  typos: Int? = match line.instruction {
     :switch(:trim_typos, _) => line.number
     :switch(:keep_typos, _) => none
     else => earlier.typos
@@ -302,7 +305,7 @@ fn span_of(
   claim if succeeds { is_asked(result, earlier, lines, number, names, old sources) }
 
   line = lines[number]
-  (source, from) = start_of(line.step, earlier, names, edit sources) catch mistake {
+  (source, from) = start_of(line.instruction, earlier, names, edit sources) catch mistake {
     fail on_line(line.number, mistake)
   }
 
@@ -310,7 +313,7 @@ fn span_of(
   trimming = line.trimming(earlier.trimming)
   rest = Clip { source, from, to: sources[source].cast.end(), lead, trimming }
   next = lines.get(number + 1) else return rest
-  ended_by(next.step, rest, names, edit sources) catch mistake {
+  ended_by(next.instruction, rest, names, edit sources) catch mistake {
     fail on_line(next.number, mistake)
   }
 }
@@ -320,8 +323,13 @@ fn source_named(name: Str, names: [Text]) -> Size {
 }
 
 // Returns the take that a line goes on in, and the moment.
-fn start_of(step: Edit, earlier: Clip, names: [Text], edit sources: List<Player>) -> (Size, Point) {
-  (file, place) = step.resumes()
+fn start_of(
+  instruction: Instruction,
+  earlier: Clip,
+  names: [Text],
+  edit sources: List<Player>,
+) -> (Size, Point) {
+  (file, place) = instruction.resumes()
   (source, here) = if file is some(name) {
     (source_named(name, names), Point {})
   } else {
@@ -329,22 +337,27 @@ fn start_of(step: Edit, earlier: Clip, names: [Text], edit sources: List<Player>
   }
 
   from = places.locate(edit sources[source], here, place)
-  if step is not :splice_by(_, _, _) { return (source, from) }
+  if instruction is not :splice_by(_, _, _) { return (source, from) }
   sources[earlier.source].seek(earlier.to.index)
   picture = copy sources[earlier.source].screen
   (source, retakes.arrival(edit sources[source], from, picture))
 }
 
 // Returns as much of the rest of a take as comes before this line.
-fn ended_by(step: Edit, rest: Clip, names: [Text], edit sources: List<Player>) -> Clip {
-  (until, hold) = match step {
+fn ended_by(
+  instruction: Instruction,
+  rest: Clip,
+  names: [Text],
+  edit sources: List<Player>,
+) -> Clip {
+  (until, hold) = match instruction {
     :cut(at, _) | :splice(at, _, _) | :splice_by(at, _, _) | :switch(_, at) => (copy at, 0)
     :hold(time, at) => (copy at, time)
     :open(_, _) => panic("only the first line is a `take`")
   }
 
   limit = places.locate(edit sources[rest.source], rest.from, until)
-  :splice_by(_, file, place) = step else return Clip { ..rest, to: limit, hold }
+  :splice_by(_, file, place) = instruction else return Clip { ..rest, to: limit, hold }
   edit retake = sources[source_named(file, names)]
   from = places.locate(edit retake, Point {}, place)
   offered = pictures.frames(edit retake, from, retake.cast.end())
@@ -394,8 +407,8 @@ pub spec fn shown_of(spans: [Clip], lines: [Line]) -> [Clip] {
   last = spans.last() else return []
   shown = spans.filter(span => span.from != span.to or span.hold > 0)
   has_skipped = any i in 0..lines.size {
-    lines[i].step.is_at_text()
-      and every j in i + 1..lines.size { lines[j].step is :switch(_, _) }
+    lines[i].instruction.aims_at_picture()
+      and every j in i + 1..lines.size { lines[j].instruction is :switch(_, _) }
       and every j in i..spans.size { spans[j].from == spans[j].to and spans[j].hold == 0 }
   }
 
@@ -403,11 +416,11 @@ pub spec fn shown_of(spans: [Clip], lines: [Line]) -> [Clip] {
 }
 
 fn skips_to_last_instant(spans: [Clip], lines: [Line]) -> Bool {
-  last = lines.find_last_where(line => line.step is not :switch(_, _)) else return false
-  lines[last].step.is_at_text() and spans[last..].all(span => span.is_empty())
+  last = lines.find_last_where(line => line.instruction is not :switch(_, _)) else return false
+  lines[last].instruction.aims_at_picture() and spans[last..].all(span => span.is_empty())
 }
 
-fn Edit.is_at_text(self) -> Bool {
+fn Instruction.aims_at_picture(self) -> Bool {
   match self {
     :open(_, place) | :cut(_, place) | :hold(_, place) | :splice(_, _, place) =>
       place.anchor is :drawn(_, _) | :gone(_)
@@ -427,7 +440,7 @@ pub spec fn Plan.obeys(self, lines: [Line]) -> Bool {
 fn load_takes(lines: [Line], load: fn(Str) -> Cast fails Mistake) -> (List<Text>, List<Player>) {
   var names = List<Text>(), sources = List<Player>()
   for line in lines {
-    name = line.step.resumes().0 else continue
+    name = line.instruction.resumes().0 else continue
     if names.has(name) { continue }
     sources.push(Player.new(load(name) catch mistake { fail on_line(line.number, mistake) }))
     names.push(name)
@@ -452,7 +465,7 @@ pub fn plan(lines: [Line], load: fn(Str) -> Cast fails Mistake) -> Plan {
 }
 
 pub spec fn held_by(line: Line) -> Int {
-  if line.step is :hold(time, _) { time } else { 0 }
+  if line.instruction is :hold(time, _) { time } else { 0 }
 }
 
 // Leaving out the empty spans loses no time, and every hold in the list counts exactly once.
@@ -470,7 +483,7 @@ pub proof fn no_time_is_lost(made: Plan, lines: [Line]) {
 
 // A list with no `trim` or `keep` shows its spans whole.
 pub proof fn nothing_is_trimmed_unasked(made: Plan, lines: [Line]) {
-  require made.obeys(lines), every line in lines { line.step is not :switch(_, _) }
+  require made.obeys(lines), every line in lines { line.instruction is not :switch(_, _) }
   claim made.clips == shown_of(made.spans, lines)
 
   prove every i in 0..lines.size { made.spans[i].trimming == Trimming {} }

@@ -124,7 +124,7 @@ pub fn assemble(take sources: List<Player>, clips: [Clip]) -> Film {
     invariant edits.same_takes(sources, old sources)
 
     proof length_grows(clips, number + 1)
-    if film.cast.length + clip.span() + clip.hold > times.max_time {
+    if film.cast.length + clip.duration() + clip.hold > times.max_time {
       fail Mistake { message: "the finished recording would be over 31 years long" }
     }
 
@@ -207,7 +207,7 @@ fn add_clip(edit film: Player, edit source: Player, clip: Clip) {
   proved require clip.lies_in(source.cast) and source.played == clip.from.index
   proved require film.played == film.cast.events.size and same_front(film.screen, source.screen)
   claim identical(source.cast, old source.cast) and extends(old film.cast, film.cast)
-  claim film.cast.length == old film.cast.length + clip.span() + clip.hold
+  claim film.cast.length == old film.cast.length + clip.duration() + clip.hold
   claim carries(film.cast, (old film.cast).end(), source.cast, clip)
   claim same_front(
     screen_at(film.cast, film.cast.events.size),
@@ -228,7 +228,7 @@ fn add_clip(edit film: Player, edit source: Player, clip: Clip) {
 fn copy_clip(edit film: Player, source: Cast, clip: Clip) {
   proved require clip.lies_in(source)
   claim extends(old film.cast, film.cast)
-  claim film.cast.length == old film.cast.length + clip.span() + clip.hold
+  claim film.cast.length == old film.cast.length + clip.duration() + clip.hold
   claim film.cast.events.size == old film.cast.events.size + clip.to.index - clip.from.index
   claim keeps_pace(film.cast, (old film.cast).end(), source, clip)
 

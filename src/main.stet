@@ -23,12 +23,12 @@ claim never uses files except [files.read, files.save_film, recorder.record]
 // Records terminal sessions, and cuts and splices them into one recording.
 type Takes =
   // record a take of a command, or of your shell
-  | record(command: List<Text>, Record)
+  | record(command: List<Text>, RecordOptions)
   | show(file: cli.File, place: Text?)  // print the time and the screen at a place, or at the end
-  | edit(list: cli.File, Edit)  // apply an edit list, and write the finished recording
+  | edit(list: cli.File, EditOptions)  // apply an edit list, and write the finished recording
   | play(file: cli.File)  // play a recording in this terminal, until it ends or you press q
 
-data Edit {
+data EditOptions {
   out: cli.File,  // where to write the finished recording
   // flag a join that changes more cells, or moves the cursor further
   tolerance: Size = jumps.usual_tolerance,
@@ -36,20 +36,20 @@ data Edit {
   still: Text?,  // also write the finished recording's screen at this place, to a .txt beside it
 }
 
-data Record {
+data RecordOptions {
   out: cli.File,      // where to write the take, which has to be a new file
   size: Dimensions?,  // the terminal's size, in place of the window's
 }
 
 Takes is cli.Cli
 
-Edit is cli.Cli {
+EditOptions is cli.Cli {
   out as "-o --out FILE", tolerance as "--tolerance CELLS", still as "--still PLACE"
 }
 
-Record is cli.Cli { out as "-o --out FILE", size as "--size COLUMNSxROWS" }
+RecordOptions is cli.Cli { out as "-o --out FILE", size as "--size COLUMNSxROWS" }
 
-fn record(arguments: [Text], options: Record) {
+fn record(arguments: [Text], options: RecordOptions) {
   command = if arguments.first() is some(program) {
     exec.any_program(program, arguments[1..])
   } else {
@@ -98,7 +98,7 @@ fn print_report(report: Report) {
   for line in report.lines { Console.print(printf.replace_control_chars(line)) }
 }
 
-fn apply_edits(list: cli.File, options: Edit) -> u8 {
+fn apply_edits(list: cli.File, options: EditOptions) -> u8 {
   // What's saved is the film of this list's plan, and it's kept away from all of that plan's takes.
   claim before files.save_film(saved, out, guarded_list, names, _) {
     out == options.out.path()
@@ -168,7 +168,7 @@ fn apply_edits(list: cli.File, options: Edit) -> u8 {
   report.add_joins(made, plan.clips, plan.names, options.tolerance)
   print_report(report)
 
-  kept = times.text(plan.clips.sum(clip => clip.span()))
+  kept = times.text(plan.clips.sum(clip => clip.duration()))
   held = times.text(plan.clips.sum(clip => clip.hold))
   Console.print(
     "wrote {options.out.text()}: {times.text(made.cast.length)} = {kept} kept + {held} held"
