@@ -11,49 +11,15 @@
 //     trim typos [from PLACE]
 //     keep typos [from PLACE]
 import ./cast { Cast, Point }
+import ./clips { Clip, Lead, Limit, Trimming, screen_in }
 import ./pictures
 import ./places { Anchor, Place }
-import ./player { Player, screen_at }
+import ./player { Player, same_takes }
 import ./retakes
 import ./screen { Screen }
 import ./times { Micros }
-import ./trims { Limit, Trimming }
+import ./trims
 import ./words { Mistake, Words }
-
-// What a cut is for, from the least to the most important. A `take`, `cut` or `splice` is `asked`.
-pub type Cause = no_cut | pause | typo | asked
-
-// The cuts that lead to a clip: the line that the report gives, and whether the editor found any.
-pub data Lead { line: Int, cause: Cause, is_found: Bool = false }
-
-// Cuts touch if the clip between them is empty. They then have the last line of the most important.
-pub fn Lead.after(self, earlier: Clip) -> Lead {
-  if not earlier.is_empty() { return self }
-  named = if Int(@cause) >= Int(earlier.lead.cause) { self } else { earlier.lead }
-  Lead { ..named, is_found: @is_found or earlier.lead.is_found }
-}
-
-// A span of a take that's kept, and how long its last picture is then held.
-pub data Clip {
-  source: Size,
-  from: Point,
-  to: Point,
-  hold: Micros = 0,
-  lead: Lead,
-  trimming: Trimming = Trimming {},
-}
-
-pub fn Clip.duration(self) -> Int { @to.time - @from.time }
-
-pub fn Clip.is_empty(self) -> Bool { @from == @to and @hold == 0 }
-
-pub fn Clip.continues(self, previous: Clip) -> Bool {
-  @source == previous.source and @from == previous.to
-}
-
-pub fn Clip.lies_in(self, source: Cast) -> Bool {
-  source.has(@from) and source.has(@to) and @from.is_at_or_before(@to)
-}
 
 // The sources are in the order in which the list first names them. `spans` has one for each
 // line, even if it's empty. `kept` has those that are shown, and `clips` what trimming leaves of
@@ -262,11 +228,6 @@ pub spec fn switches_as_asked(now: Trimming, line: Line, earlier: Trimming) -> B
 const no_lead = Lead { line: 0, cause: :no_cut }
 const no_span = Clip { source: 0, from: Point {}, to: Point {}, lead: no_lead }
 
-// The screen of a clip's take at one of its moments.
-pub spec fn screen_in(sources: [Player], clip: Clip, moment: Point) -> Screen? {
-  screen_at((try sources.get(clip.source)).cast, moment.index)
-}
-
 pub spec fn is_asked(
   span: Clip,
   earlier: Clip,
@@ -369,11 +330,6 @@ fn ended_by(
   }
 
   Clip { ..rest, to }
-}
-
-pub spec fn same_takes(first: [Player], second: [Player]) -> Bool {
-  first.size == second.size
-    and every i in 0..first.size { identical(first[i].cast, second[i].cast) }
 }
 
 // Each line starts one span, which the next line ends.

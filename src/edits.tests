@@ -14,7 +14,7 @@ fn sample(name: Str) -> Cast {
 }
 
 // A slash stands for a new line. Each clip is given with its line, and the events that it keeps.
-fn clips(list: Str) -> Text {
+fn clips_of(list: Str) -> Text {
   made = plan(parse(list.replace("/", "\n")), sample) catch mistake { return mistake.message }
   made.clips
     .map(clip => {
@@ -25,7 +25,7 @@ fn clips(list: Str) -> Text {
     .join(", ")
 }
 
-test clips {
+test clips_of {
   "# all of it//take a"                      => "3: a 0s-6s 0..5"
   "take a from '$ '"                         => "1: a 1s-6s 1..5"
   "take a/cut from before 'gti' to gone 'gti'" => "1: a 0s-2s 0..1, 2: a 3s-6s 3..5"
@@ -66,27 +66,4 @@ test clips {
   "take a/cut from 1s to 3s/hold 1s at 2s"   => "line 3: 2s is earlier than the edits have reached, at 3s"
   "take a/take a"                            => "line 2: a list starts with one `take`, and goes on to others with `splice`"
   "hold 1s at 0s"                            => "line 1: a list starts with one `take`, and goes on to others with `splice`"
-}
-
-// Returns the line of two cuts that touch, the first from line 1 and the second from line 2.
-fn line_of_join(first: Cause, second: Cause) -> Int {
-  between = Clip { ..no_span, lead: Lead { line: 1, cause: first, is_found: true } }
-  joined = Lead { line: 2, cause: second }.after(between)
-  expect joined.is_found
-  joined.line
-}
-
-test line_of_join {
-  :asked, :asked  => 2
-  :asked, :typo   => 1
-  :asked, :no_cut => 1
-  :pause, :asked  => 2
-  :typo, :pause   => 1
-  :pause, :typo   => 2
-  :typo, :typo    => 2
-}
-
-test "cuts don't touch across a hold" {
-  held = Clip { ..no_span, hold: 1, lead: Lead { line: 1, cause: :asked, is_found: true } }
-  expect Lead { line: 2, cause: :pause }.after(held) == Lead { line: 2, cause: :pause }
 }

@@ -3,8 +3,8 @@ part proofs/film
 
 import ./bridge
 import ./cast { Cast, Header, Point }
+import ./clips { Clip, screen_in }
 import ./covers { same_front }
-import ./edits { Clip, screen_in }
 import ./jumps { Jump }
 import ./player { Player, screen_at }
 import ./screen { Screen }
@@ -121,7 +121,7 @@ pub fn assemble(take sources: List<Player>, clips: [Clip]) -> Film {
     invariant has_clips(film.cast, starts, old sources, clips, number)
     invariant joins.map(join => join.clip) == range_list(0, number).filter(i => is_joined(clips, i))
     invariant are_joins(joins, old sources, clips)
-    invariant edits.same_takes(sources, old sources)
+    invariant player.same_takes(sources, old sources)
 
     proof length_grows(clips, number + 1)
     if film.cast.length + clip.duration() + clip.hold > times.max_time {

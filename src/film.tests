@@ -1,4 +1,5 @@
 import random
+import ./edits
 import ./pieces { random_output }
 import ./rows { Row }
 import ./samples { drawings, file_of, size, take_of, whole }

@@ -62,3 +62,8 @@ pub spec fn screen_at(recording: Cast, index: Int) -> Screen? {
     none
   }
 }
+
+pub spec fn same_takes(first: [Player], second: [Player]) -> Bool {
+  first.size == second.size
+    and every i in 0..first.size { identical(first[i].cast, second[i].cast) }
+}

@@ -1,5 +1,6 @@
 // What the editor tells its user about a film.
-import ./edits { Clip, Plan }
+import ./clips { Clip }
+import ./edits { Plan }
 import ./film { Film, Join }
 import ./jumps { Jump }
 import ./times { Micros }

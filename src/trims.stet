@@ -1,15 +1,8 @@
 // Finds the typos and the pauses in the spans that a list keeps, and cuts them out.
 import ./cast { Cast, Point }
-import ./edits { Clip, Lead }
+import ./clips { Clip, Lead, Limit, Trimming }
 import ./pictures { Frame }
-import ./player { Player, screen_at }
-import ./times { Micros }
-
-// How much of a pause is kept, and the line that says so.
-pub data Limit { time: Micros, line: Int }
-
-// The trimming that's switched on. `typos` is the line that says to trim those.
-pub data Trimming { pauses: Limit? = none, typos: Int? = none }
+import ./player { Player, same_takes, screen_at }
 
 data Cut { from: Point, to: Point, lead: Lead }
 
@@ -76,14 +69,14 @@ pub spec fn is_trimmed(left: [Clip], clips: [Clip], sources: [Player]) -> Bool {
 // Returns the clips that are left. They may have more joins, but no more jumps.
 pub fn trimmed(edit sources: List<Player>, clips: [Clip]) -> List<Clip> {
   require every i in 0..clips.size - 1 { not clips[i].is_empty() }
-  claim edits.same_takes(sources, old sources)
+  claim same_takes(sources, old sources)
   claim is_trimmed(result, clips, sources)
   claim if clips.all(clip => clip.trimming == Trimming {}) { result == clips }
 
   var parts = List<Clip>()
   spec var groups = List<List<Clip>>()
   for number, clip in clips {
-    invariant edits.same_takes(sources, old sources)
+    invariant same_takes(sources, old sources)
     invariant are_split(groups, clips[..number], old sources)
     invariant parts == groups.flat_map(group => group)
     invariant parts.sum(part => part.hold) == clips[..number].sum(done => done.hold)

@@ -2,10 +2,13 @@
 // compares whole screens, and knows nothing of fingerprints or clips.
 import random
 import ./cast { Change, Header }
+import ./clips { Cause }
+import ./edits
 import ./film
 import ./jumps
 import ./samples { size, whole }
 import ./screen { Screen }
+import ./times
 
 // A step is an event, or none for a second of waiting. There's a screen before and after each.
 data Take { recording: Cast, steps: List<Change?>, screens: List<Screen> }
@@ -72,8 +75,8 @@ fn Take.end_of_typo(self, from: Int, limit: Int) -> Int? {
 }
 
 // Returns why each step from `from` to `to` is left out, or `no_cut`.
-fn Take.fates(self, from: Int, to: Int, trimming: Trimming) -> List<edits.Cause> {
-  var fates = List<edits.Cause>(), waited = 0
+fn Take.fates(self, from: Int, to: Int, trimming: Trimming) -> List<Cause> {
+  var fates = List<Cause>(), waited = 0
   while from + fates.size < to {
     at = from + fates.size
     if trimming.typos is not none and @end_of_typo(at, to) is some(end) {
