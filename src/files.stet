@@ -5,7 +5,8 @@ import file_details
 import io
 import system { Setting }
 import ./cast { Cast }
-import ./edits { Plan }
+import ./edits
+import ./plans { Plan }
 import ./stills { Still }
 import ./words { Mistake }
 
@@ -46,7 +47,7 @@ pub fn load_plan(list: cli.File) -> Plan {
     }
   }
 
-  edits.plan(
+  plans.plan(
     edits.parse(io.read_text(list.path())),
     name => load_take(take_path(list, name), name),
   ) catch Mistake(mistake) {

@@ -1,12 +1,13 @@
 import random
 import ./edits
 import ./pieces { random_output }
+import ./plans
 import ./rows { Row }
 import ./samples { drawings, file_of, size, take_of, whole }
 import ./sequences { Splitter }
 
-fn planned(list: Str, takes: [Cast]) -> edits.Plan {
-  edits.plan(
+fn planned(list: Str, takes: [Cast]) -> plans.Plan {
+  plans.plan(
     edits.parse(list),
     name => copy takes[name.to_int() else panic("takes are named by number")],
   )

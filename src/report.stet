@@ -1,8 +1,8 @@
 // What the editor tells its user about a film.
 import ./clips { Clip }
-import ./edits { Plan }
 import ./film { Film, Join }
 import ./jumps { Jump }
+import ./plans { Plan }
 import ./times { Micros }
 import ./unsupported
 

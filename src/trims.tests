@@ -6,6 +6,7 @@ import ./clips { Cause }
 import ./edits
 import ./film
 import ./jumps
+import ./plans
 import ./samples { size, whole }
 import ./screen { Screen }
 import ./times
@@ -239,7 +240,7 @@ fn Model.add_line(edit self, edit rng: random.Rng) -> Bool {
 }
 
 // Tells what the editor made as the model does.
-fn story_of(made: edits.Plan) -> List<Text> {
+fn story_of(made: plans.Plan) -> List<Text> {
   joins = film.assemble(made.sources, made.clips).joins
   var story = List<Text>()
   for number, clip in made.clips {
@@ -270,8 +271,8 @@ fn story_of(made: edits.Plan) -> List<Text> {
   story
 }
 
-fn planned(model: Model) -> edits.Plan {
-  edits.plan(
+fn planned(model: Model) -> plans.Plan {
+  plans.plan(
     edits.parse(model.list.join("\n")),
     name => copy model.takes[name.to_int() else panic("takes are named by number")].recording,
   )

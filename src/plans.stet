@@ -1,0 +1,174 @@
+// Works out which spans of which takes an edit list keeps.
+part proofs/plans
+
+import ./cast { Cast, Point }
+import ./clips { Clip, Lead, Limit, Trimming, screen_in }
+import ./edits { Instruction, Line, on_line }
+import ./pictures
+import ./places
+import ./player { Player, same_takes }
+import ./retakes
+import ./screen { Screen }
+import ./times
+import ./trims
+import ./words { Mistake }
+
+// The sources are in the order in which the list first names them. `spans` has one for each
+// line, even if it's empty. `kept` has those that are shown, and `clips` what trimming leaves of
+// them.
+pub data Plan {
+  names: List<Text>,
+  sources: List<Player>,
+  kept: List<Clip>,
+  clips: List<Clip>,
+  spans: ProofOnly<List<Clip>>,
+}
+
+const no_lead = Lead { line: 0, cause: :no_cut }
+const no_span = Clip { source: 0, from: Point {}, to: Point {}, lead: no_lead }
+
+fn lead_of(line: Line, earlier: Clip) -> Lead {
+  match line.instruction {
+    :open(_, _) | :cut(_, _) | :splice(_, _, _) => Lead { line: line.number, cause: :asked }
+    :splice_by(_, _, _) => Lead { line: line.number, cause: :asked, is_found: true }
+    :hold(_, _) | :switch(_, _) => Lead { line: earlier.lead.line, cause: :no_cut }
+  }
+}
+
+// The trimming that's on after this line.
+fn trimming_after(line: Line, earlier: Trimming) -> Trimming {
+  :switch(switch, _) = line.instruction else return earlier
+  match switch {
+    :trim_pauses(time) => Trimming { ..earlier, pauses: Limit { time, line: line.number } }
+    :keep_pauses => Trimming { ..earlier, pauses: none }
+    :trim_typos => Trimming { ..earlier, typos: line.number }
+    :keep_typos => Trimming { ..earlier, typos: none }
+  }
+}
+
+// Returns the span that this line starts and the next one ends.
+fn span_of(
+  lines: [Line],
+  number: Size,
+  earlier: Clip,
+  names: [Text],
+  edit sources: List<Player>,
+) -> Clip {
+  require number < lines.size
+  claim same_takes(sources, old sources)
+  claim if succeeds { is_asked(result, earlier, lines, number, names, old sources) }
+
+  line = lines[number]
+  (source, from) = start_of(line.instruction, earlier, names, edit sources) catch mistake {
+    fail on_line(line.number, mistake)
+  }
+
+  lead = lead_of(line, earlier).after(earlier)
+  trimming = trimming_after(line, earlier.trimming)
+  rest = Clip { source, from, to: sources[source].cast.end(), lead, trimming }
+  next = lines.get(number + 1) else return rest
+  ended_by(next.instruction, rest, names, edit sources) catch mistake {
+    fail on_line(next.number, mistake)
+  }
+}
+
+fn source_named(name: Str, names: [Text]) -> Size {
+  names.find(name) else panic("every take was loaded")
+}
+
+// Returns the take that a line goes on in, and the moment.
+fn start_of(
+  instruction: Instruction,
+  earlier: Clip,
+  names: [Text],
+  edit sources: List<Player>,
+) -> (Size, Point) {
+  (file, place) = instruction.resumes()
+  (source, here) = if file is some(name) {
+    (source_named(name, names), Point {})
+  } else {
+    (earlier.source, earlier.to)
+  }
+
+  from = places.locate(edit sources[source], here, place)
+  if instruction is not :splice_by(_, _, _) { return (source, from) }
+  sources[earlier.source].seek(earlier.to.index)
+  picture = copy sources[earlier.source].screen
+  (source, retakes.arrival(edit sources[source], from, picture))
+}
+
+// Returns as much of the rest of a take as comes before this line.
+fn ended_by(
+  instruction: Instruction,
+  rest: Clip,
+  names: [Text],
+  edit sources: List<Player>,
+) -> Clip {
+  (until, hold) = match instruction {
+    :cut(at, _) | :splice(at, _, _) | :splice_by(at, _, _) | :switch(_, at) => (copy at, 0)
+    :hold(time, at) => (copy at, time)
+    :open(_, _) => panic("only the first line is a `take`")
+  }
+
+  limit = places.locate(edit sources[rest.source], rest.from, until)
+  :splice_by(_, file, place) = instruction else return Clip { ..rest, to: limit, hold }
+  edit retake = sources[source_named(file, names)]
+  from = places.locate(edit retake, Point {}, place)
+  offered = pictures.frames(edit retake, from, retake.cast.end())
+  to = retakes.departure(edit sources[rest.source], rest.from, limit, offered) else {
+    searched = "from {times.text(rest.from.time)} to {times.text(limit.time)}"
+    fail Mistake {
+      message: "{names[rest.source]} {searched} has no picture in common with {file} from {times.text(from.time)} on",
+    }
+  }
+
+  Clip { ..rest, to }
+}
+
+fn spans_of(lines: [Line], names: [Text], edit sources: List<Player>) -> List<Clip> {
+  claim same_takes(sources, old sources)
+  claim if succeeds {
+    result.size == lines.size and are_asked(result, lines, names, old sources)
+  }
+
+  var spans = List<Clip>()
+  for number in 0..lines.size {
+    invariant spans.size == number and same_takes(sources, old sources)
+
+    spans.push(span_of(lines, number, spans.last() else no_span, names, edit sources))
+  }
+
+  spans
+}
+
+fn skips_to_last_instant(spans: [Clip], lines: [Line]) -> Bool {
+  last = lines.find_last_where(line => line.instruction is not :switch(_, _)) else return false
+  lines[last].instruction.aims_at_picture() and spans[last..].all(span => span.is_empty())
+}
+
+fn load_takes(lines: [Line], load: fn(Str) -> Cast fails Mistake) -> (List<Text>, List<Player>) {
+  var names = List<Text>(), sources = List<Player>()
+  for line in lines {
+    name = line.instruction.resumes().0 else continue
+    if names.has(name) { continue }
+    sources.push(Player.new(load(name) catch mistake { fail on_line(line.number, mistake) }))
+    names.push(name)
+  }
+
+  (names, sources)
+}
+
+// `lines` are from `edits.parse`. `load` is called once for each take that they name.
+pub fn plan(lines: [Line], load: fn(Str) -> Cast fails Mistake) -> Plan {
+  claim if succeeds { result.obeys(lines) and not result.clips.is_empty() }
+
+  var (names, sources) = load_takes(lines, load)
+  spans = spans_of(lines, names, edit sources)
+  var kept = spans.filter(span => not span.is_empty())
+  if skips_to_last_instant(spans, lines) { kept.push(spans[spans.size - 1]) }
+  prove kept == shown_of(spans, lines)
+  clips = trims.trimmed(edit sources, kept)
+  if clips.is_empty() { fail Mistake { message: "the list keeps nothing" } }
+  prove are_asked(spans, lines, names, sources)
+  Plan { names, sources, kept, clips, spans: proof_only(spans) }
+}
