@@ -1,4 +1,5 @@
-// The stretches of takes that a film is made of.
+// The stretches of takes that a film is made of. Each line of an edit list asks for a Span, and
+// trimming divides that into the Clips that are shown.
 import ./cast { Cast, Point }
 import ./player { Player, screen_at }
 import ./screen { Screen }
@@ -23,15 +24,8 @@ pub fn Lead.after(self, earlier: Clip) -> Lead {
   Lead { ..named, is_found: @is_found or earlier.lead.is_found }
 }
 
-// A span of a take that's kept, and how long its last picture is then held.
-pub data Clip {
-  source: Size,
-  from: Point,
-  to: Point,
-  hold: Micros = 0,
-  lead: Lead,
-  trimming: Trimming = Trimming {},
-}
+// A stretch of a take with no cut in it, and how long its last picture is then held.
+pub data Clip { source: Size, from: Point, to: Point, hold: Micros = 0, lead: Lead }
 
 pub fn Clip.duration(self) -> Int { @to.time - @from.time }
 
@@ -44,6 +38,9 @@ pub fn Clip.continues(self, previous: Clip) -> Bool {
 pub fn Clip.lies_in(self, source: Cast) -> Bool {
   source.has(@from) and source.has(@to) and @from.is_at_or_before(@to)
 }
+
+// What a list keeps from one of its lines to the next. `clip` is all of it, before any trimming.
+pub data Span { clip: Clip, trimming: Trimming }
 
 // The screen of a clip's take at one of its moments.
 pub spec fn screen_in(sources: [Player], clip: Clip, moment: Point) -> Screen? {

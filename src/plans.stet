@@ -2,7 +2,7 @@
 part proofs/plans
 
 import ./cast { Cast, Point }
-import ./clips { Clip, Lead, Limit, Trimming, screen_in }
+import ./clips { Clip, Lead, Limit, Span, Trimming, screen_in }
 import ./edits { Instruction, Line, on_line }
 import ./pictures
 import ./places
@@ -19,13 +19,17 @@ import ./words { Mistake }
 pub data Plan {
   names: List<Text>,
   sources: List<Player>,
-  kept: List<Clip>,
+  kept: List<Span>,
   clips: List<Clip>,
-  spans: ProofOnly<List<Clip>>,
+  spans: ProofOnly<List<Span>>,
 }
 
 const no_lead = Lead { line: 0, cause: :no_cut }
-const no_span = Clip { source: 0, from: Point {}, to: Point {}, lead: no_lead }
+
+const no_span = Span {
+  clip: Clip { source: 0, from: Point {}, to: Point {}, lead: no_lead },
+  trimming: Trimming {},
+}
 
 fn lead_of(line: Line, earlier: Clip) -> Lead {
   match line.instruction {
@@ -50,26 +54,28 @@ fn trimming_after(line: Line, earlier: Trimming) -> Trimming {
 fn span_of(
   lines: [Line],
   number: Size,
-  earlier: Clip,
+  earlier: Span,
   names: [Text],
   edit sources: List<Player>,
-) -> Clip {
+) -> Span {
   require number < lines.size
   claim same_takes(sources, old sources)
   claim if succeeds { is_asked(result, earlier, lines, number, names, old sources) }
 
   line = lines[number]
-  (source, from) = start_of(line.instruction, earlier, names, edit sources) catch mistake {
+  (source, from) = start_of(line.instruction, earlier.clip, names, edit sources) catch mistake {
     fail on_line(line.number, mistake)
   }
 
-  lead = lead_of(line, earlier).after(earlier)
-  trimming = trimming_after(line, earlier.trimming)
-  rest = Clip { source, from, to: sources[source].cast.end(), lead, trimming }
-  next = lines.get(number + 1) else return rest
-  ended_by(next.instruction, rest, names, edit sources) catch mistake {
-    fail on_line(next.number, mistake)
+  lead = lead_of(line, earlier.clip).after(earlier.clip)
+  var clip = Clip { source, from, to: sources[source].cast.end(), lead }
+  if lines.get(number + 1) is some(next) {
+    clip = ended_by(next.instruction, clip, names, edit sources) catch mistake {
+      fail on_line(next.number, mistake)
+    }
   }
+
+  Span { clip, trimming: trimming_after(line, earlier.trimming) }
 }
 
 fn source_named(name: Str, names: [Text]) -> Size {
@@ -125,13 +131,13 @@ fn ended_by(
   Clip { ..rest, to }
 }
 
-fn spans_of(lines: [Line], names: [Text], edit sources: List<Player>) -> List<Clip> {
+fn spans_of(lines: [Line], names: [Text], edit sources: List<Player>) -> List<Span> {
   claim same_takes(sources, old sources)
   claim if succeeds {
     result.size == lines.size and are_asked(result, lines, names, old sources)
   }
 
-  var spans = List<Clip>()
+  var spans = List<Span>()
   for number in 0..lines.size {
     invariant spans.size == number and same_takes(sources, old sources)
 
@@ -141,9 +147,9 @@ fn spans_of(lines: [Line], names: [Text], edit sources: List<Player>) -> List<Cl
   spans
 }
 
-fn skips_to_last_instant(spans: [Clip], lines: [Line]) -> Bool {
+fn skips_to_last_instant(spans: [Span], lines: [Line]) -> Bool {
   last = lines.find_last_where(line => line.instruction is not :switch(_, _)) else return false
-  lines[last].instruction.aims_at_picture() and spans[last..].all(span => span.is_empty())
+  lines[last].instruction.aims_at_picture() and spans[last..].all(span => span.clip.is_empty())
 }
 
 fn load_takes(lines: [Line], load: fn(Str) -> Cast fails Mistake) -> (List<Text>, List<Player>) {
@@ -164,7 +170,7 @@ pub fn plan(lines: [Line], load: fn(Str) -> Cast fails Mistake) -> Plan {
 
   var (names, sources) = load_takes(lines, load)
   spans = spans_of(lines, names, edit sources)
-  var kept = spans.filter(span => not span.is_empty())
+  var kept = spans.filter(span => not span.clip.is_empty())
   if skips_to_last_instant(spans, lines) { kept.push(spans[spans.size - 1]) }
   prove kept == shown_of(spans, lines)
   clips = trims.trimmed(edit sources, kept)

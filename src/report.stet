@@ -19,7 +19,7 @@ fn Report.flag(edit self, take line: Text) {
 pub fn Report.add_warnings(edit self, plan: Plan) {
   theme = plan.sources[plan.clips[0].source].cast.header.theme
   for number, source in plan.sources {
-    own_clips = plan.kept.filter(clip => clip.source == number)
+    own_clips = plan.kept.map(span => span.clip).filter(clip => clip.source == number)
     last = own_clips.max_by(clip => (clip.to.index, clip.to.time)) else continue
     if source.cast.header.theme != theme {
       @flag("UNSURE: {plan.names[number]} has a theme of its own, but is shown in the first take's")

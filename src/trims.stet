@@ -1,6 +1,6 @@
 // Finds the typos and the pauses in the spans that a list keeps, and cuts them out.
 import ./cast { Cast, Point }
-import ./clips { Clip, Lead, Limit, Trimming }
+import ./clips { Clip, Lead, Limit, Span, Trimming }
 import ./pictures { Frame }
 import ./player { Player, same_takes, screen_at }
 
@@ -20,30 +20,30 @@ pub spec fn is_seamless(recording: Cast, from: Point, to: Point, may_be_typo: Bo
     }
 }
 
-// The parts run from the clip's start to its end and its hold, with seamless cuts between them.
-pub spec fn are_parts(parts: [Clip], clip: Clip, recording: Cast) -> Bool {
+// The parts run from the span's start to its end and its hold, with seamless cuts between them.
+pub spec fn are_parts(parts: [Clip], span: Span, recording: Cast) -> Bool {
   opaque
 
   parts.size > 0
-    and (parts.size == 1 or clip.trimming != Trimming {})
-    and parts[0].from == clip.from
-    and parts[parts.size - 1].to == clip.to
-    and parts[parts.size - 1].hold == clip.hold
+    and (parts.size == 1 or span.trimming != Trimming {})
+    and parts[0].from == span.clip.from
+    and parts[parts.size - 1].to == span.clip.to
+    and parts[parts.size - 1].hold == span.clip.hold
     and every part in parts {
-      part.source == clip.source and part.from.is_at_or_before(part.to)
+      part.source == span.clip.source and part.from.is_at_or_before(part.to)
     }
     and every i in 1..parts.size {
       parts[i - 1].hold == 0
-        and is_seamless(recording, parts[i - 1].to, parts[i].from, clip.trimming.typos is not none)
+        and is_seamless(recording, parts[i - 1].to, parts[i].from, span.trimming.typos is not none)
     }
 }
 
-// A group of parts for each clip.
+// A group of parts for each span.
 pub spec data Split { groups: List<List<Clip>> }
 
-pub spec fn are_split(groups: [List<Clip>], clips: [Clip], sources: [Player]) -> Bool {
-  groups.size == clips.size and every i, parts in groups {
-    sources.get(clips[i].source) is some(source) and are_parts(parts, clips[i], source.cast)
+pub spec fn are_split(groups: [List<Clip>], spans: [Span], sources: [Player]) -> Bool {
+  groups.size == spans.size and every i, parts in groups {
+    sources.get(spans[i].clip.source) is some(source) and are_parts(parts, spans[i], source.cast)
   }
 }
 
@@ -57,33 +57,42 @@ pub spec fn is_left_of(left: [Clip], parts: [Clip]) -> Bool {
       and left == shown + [last])
 }
 
-pub spec fn is_trimmed(left: [Clip], clips: [Clip], sources: [Player]) -> Bool {
+pub spec fn is_trimmed(left: [Clip], spans: [Span], sources: [Player]) -> Bool {
   opaque
 
-  left.sum(clip => clip.hold) == clips.sum(clip => clip.hold) and any made: Split {
-    are_split(made.groups, clips, sources)
+  left.sum(clip => clip.hold) == spans.sum(span => span.clip.hold) and any made: Split {
+    are_split(made.groups, spans, sources)
       and is_left_of(left, made.groups.flat_map(parts => parts))
   }
 }
 
 // Returns the clips that are left. They may have more joins, but no more jumps.
-pub fn trimmed(edit sources: List<Player>, clips: [Clip]) -> List<Clip> {
-  require every i in 0..clips.size - 1 { not clips[i].is_empty() }
+pub fn trimmed(edit sources: List<Player>, spans: [Span]) -> List<Clip> {
+  require every i in 0..spans.size - 1 { not spans[i].clip.is_empty() }
   claim same_takes(sources, old sources)
-  claim is_trimmed(result, clips, sources)
-  claim if clips.all(clip => clip.trimming == Trimming {}) { result == clips }
+  claim is_trimmed(result, spans, sources)
+  claim if spans.all(span => span.trimming == Trimming {}) {
+    result == spans.map(span => span.clip)
+  }
 
   var parts = List<Clip>()
   spec var groups = List<List<Clip>>()
-  for number, clip in clips {
+  for number, span in spans {
     invariant same_takes(sources, old sources)
-    invariant are_split(groups, clips[..number], old sources)
+    invariant are_split(groups, spans[..number], old sources)
     invariant parts == groups.flat_map(group => group)
-    invariant parts.sum(part => part.hold) == clips[..number].sum(done => done.hold)
-    invariant if clips.all(each => each.trimming == Trimming {}) { parts == clips[..number] }
+    invariant parts.sum(part => part.hold) == spans[..number].sum(done => done.clip.hold)
+    invariant if spans.all(each => each.trimming == Trimming {}) {
+      parts == spans[..number].map(done => done.clip)
+    }
 
-    lead = if parts.last() is some(earlier) { clip.lead.after(earlier) } else { clip.lead }
-    group = split(edit sources[clip.source], clip, lead)
+    lead = if parts.last() is some(earlier) {
+      span.clip.lead.after(earlier)
+    } else {
+      span.clip.lead
+    }
+
+    group = split(edit sources[span.clip.source], span, lead)
     spec groups = groups + [group]
     parts.extend(group)
   }
@@ -92,15 +101,15 @@ pub fn trimmed(edit sources: List<Player>, clips: [Clip]) -> List<Clip> {
   var left = parts.filter(part => not part.is_empty())
   if parts.last() is some(last)
       and last.is_empty()
-      and (last.lead.cause is :asked or clips[clips.size - 1].is_empty()) {
+      and (last.lead.cause is :asked or spans[spans.size - 1].clip.is_empty()) {
     left.push(last)
   }
 
   spec made = Split { groups }
-  prove are_split(made.groups, clips, sources)
+  prove are_split(made.groups, spans, sources)
     and is_left_of(left, made.groups.flat_map(group => group))
-  prove is_trimmed(left, clips, sources)
-  prove if clips.size > 0 and clips.all(clip => clip.trimming == Trimming {}) {
+  prove is_trimmed(left, spans, sources)
+  prove if spans.size > 0 and spans.all(span => span.trimming == Trimming {}) {
     parts[..parts.size - 1].filter(part => not part.is_empty()) == parts[..parts.size - 1]
   }
 
@@ -108,18 +117,18 @@ pub fn trimmed(edit sources: List<Player>, clips: [Clip]) -> List<Clip> {
 }
 
 // Returns the parts before, between and after the cuts, even if they're empty.
-fn split(edit source: Player, clip: Clip, lead: Lead) -> List<Clip> {
-  require clip.lies_in(source.cast)
-  claim identical(source.cast, old source.cast) and are_parts(result, clip, source.cast)
-  claim result.sum(part => part.hold) == clip.hold
-  claim if clip.trimming == Trimming {} { result == [Clip { ..clip, lead }] }
+fn split(edit source: Player, span: Span, lead: Lead) -> List<Clip> {
+  require span.clip.lies_in(source.cast)
+  claim identical(source.cast, old source.cast) and are_parts(result, span, source.cast)
+  claim result.sum(part => part.hold) == span.clip.hold
+  claim if span.trimming == Trimming {} { result == [Clip { ..span.clip, lead }] }
 
-  var parts = List<Clip>(), rest = Clip { ..clip, lead }
-  for cut in cuts_in(edit source, clip) {
+  var parts = List<Clip>(), rest = Clip { ..span.clip, lead }
+  for cut in cuts_in(edit source, span) {
     // Each cut divides the last part in two.
-    invariant are_parts(parts + [rest], clip, source.cast)
+    invariant are_parts(parts + [rest], span, source.cast)
 
-    confirm(edit source, rest, cut)
+    confirm(edit source, rest, cut, span.trimming)
     part = Clip { ..rest, to: cut.from, hold: 0 }
     parts.push(part)
     rest = Clip { ..rest, from: cut.to, lead: cut.lead.after(part) }
@@ -129,15 +138,13 @@ fn split(edit source: Player, clip: Clip, lead: Lead) -> List<Clip> {
   parts
 }
 
-fn cuts_in(edit source: Player, clip: Clip) -> List<Cut> {
-  if clip.trimming == Trimming {} { return [] }
+fn cuts_in(edit source: Player, span: Span) -> List<Cut> {
+  Span { clip, trimming } = span
+  if trimming == Trimming {} { return [] }
   frames = pictures.frames(edit source, clip.from, clip.to)
   var cuts = List<Cut>()
-  if clip.trimming.typos is some(line) { cuts = typos(source.cast, clip, frames, line) }
-  if clip.trimming.pauses is some(limit) {
-    cuts = with_pauses(source.cast, clip, frames, cuts, limit)
-  }
-
+  if trimming.typos is some(line) { cuts = typos(source.cast, clip, frames, line) }
+  if trimming.pauses is some(limit) { cuts = with_pauses(source.cast, clip, frames, cuts, limit) }
   cuts
 }
 
@@ -210,12 +217,12 @@ fn excess(recording: Cast, start: Point, end: Point, spent: Int, limit: Limit) -
 }
 
 // A cut was chosen by fingerprints, so it's tried on the screens before it's trusted.
-fn confirm(edit source: Player, rest: Clip, cut: Cut) {
+fn confirm(edit source: Player, rest: Clip, cut: Cut, trimming: Trimming) {
   require rest.from.is_at_or_before(cut.from) and cut.from.is_at_or_before(cut.to)
   require cut.to.is_at_or_before(rest.to)
-  require cut.lead.cause is not :typo or rest.trimming.typos is not none
+  require cut.lead.cause is not :typo or trimming.typos is not none
   claim identical(source.cast, old source.cast)
-  claim is_seamless(source.cast, cut.from, cut.to, rest.trimming.typos is not none)
+  claim is_seamless(source.cast, cut.from, cut.to, trimming.typos is not none)
 
   source.seek(cut.from.index)
   if cut.from.index == cut.to.index { return }
@@ -230,13 +237,13 @@ fn confirm(edit source: Player, rest: Clip, cut: Cut) {
 }
 
 // A part that has a marker isn't empty, so it's among what's left.
-pub proof fn no_marker_is_lost(parts: [Clip], clip: Clip, recording: Cast, index: Int) {
-  require are_parts(parts, clip, recording), clip.from.index <= index < clip.to.index
+pub proof fn no_marker_is_lost(parts: [Clip], span: Span, recording: Cast, index: Int) {
+  require are_parts(parts, span, recording), span.clip.from.index <= index < span.clip.to.index
   require recording.events.get(index)?.change is some(:marker(_))
   claim any part in parts { part.from.index <= index < part.to.index }
 
   if parts.size > 1 and index < parts[parts.size - 1].from.index {
-    shorter = Clip { ..clip, to: parts[parts.size - 2].to, hold: 0 }
+    shorter = Span { ..span, clip: Clip { ..span.clip, to: parts[parts.size - 2].to, hold: 0 } }
     no_marker_is_lost(parts[..parts.size - 1], shorter, recording, index)
   }
 }
