@@ -18,7 +18,8 @@ pub type Cause = no_cut | pause | typo | asked
 pub data Lead { line: Int, cause: Cause, is_found: Bool = false }
 
 // Cuts touch if the clip between them is empty. They then have the last line of the most important.
-pub fn Lead.after(self, earlier: Clip) -> Lead {
+pub fn Lead.after(self, previous: Clip?) -> Lead {
+  earlier = previous else return self
   if not earlier.is_empty() { return self }
   named = if Int(@cause) >= Int(earlier.lead.cause) { self } else { earlier.lead }
   Lead { ..named, is_found: @is_found or earlier.lead.is_found }

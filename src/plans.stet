@@ -1,4 +1,4 @@
-// Works out which spans of which takes an edit list keeps.
+// Works out which clips of which takes an edit list shows.
 part proofs/plans
 
 import ./cast { Cast, Point }
@@ -13,15 +13,14 @@ import ./times
 import ./trims
 import ./words { Mistake }
 
-// The sources are in the order in which the list first names them. `spans` has one for each
-// line, even if it's empty. `kept` has those that are shown, and `clips` what trimming leaves of
-// them.
 pub data Plan {
+  // The takes, in the order in which the list first names them.
   names: List<Text>,
   sources: List<Player>,
-  kept: List<Span>,
+  // What the list asks for: a span for each line, even if it's empty.
+  spans: List<Span>,
+  // What the film shows: the spans once they're trimmed, without the parts that are empty.
   clips: List<Clip>,
-  spans: ProofOnly<List<Span>>,
 }
 
 const no_lead = Lead { line: 0, cause: :no_cut }
@@ -147,9 +146,46 @@ fn spans_of(lines: [Line], names: [Text], edit sources: List<Player>) -> List<Sp
   spans
 }
 
-fn skips_to_last_instant(spans: [Span], lines: [Line]) -> Bool {
-  last = lines.find_last_where(line => line.instruction is not :switch(_, _)) else return false
-  lines[last].instruction.aims_at_picture() and spans[last..].all(span => span.clip.is_empty())
+// An empty clip would be bridged to, which would put a picture that was cut in the file. So the
+// only one that's shown is a last instant.
+fn clips_of(spans: [Span], lines: [Line], edit sources: List<Player>) -> List<Clip> {
+  require spans.size == lines.size
+  claim same_takes(sources, old sources) and are_shown(result, spans, lines, sources)
+  claim result.sum(clip => clip.hold) == spans.sum(span => span.clip.hold)
+  claim result == untrimmed(spans, lines)
+    or kept_of(spans).any(span => span.trimming != Trimming {})
+
+  kept = spans.filter(span => not span.clip.is_empty())
+  prove kept == kept_of(spans)
+  parts = trims.parts_of(edit sources, kept)
+  var clips = parts.filter(part => not part.is_empty())
+  if last_instant(parts, spans, lines) is some(instant) { clips.push(instant) }
+  spec made = Parts { parts }
+  prove trims.is_trimmed(made.parts, kept_of(spans), sources)
+    and is_left_of(clips, made.parts, spans, lines)
+  prove are_shown(clips, spans, lines, sources)
+  prove if kept.all(span => span.trimming == Trimming {}) {
+    parts.filter(part => not part.is_empty()) == parts
+  }
+
+  clips
+}
+
+// Returns the empty clip that the film ends on, if the list leads to a picture that it would
+// otherwise not show.
+fn last_instant(parts: [Clip], spans: [Span], lines: [Line]) -> Clip? {
+  // Someone who skipped to some text wants to see it, even if that's the take's last instant, which
+  // someone who cut to the end doesn't. A `trim` or a `keep` after that makes no difference.
+  if lines.find_last_where(line => line.instruction is not :switch(_, _)) is some(number)
+      and lines[number].instruction.aims_at_picture()
+      and spans[number..].all(span => span.clip.is_empty()) {
+    instant = spans[spans.size - 1].clip
+    return Clip { ..instant, lead: instant.lead.after(parts.last()) }
+  }
+
+  // If all that follows the list's last cut is a typo, this is the picture that it comes back to.
+  last = try parts.last()
+  if last.is_empty() and last.lead.cause is :asked { last } else { none }
 }
 
 fn load_takes(lines: [Line], load: fn(Str) -> Cast fails Mistake) -> (List<Text>, List<Player>) {
@@ -170,11 +206,19 @@ pub fn plan(lines: [Line], load: fn(Str) -> Cast fails Mistake) -> Plan {
 
   var (names, sources) = load_takes(lines, load)
   spans = spans_of(lines, names, edit sources)
-  var kept = spans.filter(span => not span.clip.is_empty())
-  if skips_to_last_instant(spans, lines) { kept.push(spans[spans.size - 1]) }
-  prove kept == shown_of(spans, lines)
-  clips = trims.trimmed(edit sources, kept)
+  clips = clips_of(spans, lines, edit sources)
   if clips.is_empty() { fail Mistake { message: "the list keeps nothing" } }
   prove are_asked(spans, lines, names, sources)
-  Plan { names, sources, kept, clips, spans: proof_only(spans) }
+  Plan { names, sources, spans, clips }
+}
+
+// Returns the last moment of a take that's shown, or would be but for trimming. The last clip
+// counts even if its span is empty.
+pub fn Plan.last_kept(self, source: Size) -> Point? {
+  var ends = @spans
+    .filter(span => span.clip.source == source and not span.clip.is_empty())
+    .map(span => span.clip.to)
+
+  if @clips.last() is some(last) and last.source == source { ends.push(last.to) }
+  ends.max_by(end => (end.index, end.time))
 }

@@ -14,7 +14,7 @@ fn sample(name: Str) -> Cast {
 }
 
 // A slash stands for a new line. Each clip is given with its line, and the events that it keeps.
-fn clips_of(list: Str) -> Text {
+fn outline(list: Str) -> Text {
   made = plan(edits.parse(list.replace("/", "\n")), sample) catch mistake { return mistake.message }
   made.clips
     .map(clip => {
@@ -25,7 +25,7 @@ fn clips_of(list: Str) -> Text {
     .join(", ")
 }
 
-test clips_of {
+test outline {
   "# all of it//take a"                      => "3: a 0s-6s 0..5"
   "take a from '$ '"                         => "1: a 1s-6s 1..5"
   "take a/cut from before 'gti' to gone 'gti'" => "1: a 0s-2s 0..1, 2: a 3s-6s 3..5"

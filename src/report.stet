@@ -19,13 +19,12 @@ fn Report.flag(edit self, take line: Text) {
 pub fn Report.add_warnings(edit self, plan: Plan) {
   theme = plan.sources[plan.clips[0].source].cast.header.theme
   for number, source in plan.sources {
-    own_clips = plan.kept.map(span => span.clip).filter(clip => clip.source == number)
-    last = own_clips.max_by(clip => (clip.to.index, clip.to.time)) else continue
+    last = plan.last_kept(number) else continue
     if source.cast.header.theme != theme {
       @flag("UNSURE: {plan.names[number]} has a theme of its own, but is shown in the first take's")
     }
 
-    for found in unsupported.find_until(source.cast, last.to) {
+    for found in unsupported.find_until(source.cast, last) {
       what = "{plan.names[number]} at {times.text(found.time)} {found.doubt.description()}"
       @flag("UNSURE: {what}, so check the joins after that by eye")
     }

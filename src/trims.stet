@@ -1,4 +1,5 @@
-// Finds the typos and the pauses in the spans that a list keeps, and cuts them out.
+// Finds the typos and the pauses in the spans that a list keeps, and cuts them out. A span's parts
+// are the clips that this leaves of it, some of which may be empty.
 import ./cast { Cast, Point }
 import ./clips { Clip, Lead, Limit, Span, Trimming }
 import ./pictures { Frame }
@@ -47,30 +48,22 @@ pub spec fn are_split(groups: [List<Clip>], spans: [Span], sources: [Player]) ->
   }
 }
 
-// The parts in their order, without the empty ones but perhaps the last.
-pub spec fn is_left_of(left: [Clip], parts: [Clip]) -> Bool {
-  shown = parts.filter(part => part.from != part.to or part.hold > 0)
-  left == shown
-    or (parts.last() is some(last)
-      and last.from == last.to
-      and last.hold == 0
-      and left == shown + [last])
-}
-
-pub spec fn is_trimmed(left: [Clip], spans: [Span], sources: [Player]) -> Bool {
+// Whether these are the parts of each span in turn.
+pub spec fn is_trimmed(parts: [Clip], spans: [Span], sources: [Player]) -> Bool {
   opaque
 
-  left.sum(clip => clip.hold) == spans.sum(span => span.clip.hold) and any made: Split {
-    are_split(made.groups, spans, sources)
-      and is_left_of(left, made.groups.flat_map(parts => parts))
+  any made: Split {
+    are_split(made.groups, spans, sources) and parts == made.groups.flat_map(group => group)
   }
 }
 
-// Returns the clips that are left. They may have more joins, but no more jumps.
-pub fn trimmed(edit sources: List<Player>, spans: [Span]) -> List<Clip> {
-  require every i in 0..spans.size - 1 { not spans[i].clip.is_empty() }
+// Returns the parts of each span in turn, even the empty ones. They may have more joins than the
+// spans, but no more jumps.
+pub fn parts_of(edit sources: List<Player>, spans: [Span]) -> List<Clip> {
+  require every span in spans { not span.clip.is_empty() }
   claim same_takes(sources, old sources)
   claim is_trimmed(result, spans, sources)
+  claim result.sum(part => part.hold) == spans.sum(span => span.clip.hold)
   claim if spans.all(span => span.trimming == Trimming {}) {
     result == spans.map(span => span.clip)
   }
@@ -86,34 +79,15 @@ pub fn trimmed(edit sources: List<Player>, spans: [Span]) -> List<Clip> {
       parts == spans[..number].map(done => done.clip)
     }
 
-    lead = if parts.last() is some(earlier) {
-      span.clip.lead.after(earlier)
-    } else {
-      span.clip.lead
-    }
-
-    group = split(edit sources[span.clip.source], span, lead)
+    group = split(edit sources[span.clip.source], span, span.clip.lead.after(parts.last()))
     spec groups = groups + [group]
     parts.extend(group)
   }
 
-  // Even if all that a list skips to is a typo, it ends on the picture that the typo comes back to.
-  var left = parts.filter(part => not part.is_empty())
-  if parts.last() is some(last)
-      and last.is_empty()
-      and (last.lead.cause is :asked or spans[spans.size - 1].clip.is_empty()) {
-    left.push(last)
-  }
-
   spec made = Split { groups }
-  prove are_split(made.groups, spans, sources)
-    and is_left_of(left, made.groups.flat_map(group => group))
-  prove is_trimmed(left, spans, sources)
-  prove if spans.size > 0 and spans.all(span => span.trimming == Trimming {}) {
-    parts[..parts.size - 1].filter(part => not part.is_empty()) == parts[..parts.size - 1]
-  }
-
-  left
+  prove are_split(made.groups, spans, sources) and parts == made.groups.flat_map(group => group)
+  prove is_trimmed(parts, spans, sources)
+  parts
 }
 
 // Returns the parts before, between and after the cuts, even if they're empty.

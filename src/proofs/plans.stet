@@ -95,30 +95,59 @@ pub spec fn are_asked(spans: [Span], lines: [Line], names: [Text], sources: [Pla
   }
 }
 
-// An empty span would be bridged to, which would put a picture that was cut in the file. But even
-// if the rest of the take is only its last instant, someone who skipped to some text wants to see
-// it, which someone who cut to the end doesn't. A `trim` or a `keep` after that makes no
-// difference.
-pub spec fn shown_of(spans: [Span], lines: [Line]) -> [Span] {
-  last = spans.last() else return []
-  shown = spans.filter(span => span.clip.from != span.clip.to or span.clip.hold > 0)
-  has_skipped = any i in 0..lines.size {
+pub spec fn is_instant(clip: Clip) -> Bool { clip.from == clip.to and clip.hold == 0 }
+
+pub spec fn kept_of(spans: [Span]) -> [Span] { spans.filter(span => not is_instant(span.clip)) }
+
+// Whether the list keeps nothing after a line that aims at a picture, and has only `trim` and
+// `keep` after that line.
+pub spec fn has_skipped(spans: [Span], lines: [Line]) -> Bool {
+  any i in 0..lines.size {
     lines[i].instruction.aims_at_picture()
       and every j in i + 1..lines.size { lines[j].instruction is :switch(_, _) }
-      and every j in i..spans.size {
-        spans[j].clip.from == spans[j].clip.to and spans[j].clip.hold == 0
-      }
+      and every j in i..spans.size { is_instant(spans[j].clip) }
   }
+}
 
-  if has_skipped { shown + [last] } else { shown }
+// The clips of a list that trims nothing.
+pub spec fn untrimmed(spans: [Span], lines: [Line]) -> [Clip] {
+  last = spans.last() else return []
+  kept = kept_of(spans).map(span => span.clip)
+  if has_skipped(spans, lines) { kept + [last.clip] } else { kept }
+}
+
+// The clips are the parts that aren't empty, and then perhaps one instant. That's the last span if
+// the list has skipped to it, and otherwise can only be the last part.
+pub spec fn is_left_of(clips: [Clip], parts: [Clip], spans: [Span], lines: [Line]) -> Bool {
+  shown = parts.filter(part => not is_instant(part))
+  if has_skipped(spans, lines) {
+    spans.last() is some(span)
+      and clips.last() is some(last)
+      and last == Clip { ..span.clip, lead: last.lead }
+      and clips == shown + [last]
+  } else {
+    clips == shown or (parts.last() is some(last) and is_instant(last) and clips == shown + [last])
+  }
+}
+
+pub spec data Parts { parts: List<Clip> }
+
+pub spec fn are_shown(clips: [Clip], spans: [Span], lines: [Line], sources: [Player]) -> Bool {
+  opaque
+
+  any made: Parts {
+    trims.is_trimmed(made.parts, kept_of(spans), sources)
+      and is_left_of(clips, made.parts, spans, lines)
+  }
 }
 
 pub spec fn Plan.obeys(self, lines: [Line]) -> Bool {
   @spans.size == lines.size
     and are_asked(@spans, lines, @names, @sources)
-    and @kept == shown_of(@spans, lines)
-    and trims.is_trimmed(@clips, @kept, @sources)
-    and (@clips == @kept.map(span => span.clip) or @kept.any(span => span.trimming != Trimming {}))
+    and are_shown(@clips, @spans, lines, @sources)
+    and @clips.sum(clip => clip.hold) == @spans.sum(span => span.clip.hold)
+    and (@clips == untrimmed(@spans, lines)
+      or kept_of(@spans).any(span => span.trimming != Trimming {}))
 }
 
 pub spec fn held_by(line: Line) -> Int {
@@ -128,7 +157,7 @@ pub spec fn held_by(line: Line) -> Int {
 // Leaving out the empty spans loses no time, and every hold in the list counts exactly once.
 pub proof fn no_time_is_lost(made: Plan, lines: [Line]) {
   require made.obeys(lines), lines.size > 0
-  claim made.kept.sum(span => span.clip.to.time - span.clip.from.time)
+  claim untrimmed(made.spans, lines).sum(clip => clip.to.time - clip.from.time)
     == made.spans.sum(span => span.clip.to.time - span.clip.from.time)
   claim made.clips.sum(clip => clip.hold) == lines[1..].sum(line => held_by(line))
 
@@ -142,7 +171,7 @@ pub proof fn no_time_is_lost(made: Plan, lines: [Line]) {
 // A list with no `trim` or `keep` shows its spans whole.
 pub proof fn nothing_is_trimmed_unasked(made: Plan, lines: [Line]) {
   require made.obeys(lines), every line in lines { line.instruction is not :switch(_, _) }
-  claim made.clips == shown_of(made.spans, lines).map(span => span.clip)
+  claim made.clips == untrimmed(made.spans, lines)
 
   prove every i in 0..lines.size { made.spans[i].trimming == Trimming {} }
 }
