@@ -10,25 +10,26 @@ import ./plans { Plan }
 import ./stills { Still }
 import ./words { Mistake }
 
-// Also returns whether the take is cut short, in which case it's read without its last line.
-pub fn read_take(path: Path, name: Str) -> (Cast, Bool) {
+// A take that's cut short has been read without its last line. This has its name, for the warning.
+pub type Ending = whole | cut_short(Text)
+
+pub fn Ending.warn_if_cut_short(self) {
+  if self is :cut_short(name) {
+    io.print_error("takes: {name} is cut short, so its last line is left out")
+  }
+}
+
+// Each command chooses when to warn of the ending.
+pub data TakeFile { recording: Cast, ending: Ending }
+
+pub fn read_take(path: Path, name: Str) -> TakeFile {
   contents = io.read(path) catch e { fail Mistake { message: e.unquoted() } }
   whole = cast.without_torn_line(contents)
   recording = cast.parse(whole) catch e {
     fail Mistake { message: "{name}: line {e.line}: {e.damage.message}" }
   }
 
-  (recording, whole.size < contents.size)
-}
-
-pub fn warn_cut_short(name: Str) {
-  io.print_error("takes: {name} is cut short, so its last line is left out")
-}
-
-pub fn load_take(path: Path, name: Str) -> Cast {
-  (recording, is_cut_short) = read_take(path, name)
-  if is_cut_short { warn_cut_short(name) }
-  recording
+  TakeFile { recording, ending: if whole.size < contents.size { :cut_short(name) } else { :whole } }
 }
 
 // An edit list is its user's own, so it may name a take anywhere. A relative name starts from the
@@ -47,10 +48,11 @@ pub fn load_plan(list: cli.File) -> Plan {
     }
   }
 
-  plans.plan(
-    edits.parse(io.read_text(list.path())),
-    name => load_take(take_path(list, name), name),
-  ) catch Mistake(mistake) {
+  plans.plan(edits.parse(io.read_text(list.path())), name => {
+    TakeFile { recording, ending } = read_take(take_path(list, name), name)
+    ending.warn_if_cut_short()
+    recording
+  }) catch Mistake(mistake) {
     fail Mistake { message: "{list.text()}: {mistake.message}" }
   }
 }

@@ -7,7 +7,7 @@ import printf
 import sockets
 import system
 import ./cast { Dimensions }
-import ./files { StillFile }
+import ./files { StillFile, TakeFile }
 import ./film
 import ./jumps
 import ./places
@@ -70,7 +70,8 @@ fn show(file: cli.File, written: Str) {
   claim never uses files except [files.read]
 
   place = places.parse_alone(written)
-  recording = files.load_take(file.path(), file.text())
+  TakeFile { recording, ending } = files.read_take(file.path(), file.text())
+  ending.warn_if_cut_short()
   length = recording.length
   still = stills.find(recording, place)
   Console.print("--- {times.text(still.time)} of {times.text(length)} ---")
@@ -80,12 +81,12 @@ fn show(file: cli.File, written: Str) {
 fn play(file: cli.File) {
   claim never uses files except [files.read]
 
-  (recording, is_cut_short) = files.read_take(file.path(), file.text())
+  TakeFile { recording, ending } = files.read_take(file.path(), file.text())
   until_stopped(() => {
     preview.play(recording)
 
     // Playing clears the screen, which would wipe out an earlier warning.
-    if is_cut_short { files.warn_cut_short(file.text()) }
+    ending.warn_if_cut_short()
   })
 }
 
