@@ -86,70 +86,84 @@ fn StillFile.folder(self) -> Path { "{@name.parent_folder()}/" }
 
 // Saves all of the film or none of it, and never over what it was made from. So too for its still.
 pub fn save_film(film: Cast, out: Path, list: cli.File, take_names: [Text], still: StillFile?) {
-  claim never uses files except [
-    files.read,
-    io.lock,
-    io.save,
-    save_by_writer,
-    Writer.add,
-    Writer.sync,
-  ]
-  claim before io.save(path, _, _) { is_input(path, list, take_names) returned false }
-  claim before io.save(path, contents, _) {
-    if still is some(file) {
-      path == file.path() and contents == file.still.text + "\n"
-    } else {
-      path == out and cast.is_file_of(contents, film)
-    }
+  claim never uses files except [files.read, save_alone, save_with_still]
+  claim before save_alone(saved, path) {
+    still is none
+      and saved == film
+      and path == out
+      and is_input(out, list, take_names) returned false
   }
 
-  claim if succeeds { io.save returned _ }
-
-  // With a still, the recording has the same place and the same bytes as without.
-  claim before save_by_writer(path, _, _) {
-    still is not none and path == out and is_input(out, list, take_names) returned false
+  claim before save_with_still(saved, path, file) {
+    still == file
+      and saved == film
+      and path == out
+      and is_input(out, list, take_names) returned false
+      and is_input(file.path(), list, take_names) returned false
   }
 
-  claim save_by_writer.calls.size <= 1
-  claim before Writer.add(_, contents) { cast.is_file_of(contents, film) }
-  claim if succeeds and still is not none {
-    save_by_writer returned _ and Writer.add returned _ and Writer.add.calls.size == 1
-  }
-
-  // Only the still's folder is locked, which makes no file, and that comes before both saves.
-  claim before io.lock(path, _, is_shared) {
-    still is some(file) and path == file.folder() and not is_shared
-  }
-
-  claim before save_by_writer(_, _, _) { io.lock returned _ }
-
-  // The recording never takes its still's place.
-  claim if succeeds and still is not none {
-    after io.save(path, _, _) returned _ { io.is_same_file(path, out) returned false }
-  }
-
-  // Nothing can fail here once the old recording has been replaced.
-  claim if fails { save_by_writer never returned _ }
-  claim if fails and still is none { io.save never returned _ }
+  // It saves once, and nothing can fail after that.
+  claim save_with_still.calls.size <= 1
+  claim succeeds == (save_alone returned _ or save_with_still returned _)
 
   if is_input(out, list, take_names) {
     fail Mistake { message: "the output would overwrite the edit list or one of its takes" }
   }
 
-  if still is some(file) {
-    if is_input(file.path(), list, take_names) {
-      fail Mistake { message: "the still would overwrite the edit list or one of its takes" }
-    }
-
-    save_with_still(film, out, file)
-  } else {
-    io.save(out, film.file())
+  file = still else return save_alone(film, out)
+  if is_input(file.path(), list, take_names) {
+    fail Mistake { message: "the still would overwrite the edit list or one of its takes" }
   }
+
+  save_with_still(film, out, file)
+}
+
+// Unlike a draft, a plain save can go to a device, as with `-o /dev/null`.
+fn save_alone(film: Cast, out: Path) {
+  claim never uses files except [io.save]
+  claim before io.save(path, contents, _) { path == out and cast.is_file_of(contents, film) }
+  claim succeeds == (io.save returned _)
+
+  io.save(out, film.file())
+}
+
+fn StillFile.save(self) {
+  claim never uses files except [io.save]
+  claim before io.save(path, contents, _) { path == @path() and contents == @still.text + "\n" }
+  claim if succeeds { io.save returned _ }
+
+  io.save(@path(), @still.text + "\n")
 }
 
 // The still is saved once the film's draft is on the disk, and before that replaces the old
 // recording. So if either can't be written, both of the old files stay.
 fn save_with_still(film: Cast, out: Path, file: StillFile) {
+  claim never uses files except [
+    files.read,
+    io.lock,
+    save_by_writer,
+    Writer.add,
+    Writer.sync,
+    StillFile.save,
+  ]
+
+  // Only the still's folder is locked, which makes no file.
+  claim before io.lock(path, _, is_shared) { path == file.folder() and not is_shared }
+
+  // Under that lock, the recording gets the same place and the same bytes as from `save_alone`.
+  // Nothing can fail once it has replaced the old one.
+  claim before save_by_writer(path, _, _) { path == out and io.lock returned _ }
+  claim before Writer.add(_, contents) { cast.is_file_of(contents, film) }
+  claim save_by_writer.calls.size <= 1 and succeeds == (save_by_writer returned _)
+  claim if succeeds { Writer.add returned _ and Writer.add.calls.size == 1 }
+
+  // The still is saved too, and the recording never takes its place.
+  claim before StillFile.save(saved) { saved == file }
+  claim if succeeds {
+    StillFile.save returned _
+      and after StillFile.save(_) returned _ { io.is_same_file(file.path(), out) returned false }
+  }
+
   expect_apart(file.path(), out)
 
   // Edits take turns. The lock is on the folder since a save replaces a file, and the system
@@ -158,7 +172,7 @@ fn save_with_still(film: Cast, out: Path, file: StillFile) {
   save_by_writer(out, draft => {
     draft.add(film.file())
     draft.sync()
-    io.save(file.path(), file.still.text + "\n")
+    file.save()
 
     // If a disk ignores case, that only shows once the file exists.
     expect_apart(file.path(), out)
