@@ -13,7 +13,7 @@ import ./jumps
 import ./places
 import ./preview
 import ./recorder
-import ./report { Report, jumps_at }
+import ./report { Report, jumps_at, recording_line, still_line }
 import ./stills
 import ./times
 
@@ -168,17 +168,8 @@ fn apply_edits(list: cli.File, options: EditOptions) -> u8 {
   files.save_film(made.cast, options.out.path(), list, plan.names, still)
   report.add_joins(made, plan.clips, plan.names, options.tolerance)
   print_report(report)
-
-  kept = times.text(plan.clips.sum(clip => clip.duration()))
-  held = times.text(plan.clips.sum(clip => clip.hold))
-  Console.print(
-    "wrote {options.out.text()}: {times.text(made.cast.length)} = {kept} kept + {held} held"
-  )
-
-  if still is some(file) {
-    Console.print("wrote {file.name}: the screen at {times.text(file.still.time)}")
-  }
-
+  Console.print(recording_line(options.out.text(), made, plan.clips))
+  if still is some(file) { Console.print(still_line(file.name, file.still)) }
   if options.strict and report.flags > 0 { 3 } else { 0 }
 }
 

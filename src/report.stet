@@ -3,6 +3,7 @@ import ./clips { Clip }
 import ./film { Film, Join }
 import ./jumps { Jump }
 import ./plans { Plan }
+import ./stills { Still }
 import ./times { Micros }
 import ./unsupported
 
@@ -111,6 +112,17 @@ pub fn Report.add_joins(edit self, made: Film, clips: [Clip], names: [Text], tol
       @flag("JUMP {details}, but another join is at the same instant{ending}")
     }
   }
+}
+
+// A report is followed by a line for each file that was saved.
+pub fn recording_line(name: Str, made: Film, clips: [Clip]) -> Text {
+  kept = times.text(clips.sum(clip => clip.duration()))
+  held = times.text(clips.sum(clip => clip.hold))
+  "wrote {name}: {times.text(made.cast.length)} = {kept} kept + {held} held"
+}
+
+pub fn still_line(name: Str, still: Still) -> Text {
+  "wrote {name}: the screen at {times.text(still.time)}"
 }
 
 pub proof fn other_joins_never_hide_a_jump(joins: [Join], join: Join, tolerance: Size) {
