@@ -1,11 +1,11 @@
-import ./samples { file_of, size, take_of, whole }
+import ./samples { size, take_of, whole }
 
 const header = `{"version": 2, "width": 20, "height": 4}`
 
 fn with_header(lines: [Str]) -> Cast { parse("{header}\n{lines.join("\n")}") }
 
 test "writes a header, the events and the pause at the end" {
-  expect file_of(take_of(["^[1mé\r\n"])) == """
+  expect take_of(["^[1mé\r\n"]).file() == """
     \{"version":2,"width":20,"height":4,"env":\{"TERM":"xterm-256color"}}
     [1.000000,"o","\\u001b[1mé\\r\\n"]
     [2.000000,"o",""]
@@ -33,7 +33,7 @@ test "reads another recorder's file" {
     Event { time: 2_000_000, change: :marker("chapter") },
   ]
 
-  expect parse(file_of(found)) == found
+  expect parse(found.file()) == found
 }
 
 test "a sequence moves to the event that finishes it, and one that never ends is dropped" {
@@ -72,5 +72,5 @@ test "a recording reads back the same" (steps: List<(u32, Text)>, pause: u32) {
   }
 
   made.wait_until(made.length + pause)
-  expect parse(file_of(made)) == made
+  expect parse(made.file()) == made
 }

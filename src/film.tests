@@ -1,17 +1,8 @@
 import random
-import ./edits
 import ./pieces { random_output }
-import ./plans
 import ./rows { Row }
-import ./samples { drawings, file_of, size, take_of, whole }
+import ./samples { drawings, planned, size, take_of, whole }
 import ./sequences { Splitter }
-
-fn planned(list: Str, takes: [Cast]) -> plans.Plan {
-  plans.plan(
-    edits.parse(list),
-    name => copy takes[name.to_int() else panic("takes are named by number")],
-  )
-}
 
 fn edited(list: Str, takes: [Cast]) -> Film {
   plan = planned(list, takes)
@@ -112,7 +103,7 @@ test "every second of a film shows the screen that the edit list calls for" (see
   }
 
   list.add("cut from {tick}s to end")
-  file = file_of(edited(list, takes.map(raw => raw.loaded())).cast)
+  file = edited(list, takes.map(raw => raw.loaded())).cast.file()
   var viewer = Player.new(cast.parse(file))
   expect viewer.cast.length == expected.size * times.second
   for second, screen in expected {
@@ -178,7 +169,7 @@ fn texts_shown(take recording: Cast) -> List<Text> {
 test "a shell makes a difference to the file just if it makes one to a viewer" (seed: u64) {
   one = edited_behind("ABC\r\nDE", seed)
   other = edited_behind("VWX\r\nYZ", seed)
-  expect (file_of(one) == file_of(other)) == (texts_shown(one) == texts_shown(other))
+  expect (one.file() == other.file()) == (texts_shown(one) == texts_shown(other))
 }
 
 test "neither a hold nor a resize changes whether a shell is written" {
@@ -187,7 +178,7 @@ test "neither a hold nor a resize changes whether a shell is written" {
   source.wait_until(5_000_000)
   source.add(:output(whole("^[?1049l")))
   list = "take 0 from 2s\nhold 1s at 3s\n"
-  expect not file_of(edited(list + "cut from 4.5s to end", [source]).cast).contains("shell")
+  expect not edited(list + "cut from 4.5s to end", [source]).cast.file().contains("shell")
   uncovered = edited(list, [source]).cast
   expect uncovered.events[1..].map(event => copy event.change)
     == source.events[2..].map(event => copy event.change)
@@ -219,7 +210,7 @@ test "a film draws text where its takes do, and where a join brings it" (seed: u
 
   plan = planned(list, takes)
   film = assemble(plan.sources, plan.clips)
-  var viewer = Player.new(cast.parse(file_of(film.cast))), expected = List<Int>()
+  var viewer = Player.new(cast.parse(film.cast.file())), expected = List<Int>()
   for number, clip in plan.clips {
     before = copy viewer.screen
     start = film.starts[number].index

@@ -5,7 +5,7 @@ import server/scenarios {
   CommandResult, HostProcess, check_all_or_nothing, check_concurrent, main_host, read_file,
   run_command, start_command, write_file,
 }
-import ./samples { file_of, screen_after, take_of, timed_file }
+import ./samples { screen_after, take_of, timed_file }
 import ./screen { Screen }
 
 const fumbled: [Str] = ["$ ", "gti", "\u{8}\u{8}^[K", "it", "\r\n^[32mclean^[m\r\n$ ", "mkae"]
@@ -19,8 +19,8 @@ const list = """
   """
 
 fn with_tool(scene: fn()) {
-  first = file_of(take_of(fumbled))
-  second = file_of(take_of(retake))
+  first = take_of(fumbled).file()
+  second = take_of(retake).file()
   start_files: [(Str, [u8])] = [
     ("old.cast", "kept"),
     ("demo/list", list),
@@ -83,7 +83,7 @@ test "a strict edit exits with 3 if a join is over the tolerance" with scenarios
 
 test "small joins at one instant add up to a jump" with scenarios {
   with_tool(() => {
-    write_file("a.cast", file_of(take_of(["$ ", "abc", "d", "efg"])))
+    write_file("a.cast", take_of(["$ ", "abc", "d", "efg"]).file())
     write_file("list", "take a.cast\ncut from 1.5s to before 'd'\ncut from 'd' to 4.5s")
     flagged = run_command("edit list -o new.cast --strict")
     expect flagged.exit_code == 3 and flagged.stdout.count("JUMP at 1.5s") == 2
@@ -309,7 +309,7 @@ test "drawing that was taken for a pause is flagged" with scenarios {
 test "drawing that can't be bridged is flagged, unless it comes after all that's kept"
     with scenarios {
   with_tool(() => {
-    write_file("a.cast", file_of(take_of(["a", "^Pq~^\\", "b"])))
+    write_file("a.cast", take_of(["a", "^Pq~^\\", "b"]).file())
     write_file("list", "take a.cast\ncut from 1s to 2s")
     flagged = run_command("edit list -o new.cast --strict")
     expect flagged.exit_code == 3
@@ -321,7 +321,7 @@ test "drawing that can't be bridged is flagged, unless it comes after all that's
 
 test "a cut over a sequence that clears some terminals is flagged" with scenarios {
   with_tool(() => {
-    write_file("a.cast", file_of(take_of(["$ ", "abc^[?3l", "", "x"])))
+    write_file("a.cast", take_of(["$ ", "abc^[?3l", "", "x"]).file())
     write_file("list", "take a.cast\ncut from 1.5s to 3s")
     flagged = run_command("edit list -o new.cast --strict")
     expect flagged.exit_code == 3
@@ -332,7 +332,7 @@ test "a cut over a sequence that clears some terminals is flagged" with scenario
 test "output that's held back by an unfinished sequence is flagged, if it's kept" with scenarios {
   with_tool(() => {
     // A curly quote that was encoded twice ends in the code that starts a title.
-    write_file("a.cast", file_of(take_of(["$ "])) + cast.event_line(3_000_000, "o", "â€\u{9d} ok"))
+    write_file("a.cast", take_of(["$ "]).file() + cast.event_line(3_000_000, "o", "â€\u{9d} ok"))
     write_file("list", "take a.cast")
     flagged = run_command("edit list -o new.cast --strict")
     expect flagged.exit_code == 3
@@ -689,7 +689,7 @@ test "the demo's second prompt is the same to a still, to `show` and to another 
 
 test "text stays through a join whose resize crops it" with scenarios {
   with_tool(() => {
-    write_file("b.cast", file_of(take_of(["^[1mtop", "\rtop", "^[2J"], "9x2")))
+    write_file("b.cast", take_of(["^[1mtop", "\rtop", "^[2J"], "9x2").file())
     pieces: [(F64, Str)] = [(0.0, "top^[5Hbottom"), (1.0, "")]
     _ = report_on(pieces, "splice at end into b.cast from 1s", exit_code: 3)
     expect run_command(`show out.cast '2nd "top"'`).stdout == "--- 2s of 4s ---\ntop\n"
@@ -705,7 +705,7 @@ fn screen_of(process: HostProcess) -> Screen { screen_after(process.terminal_out
 
 test "plays each event at its time, and lasts as long as the recording" with scenarios {
   with_tool(() => {
-    write_file("a.cast", file_of(take_of(["one", " two"], "80x24")))
+    write_file("a.cast", take_of(["one", " two"], "80x24").file())
     process = start_command("play a.cast", has_terminal: true)
     expect process.wait_for_exit(1500ms) is none and screen_of(process).text() == "one"
     expect process.wait_for_exit(1400ms) is none and screen_of(process).text() == "one two"
@@ -715,7 +715,7 @@ test "plays each event at its time, and lasts as long as the recording" with sce
 
 test "stopping a preview puts the terminal back" with scenarios {
   with_tool(() => {
-    write_file("a.cast", file_of(take_of(["$ vi^[?1049h^[?25l", "a", "b"], "80x24")))
+    write_file("a.cast", take_of(["$ vi^[?1049h^[?25l", "a", "b"], "80x24").file())
     process = start_command("play a.cast", has_terminal: true)
     process.type_text("\u{1b}P1$r2 q\u{1b}\\")
     expect process.wait_for_exit(1500ms) is none and screen_of(process).covered is not none

@@ -1,6 +1,6 @@
 import random
 import ./pieces { random_output }
-import ./samples { drawings, take_of }
+import ./samples { drawings, needle_of, take_of }
 
 // Returns the number of events that have happened at the place and its time, or else the mistake.
 fn found(here_seconds: Int, written: Str) -> Text {
@@ -55,7 +55,7 @@ test "text is found where a viewer sees it come and go" (seed: u64) {
   var source = Player.new(
     take_of(List.filled_by(20, _ => random_output(edit rng, 4)).map(piece => piece[..]), "6x4")
   )
-  needle = Needle.of(each("abc", "漢", "k a")) else panic("it can be looked for")
+  needle = needle_of(each("abc", "漢", "k a"))
   is_showing = List.filled_by(21, index => {
     source.seek(index)
     needle.is_on(source.screen)
@@ -128,9 +128,7 @@ test "a copy is found each time that it's completed, by whatever means" (seed: u
   expect drawings(take_of(pieces.map(piece => piece[..]), "4x2"), text) == expected
 }
 
-fn drawn(text: Str, count: Count) -> Anchor {
-  :drawn(Needle.of(text) else panic("it can be looked for"), count)
-}
+fn drawn(text: Str, count: Count) -> Anchor { :drawn(needle_of(text), count) }
 
 fn index_of(edit source: Player, take anchor: Anchor, here_seconds: Int = 0) -> Int? {
   here = source.cast.point_at(here_seconds * times.second)

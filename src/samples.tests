@@ -1,6 +1,8 @@
 // Helpers that the tests of several modules share.
 import ./cast { Cast, Dimensions, Header, Point }
+import ./edits
 import ./places { Place }
+import ./plans { Plan }
 import ./player { Player }
 import ./screen { Screen }
 import ./search { Needle }
@@ -26,8 +28,6 @@ pub fn take_of(pieces: [Str], dimensions: Str = "20x4") -> Cast {
   made
 }
 
-pub fn file_of(recording: Cast) -> Text { recording.file() }
-
 // A file with these pieces at these seconds. A piece that's just # stands for a marker.
 pub fn timed_file(pieces: [(F64, Str)]) -> Text {
   lines = pieces.map(((seconds, piece)) => {
@@ -44,12 +44,21 @@ pub fn screen_after(output: Str, dimensions: Str = "20x4") -> Screen {
   screen
 }
 
+// The list names each take by its index.
+pub fn planned(list: Str, takes: [Cast]) -> Plan {
+  plans.plan(
+    edits.parse(list),
+    name => copy takes[name.to_int() else panic("takes are named by number")],
+  )
+}
+
+pub fn needle_of(text: Str) -> Needle { Needle.of(text) else panic("it can be looked for") }
+
 // Returns the index of each event from `here` on that a place counts as a drawing of the text.
 pub fn drawings(recording: Cast, text: Str, here: Point = Point {}) -> List<Int> {
-  needle = Needle.of(text) else panic("it can be looked for")
   var source = Player.new(recording), found = List<Int>()
   loop {
-    place = Place { anchor: :before(needle, found.size + 1) }
+    place = Place { anchor: :before(needle_of(text), found.size + 1) }
     point = places.locate(edit source, here, place) catch _ { return found }
     found.push(point.index)
   }

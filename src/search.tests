@@ -1,7 +1,6 @@
-import ./samples { screen_after, whole }
+import ./samples { needle_of, screen_after, whole }
 
-fn needle(text: Str) -> Needle { Needle.of(text) else panic("it can be looked for") }
-fn is_found(text: Str, output: Str) -> Bool { needle(text).is_on(screen_after(output, "6x3")) }
+fn is_found(text: Str, output: Str) -> Bool { needle_of(text).is_on(screen_after(output, "6x3")) }
 
 test is_found {
   "git", "g^[1mi^[mt"      => true
@@ -28,7 +27,7 @@ test "some text can't be looked for" {
 }
 
 test "a new prompt is told from old ones, as they scroll away or are cleared" {
-  var search = Search.new(needle("$ "), screen_after("", "6x2"), 0)
+  var search = Search.new(needle_of("$ "), screen_after("", "6x2"), 0)
   steps = [
     ("$ ", true),
     ("ls", false),

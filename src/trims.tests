@@ -1,13 +1,13 @@
-// A slow model of trimming and retakes, in the ticket's words. It plays a take a step at a time and
-// compares whole screens, and knows nothing of fingerprints or clips.
+// A slow model of trimming and retakes, as README.md describes them under "Letting the editor find
+// the cuts". It plays a take a step at a time and compares whole screens, and knows nothing of
+// fingerprints or clips.
 import random
 import ./cast { Change, Header }
 import ./clips { Cause }
-import ./edits
 import ./film
 import ./jumps
 import ./plans
-import ./samples { size, whole }
+import ./samples { planned, size, whole }
 import ./screen { Screen }
 import ./times
 
@@ -271,22 +271,16 @@ fn story_of(made: plans.Plan) -> List<Text> {
   story
 }
 
-fn planned(model: Model) -> plans.Plan {
-  plans.plan(
-    edits.parse(model.list.join("\n")),
-    name => copy model.takes[name.to_int() else panic("takes are named by number")].recording,
-  )
-}
-
 test "the editor keeps the steps that the model does, and has the same joins" (seed: u64) {
   var rng = random.new(seed)
   for _ in 0..10 {
     var model = Model { takes: [random_take(edit rng), random_take(edit rng)] }
+    recordings = model.takes.map(each_take => copy each_take.recording)
     for _ in 0..8 {
       before = copy model
       if model.add_line(edit rng) { continue }
       message = {
-        _ = planned(model)
+        _ = planned(model.list.join("\n"), recordings)
         copy "it succeeded"
       } catch mistake {
         copy mistake.message
@@ -298,6 +292,6 @@ test "the editor keeps the steps that the model does, and has the same joins" (s
     }
 
     model.keep_until(model.takes[model.here.0].steps.size)
-    expect story_of(planned(model)) == model.story
+    expect story_of(planned(model.list.join("\n"), recordings)) == model.story
   }
 }
