@@ -34,6 +34,33 @@ fn refusal(message: Str) -> CommandResult {
   CommandResult { exit_code: 1, stderr: "takes: {message}\n" }
 }
 
+// Writes a list and applies it. A slash in `lines` stands for a new line.
+fn edit_with(lines: Str, options: Str) -> CommandResult {
+  write_file("list", lines.replace("/", "\n"))
+  run_command("edit list {options}")
+}
+
+// Likewise, for a list that starts with `take a.cast`, which is this file.
+fn edit_take(file: Str, lines: Str, options: Str) -> CommandResult {
+  write_file("a.cast", file)
+  edit_with("take a.cast/{lines}", options)
+}
+
+// Returns the lines that an edit of these pieces prints, if it's as strict as can be.
+fn report_on(pieces: [(F64, Str)], lines: Str, exit_code: Int = 0) -> List<Text> {
+  done = edit_take(timed_file(pieces), lines, "-o out.cast --strict --tolerance 0")
+  expect done.exit_code == exit_code and done.stderr == ""
+  done.stdout.lines().map(line => copy line)
+}
+
+fn written(path: Str) -> Text { read_file(path) else panic("it was written") }
+
+const demo = embed "../demo/"
+
+fn write_demo() {
+  for (name, contents) in demo { write_file("demo/{name}", contents) }
+}
+
 test "shows the screen at a place" with scenarios {
   with_tool(() => {
     expect run_command("show retake.cast")
@@ -56,15 +83,13 @@ test "cuts, holds and splices" with scenarios {
     expect run_command("edit demo/list -o old.cast") == CommandResult { stdout: report }
     expect run_command("show old.cast 5.4s").stdout == "--- 5.4s of 9.5s ---\n$ git\nclean\n$\n"
     expect run_command("show old.cast").stdout == "--- 9.5s of 9.5s ---\n$ make\ndone\n"
-    expect not (read_file("old.cast") else panic("it was written")).contains("mkae")
+    expect not written("old.cast").contains("mkae")
   })
 }
 
-const demo = embed "../demo/"
-
 test "the demo gives the report that README.md shows" with scenarios {
   with_tool(() => {
-    for (name, contents) in demo { write_file("demo/{name}", contents) }
+    write_demo()
     expect run_command("edit demo/hello.edits -o hello.cast --strict").stdout.lines() == [
       "join at 0.677323s (line 2): nothing changes",
       "join at 4.482399s (line 4): nothing changes",
@@ -83,22 +108,13 @@ test "a strict edit exits with 3 if a join is over the tolerance" with scenarios
 
 test "small joins at one instant add up to a jump" with scenarios {
   with_tool(() => {
-    write_file("a.cast", take_of(["$ ", "abc", "d", "efg"]).file())
-    write_file("list", "take a.cast\ncut from 1.5s to before 'd'\ncut from 'd' to 4.5s")
-    flagged = run_command("edit list -o new.cast --strict")
+    file = take_of(["$ ", "abc", "d", "efg"]).file()
+    flagged =
+      edit_take(file, "cut from 1.5s to before 'd'/cut from 'd' to 4.5s", "-o new.cast --strict")
     expect flagged.exit_code == 3 and flagged.stdout.count("JUMP at 1.5s") == 2
     expect flagged.stdout.count("but another join is at the same instant\n") == 2
     expect run_command("edit list -o new.cast --strict --tolerance 6").exit_code == 0
   })
-}
-
-// Returns what a strict edit prints, for a take called a.cast. A slash stands for a new line.
-fn report_on(pieces: [(F64, Str)], lines: Str, exit_code: Int = 0) -> List<Text> {
-  write_file("a.cast", timed_file(pieces))
-  write_file("list", "take a.cast\n" + lines.replace("/", "\n"))
-  done = run_command("edit list -o out.cast --strict --tolerance 0")
-  expect done.exit_code == exit_code and done.stderr == ""
-  done.stdout.lines().map(line => copy line)
 }
 
 test "a pause goes on through output that shows nothing, and ends at a marker" with scenarios {
@@ -289,12 +305,11 @@ test "a retake goes on from the last picture in common, and is trimmed too" with
 
 test "a retake whose prompt has another color has no picture in common" with scenarios {
   with_tool(() => {
-    write_file("a.cast", timed_file(failed_grep))
     write_file("b.cast", timed_file([(0.5, "^[32m$^[m "), (2.0, "ls\r\napp\r\n$ "), (3.0, "")]))
-    write_file("list", "take a.cast\nsplice by 'not found' into b.cast")
-    expect run_command("edit list -o old.cast") == refusal(
-      "list: line 2: a.cast from 0s to 3s has no picture in common with b.cast from 0s on"
-    )
+    expect edit_take(timed_file(failed_grep), "splice by 'not found' into b.cast", "-o old.cast")
+      == refusal(
+        "list: line 2: a.cast from 0s to 3s has no picture in common with b.cast from 0s on"
+      )
     expect read_file("old.cast") == "kept"
   })
 }
@@ -309,21 +324,18 @@ test "drawing that was taken for a pause is flagged" with scenarios {
 test "drawing that can't be bridged is flagged, unless it comes after all that's kept"
     with scenarios {
   with_tool(() => {
-    write_file("a.cast", take_of(["a", "^Pq~^\\", "b"]).file())
-    write_file("list", "take a.cast\ncut from 1s to 2s")
-    flagged = run_command("edit list -o new.cast --strict")
+    file = take_of(["a", "^Pq~^\\", "b"]).file()
+    flagged = edit_take(file, "cut from 1s to 2s", "-o new.cast --strict")
     expect flagged.exit_code == 3
     expect flagged.stdout.starts_with("UNSURE: a.cast at 2s draws a picture, so check the joins")
-    write_file("list", "take a.cast\ncut from 1s to end")
-    expect run_command("edit list -o new.cast --strict").exit_code == 0
+    expect edit_with("take a.cast/cut from 1s to end", "-o new.cast --strict").exit_code == 0
   })
 }
 
 test "a cut over a sequence that clears some terminals is flagged" with scenarios {
   with_tool(() => {
-    write_file("a.cast", take_of(["$ ", "abc^[?3l", "", "x"]).file())
-    write_file("list", "take a.cast\ncut from 1.5s to 3s")
-    flagged = run_command("edit list -o new.cast --strict")
+    file = take_of(["$ ", "abc^[?3l", "", "x"]).file()
+    flagged = edit_take(file, "cut from 1.5s to 3s", "-o new.cast --strict")
     expect flagged.exit_code == 3
     expect flagged.stdout.starts_with("UNSURE: a.cast at 2s chooses 80 or 132 columns")
   })
@@ -332,13 +344,11 @@ test "a cut over a sequence that clears some terminals is flagged" with scenario
 test "output that's held back by an unfinished sequence is flagged, if it's kept" with scenarios {
   with_tool(() => {
     // A curly quote that was encoded twice ends in the code that starts a title.
-    write_file("a.cast", take_of(["$ "]).file() + cast.event_line(3_000_000, "o", "â€\u{9d} ok"))
-    write_file("list", "take a.cast")
-    flagged = run_command("edit list -o new.cast --strict")
+    file = take_of(["$ "]).file() + cast.event_line(3_000_000, "o", "â€\u{9d} ok")
+    flagged = edit_take(file, "", "-o new.cast --strict")
     expect flagged.exit_code == 3
     expect flagged.stdout.starts_with("UNSURE: a.cast at 3s leaves a sequence unfinished")
-    write_file("list", "take a.cast\ncut from 2.5s to end")
-    expect run_command("edit list -o new.cast --strict").exit_code == 0
+    expect edit_with("take a.cast/cut from 2.5s to end", "-o new.cast --strict").exit_code == 0
   })
 }
 
@@ -346,16 +356,15 @@ test "the first take's title and theme are kept, and another theme or size is fl
     with scenarios {
   with_tool(() => {
     header = `{"version":2,"width":9,"height":2,"title":"Demo","theme":{"bg":"#fff"}`
-    write_file("a.cast", header + `}` + "\n" + `[1, "o", "a"]`)
-    write_file("list", "take a.cast\nsplice at end into retake.cast")
-    expect run_command("edit list -o new.cast").stdout.lines() == [
+    file = header + `}` + "\n" + `[1, "o", "a"]`
+    expect edit_take(file, "splice at end into retake.cast", "-o new.cast").stdout.lines() == [
       "UNSURE: retake.cast has a theme of its own, but is shown in the first take's",
       "JUMP at 1s (line 2): the size changes",
       "wrote new.cast: 5s = 5s kept + 0s held",
     ]
 
-    written = read_file("new.cast") else panic("it was written")
-    expect written.starts_with(header) and written.contains(`[1.000000,"r","20x4"]`)
+    saved = written("new.cast")
+    expect saved.starts_with(header) and saved.contains(`[1.000000,"r","20x4"]`)
   })
 }
 
@@ -406,18 +415,11 @@ test "whatever fails, the finished recording is the old one or the new one" with
   with_tool(() => check_all_or_nothing("edit demo/list -o old.cast"))
 }
 
-const made_ok: [(F64, Str)] = [(0.0, "$ "), (1.0, "make\r\n"), (5.0, "^[32mok^[m\r\n$ "), (6.0, "")]
-
-// Edits the take above. A slash in `lines` stands for a new line.
-fn edit_make(lines: Str, options: Str) -> CommandResult {
-  write_file("a.cast", timed_file(made_ok))
-  write_file("list", "take a.cast\n" + lines.replace("/", "\n"))
-  run_command("edit list {options}")
-}
+const made_ok = timed_file([(0.0, "$ "), (1.0, "make\r\n"), (5.0, "^[32mok^[m\r\n$ "), (6.0, "")])
 
 test "a still is saved beside the recording" with scenarios {
   with_tool(() => {
-    expect edit_make("", "-o out.cast --still end") == CommandResult {
+    expect edit_take(made_ok, "", "-o out.cast --still end") == CommandResult {
       stdout: "wrote out.cast: 6s = 6s kept + 0s held\nwrote out.txt: the screen at 6s\n",
     }
 
@@ -429,7 +431,7 @@ test "a still is found in the finished recording, and replaces the old one" with
   with_tool(() => {
     write_file("site/hello.v2.txt", "$ old\n")
     lines = `trim pauses to 1s/hold 500ms at "make"`
-    expect edit_make(lines, "-o site/hello.v2.cast").exit_code == 0
+    expect edit_take(made_ok, lines, "-o site/hello.v2.cast").exit_code == 0
     expect read_file("site/hello.v2.txt") == "$ old\n"
 
     report = """
@@ -438,7 +440,7 @@ test "a still is found in the finished recording, and replaces the old one" with
       wrote site/hello.v2.txt: the screen at 2.5s
 
       """
-    expect edit_make(lines, `-o site/hello.v2.cast --still '"ok"'`)
+    expect edit_take(made_ok, lines, `-o site/hello.v2.cast --still '"ok"'`)
       == CommandResult { stdout: report }
     expect read_file("site/hello.v2.txt") == "$ make\nok\n$\n"
   })
@@ -447,12 +449,12 @@ test "a still is found in the finished recording, and replaces the old one" with
 test "a dot in a folder's name, or at the start of a file's, isn't an extension" with scenarios {
   with_tool(() => {
     write_file("site.new/index.html", "\n")
-    expect edit_make("", `-o site.new/hello --still '"make" + 250ms'`) == CommandResult {
+    expect edit_take(made_ok, "", `-o site.new/hello --still '"make" + 250ms'`) == CommandResult {
       stdout: "wrote site.new/hello: 6s = 6s kept + 0s held\nwrote site.new/hello.txt: the screen at 1.25s\n",
     }
 
     expect read_file("site.new/hello.txt") == "$ make\n"
-    expect edit_make("hold 2s at end", "-o .clip --still 7.5s") == CommandResult {
+    expect edit_take(made_ok, "hold 2s at end", "-o .clip --still 7.5s") == CommandResult {
       stdout: "wrote .clip: 8s = 6s kept + 2s held\nwrote .clip.txt: the screen at 7.5s\n",
     }
 
@@ -474,7 +476,8 @@ test "a strict edit that exits with 3 still saves its still" with scenarios {
       wrote out.txt: the screen at 2s
 
       """
-    expect edit_make(
+    expect edit_take(
+      made_ok,
       `splice at 2s into b.cast from "built"`,
       `-o out.cast --still '"built"' --strict`,
     ) == CommandResult { exit_code: 3, stdout: report }
@@ -484,9 +487,9 @@ test "a strict edit that exits with 3 still saves its still" with scenarios {
 
 test "a still of what was cut fails the edit, which saves nothing" with scenarios {
   with_tool(() => {
-    expect edit_make("cut from 3s to end", `-o old.cast --still '"ok"'`)
+    expect edit_take(made_ok, "cut from 3s to end", `-o old.cast --still '"ok"'`)
       == refusal(`"ok" isn't on the screen after 0s`)
-    expect edit_make("cut from 2s to 4s", "-o old.cast --still 5s")
+    expect edit_take(made_ok, "cut from 2s to 4s", "-o old.cast --still 5s")
       == refusal("that's outside the take, which runs from 0s to 4s")
     expect read_file("old.cast") == "kept" and read_file("old.txt") is none
   })
@@ -495,11 +498,11 @@ test "a still of what was cut fails the edit, which saves nothing" with scenario
 test "a still never overwrites the list or a take" with scenarios {
   with_tool(() => {
     write_file("list.txt", "take take.txt")
-    write_file("take.txt", timed_file(made_ok))
+    write_file("take.txt", made_ok)
     make_link("take.txt", at: "link.txt")
     expect run_command("edit list.txt --still end -o {each("list", "demo/../take", "link")}.cast")
       == refusal("the still would overwrite the edit list or one of its takes")
-    expect read_file("list.txt") == "take take.txt" and read_file("take.txt") == timed_file(made_ok)
+    expect read_file("list.txt") == "take take.txt" and read_file("take.txt") == made_ok
   })
 }
 
@@ -508,7 +511,8 @@ test "a still and its recording are never one file" with scenarios {
     make_link("old.cast", at: "old.txt")
     make_link("ahead.txt", at: "ahead.cast")
     make_link("back.cast", at: "back.txt")
-    expect edit_make(
+    expect edit_take(
+      made_ok,
       "",
       "--still end -o {each("new.txt", "old.txt", "old.cast", "ahead.cast", "back.cast")}",
     ) == refusal("the still and the recording would be the same file")
@@ -522,7 +526,8 @@ test "if the still or the recording can't be written, the other stays as it was"
     (blocked, other) = each(("out.txt", "out.cast"), ("out.cast", "out.txt"))
     write_file("{blocked}/inside", "")
     write_file(other, "kept")
-    expect edit_make("", "-o out.cast --still end") == refusal("\"{blocked}\": it's a folder")
+    expect edit_take(made_ok, "", "-o out.cast --still end")
+      == refusal("\"{blocked}\": it's a folder")
     expect read_file(other) == "kept"
   })
 }
@@ -568,7 +573,7 @@ test "a still is what `show` prints or refuses, and doesn't change the recording
 test "whatever fails, the recording is the old one or the new one, and a rerun mends its still"
     with scenarios {
   with_tool(() => {
-    expect edit_make("", "-o out.cast --still end").exit_code == 0
+    expect edit_take(made_ok, "", "-o out.cast --still end").exit_code == 0
     check_all_or_nothing("edit demo/list -o out.cast --still end", reads: ["show out.cast"])
   })
 }
@@ -595,7 +600,7 @@ test "however its two names are linked, an edit saves both of its files or makes
       }
     }
 
-    if edit_make("", "-o c.cast --still end").exit_code == 0 {
+    if edit_take(made_ok, "", "-o c.cast --still end").exit_code == 0 {
       // `read_file` doesn't follow a link.
       expect (read_file("c.txt") else read_file("third")) == "$ make\nok\n$\n"
       expect run_command("show c.cast").stdout == "--- 6s of 6s ---\n$ make\nok\n$\n"
@@ -615,22 +620,20 @@ const secret_then_vi: [(F64, Str)] = [
 
 test "the shell behind a full-screen program is published only if it's uncovered" with scenarios {
   with_tool(() => {
-    lines = "take a.cast from 'editing'\ncut from 1.5s to before 'more'\n"
+    lines = "take a.cast from 'editing'/cut from 1.5s to before 'more'/"
     join = "join at 0.5s (line 2): nothing changes\n"
     write_file("a.cast", timed_file(secret_then_vi))
-    write_file("list", lines)
-    expect run_command("edit list -o out.cast --strict")
+    expect edit_with(lines, "-o out.cast --strict")
       == CommandResult { stdout: "{join}wrote out.cast: 3.5s = 3.5s kept + 0s held\n" }
     expect run_command("show out.cast 3s").stdout
       == "--- 3s of 3.5s ---\n$ export KEY=s3cret\n$ vi\n$\n"
     expect run_command(`show out.cast '"$ vi"'`)
       == refusal(`"$ vi" is behind a full-screen program at 0.5s, and isn't drawn again`)
 
-    write_file("list", lines + "cut from 3s to end")
-    expect run_command("edit list -o out.cast --strict")
+    expect edit_with(lines + "cut from 3s to end", "-o out.cast --strict")
       == CommandResult { stdout: "{join}wrote out.cast: 1.5s = 1.5s kept + 0s held\n" }
     expect run_command("show out.cast").stdout == "--- 1.5s of 1.5s ---\nediting more\n"
-    expect not (read_file("out.cast") else panic("it was written")).contains("s3cret")
+    expect not written("out.cast").contains("s3cret")
   })
 }
 
@@ -652,21 +655,14 @@ test "text that a space or an erasure brings back is found again" with scenarios
 
 test "a join doesn't draw a prompt that never left, but does draw what it brings" with scenarios {
   with_tool(() => {
-    write_file("a.cast", timed_file([
-      (0.0, "$ "),
-      (1.0, "l"),
-      (2.0, "s"),
-      (3.0, "\r\napp\r\n$ "),
-      (4.0, ""),
-    ]))
-    write_file("list", "take a.cast\ncut from 0.5s to 'ls'")
+    file = timed_file([(0.0, "$ "), (1.0, "l"), (2.0, "s"), (3.0, "\r\napp\r\n$ "), (4.0, "")])
     report = """
       join at 0.5s (line 2): 2 cells change in row 1, the cursor moves 2 cells
       wrote out.cast: 2.5s = 2.5s kept + 0s held
       wrote out.txt: the screen at 1.5s
 
       """
-    expect run_command(`edit list -o out.cast --still '2nd "$ "'`)
+    expect edit_take(file, "cut from 0.5s to 'ls'", `-o out.cast --still '2nd "$ "'`)
       == CommandResult { stdout: report }
     expect run_command(`show out.cast '"$ ls"'`).stdout == "--- 0.5s of 2.5s ---\n$ ls\n"
   })
@@ -675,15 +671,15 @@ test "a join doesn't draw a prompt that never left, but does draw what it brings
 test "the demo's second prompt is the same to a still, to `show` and to another list"
     with scenarios {
   with_tool(() => {
-    for (name, contents) in demo { write_file("demo/{name}", contents) }
+    write_demo()
     write_file("demo/list", "take first.cast\nsplice by gone 'eh' into retake.cast")
     expect run_command(`edit demo/list -o out.cast --still '2nd "$ "'`).stdout
       .ends_with("wrote out.txt: the screen at 3.753248s\n")
     expect read_file("out.txt") == "$ echo Hello, world\nHello, world\n$\n"
     expect run_command(`show out.cast '2nd "$ "'`).stdout.starts_with("--- 3.753248s ")
 
-    write_file("list", "take out.cast\ncut from 2nd '$ ' to end")
-    expect run_command("edit list -o again.cast").stdout.starts_with("wrote again.cast: 3.753248s ")
+    expect edit_with("take out.cast/cut from 2nd '$ ' to end", "-o again.cast").stdout
+      .starts_with("wrote again.cast: 3.753248s ")
   })
 }
 
@@ -694,8 +690,7 @@ test "text stays through a join whose resize crops it" with scenarios {
     _ = report_on(pieces, "splice at end into b.cast from 1s", exit_code: 3)
     expect run_command(`show out.cast '2nd "top"'`).stdout == "--- 2s of 4s ---\ntop\n"
 
-    write_file("list", "take out.cast\ncut from gone 'top' to end")
-    report = run_command("edit list -o again.cast").stdout
+    report = edit_with("take out.cast/cut from gone 'top' to end", "-o again.cast").stdout
     expect report.count("UNSURE") == 1 and report.contains("is resized")
     expect report.ends_with("3s = 3s kept + 0s held\n")
   })
