@@ -1,17 +1,33 @@
 #!/usr/bin/env python3
 """Saves stills on a real disk with the built program, $PROGRAM, under its real limits."""
-import json, os, resource, signal, subprocess
+import contextlib, os, resource, signal, subprocess
 from pathlib import Path
+from harness import PROGRAM, run, run_tests, shown, write_take
 
-PROGRAM = os.environ["PROGRAM"]
+SITE = Path("../site.new")
 
 
-def run(*arguments, **options):
-    return subprocess.run([PROGRAM, *arguments], cwd="work", capture_output=True, timeout=60, **options)
+@contextlib.contextmanager
+def working_folder():
+    """A test runs in a folder with a list and its take, and saves to the site's folder beside that."""
+    os.mkdir("work")
+    os.chdir("work")
+    SITE.mkdir()
+    Path("list").write_text("take a.cast\n")
+    write_take("a.cast", 20, 5, [(1, "\r\n漢 e\u0301\u202e\r\n$ ")])
+    yield
 
 
 def edit(out, **options):
     return run("edit", "list", "-o", out, "--still", "end", **options)
+
+
+def linked_recording():
+    """Returns a link to an old recording, that recording, and the still that goes with the link."""
+    site = SITE.resolve()
+    (site / "real.cast").write_text("old")
+    (site / "link.cast").symlink_to("real.cast")
+    return site / "link.cast", site / "real.cast", site / "link.txt"
 
 
 def allow_only_short_files():
@@ -19,49 +35,50 @@ def allow_only_short_files():
     resource.setrlimit(resource.RLIMIT_FSIZE, (50, 50))
 
 
-os.mkdir("work")
-os.mkdir("site.new")
-site = Path("site.new").resolve()
-Path("work/list").write_text("take a.cast\n")
-Path("work/a.cast").write_text('{"version":2,"width":20,"height":5}\n' + json.dumps([1, "o", "\r\n漢 e\u0301\u202e\r\n$ "]))
+def test_the_recording_may_be_outside_the_working_folder_and_have_any_name():
+    site = SITE.resolve()
+    for folder, out, still in [(site, "a.v2.cast", "a.v2.txt"), (SITE, "b", "b.txt"), (site, ".c.cast", ".c.txt"),
+                               (site, "d.", "d.txt"), (site, "\udcff.cast", "\udcff.txt")]:
+        done = edit(f"{folder}/{out}")
+        assert done.returncode == 0, done
+        assert (site / still).read_bytes() == shown(site / out).encode()
 
-# The recording may be outside the working folder, and its name needn't be UTF-8.
-for folder, out, still in [(site, "a.v2.cast", "a.v2.txt"), ("../site.new", "b", "b.txt"), (site, ".c.cast", ".c.txt"),
-                           (site, "d.", "d.txt"), (site, "\udcff.cast", "\udcff.txt")]:
-    done = edit(f"{folder}/{out}")
-    assert done.returncode == 0, done
-    assert (site / still).read_bytes() == run("show", site / out).stdout.split(b"\n", 1)[1]
 
-# As without a still, a link is followed, and the file keeps its mode.
-recording, still = site / "real.cast", site / "link.txt"
-recording.write_text("old")
-recording.chmod(0o640)
-(site / "link.cast").symlink_to("real.cast")
-assert edit(site / "link.cast").returncode == 0
-assert run("edit", "list", "-o", site / "plain.cast").returncode == 0
-assert recording.read_bytes() == (site / "plain.cast").read_bytes() and recording.stat().st_mode & 0o777 == 0o640
-assert still.stat().st_mode == (site / "b").stat().st_mode == (site / "plain.cast").stat().st_mode
+def test_as_without_a_still_a_link_is_followed_and_the_file_keeps_its_mode():
+    link, recording, still = linked_recording()
+    recording.chmod(0o640)
+    plain, new = SITE.resolve() / "plain.cast", SITE / "new"
+    assert edit(link).returncode == edit(new).returncode == run("edit", "list", "-o", plain).returncode == 0
+    assert recording.read_bytes() == plain.read_bytes() and recording.stat().st_mode & 0o777 == 0o640
+    assert still.stat().st_mode == new.stat().st_mode == plain.stat().st_mode
 
-# If there's room for the still but not for the recording, neither is replaced.
-recording.write_text("old")
-still.write_text("old")
-names = set(site.iterdir())
-done = edit(site / "link.cast", preexec_fn=allow_only_short_files)
-assert (done.returncode, done.stdout) == (1, b""), done
-assert recording.read_text() == still.read_text() == "old" and set(site.iterdir()) == names
 
-# A still that can't be written leaves the recording, and no draft of it.
-still.unlink()
-os.mkfifo(still)
-done = edit(site / "link.cast")
-assert (done.returncode, done.stdout) == (1, b""), done
-assert recording.read_text() == "old" and set(site.iterdir()) == names
+def test_neither_is_replaced_if_there_is_room_for_the_still_but_not_the_recording():
+    link, recording, still = linked_recording()
+    still.write_text("old")
+    names = set(SITE.iterdir())
+    done = edit(link, preexec_fn=allow_only_short_files)
+    assert (done.returncode, done.stdout) == (1, b""), done
+    assert recording.read_text() == still.read_text() == "old" and set(SITE.iterdir()) == names
 
-# Two edits at once leave a still and a recording that belong together.
-Path("work/other").write_text("take b.cast\n")
-Path("work/b.cast").write_text('{"version":2,"width":20,"height":5}\n[1,"o","other"]\n')
-for _ in range(30):
-    edits = [subprocess.Popen([PROGRAM, "edit", name, "-o", out, "--still", "end"], cwd="work", stdout=subprocess.DEVNULL)
-             for name, out in [("list", site / "c.cast"), ("other", "../site.new/c.cast")]]
-    assert [process.wait(60) for process in edits] == [0, 0]
-    assert (site / "c.txt").read_bytes() == run("show", site / "c.cast").stdout.split(b"\n", 1)[1]
+
+def test_a_still_that_cannot_be_written_leaves_the_recording_and_no_draft():
+    link, recording, still = linked_recording()
+    os.mkfifo(still)
+    names = set(SITE.iterdir())
+    done = edit(link)
+    assert (done.returncode, done.stdout) == (1, b""), done
+    assert recording.read_text() == "old" and set(SITE.iterdir()) == names
+
+
+def test_two_edits_at_once_leave_a_still_and_a_recording_that_belong_together():
+    Path("other").write_text("take b.cast\n")
+    write_take("b.cast", 20, 5, [(1, "other")])
+    for _ in range(30):
+        edits = [subprocess.Popen([PROGRAM, "edit", name, "-o", out, "--still", "end"], stdout=subprocess.DEVNULL)
+                 for name, out in [("list", SITE.resolve() / "c.cast"), ("other", SITE / "c.cast")]]
+        assert [process.wait(60) for process in edits] == [0, 0]
+        assert (SITE / "c.txt").read_bytes() == shown(SITE.resolve() / "c.cast").encode()
+
+
+run_tests(around=working_folder)
