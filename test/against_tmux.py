@@ -1,10 +1,10 @@
 #!/usr/bin/env python3
 """Checks edits on a terminal that shares no code with the editor: after each join, tmux has to show
 the same cells, colors and cursor for the film as it does for the source take."""
-import json, os, random, subprocess, time
-from viewer import ENVIRONMENT, events_of, first_difference, output_until, picture, run, text_of, tmux_server
+import os, random, subprocess, time
+from harness import PROGRAM, output_in, printed_by, read_take, run_tests, shown, write_take
+from viewer import ENVIRONMENT, first_difference, picture, text_of, tmux_server
 
-PROGRAM = os.environ["PROGRAM"]
 ROUNDS = int(os.environ.get("ROUNDS", "16"))
 COLUMNS, ROWS = 40, 10
 
@@ -21,7 +21,7 @@ def record_shell(name, steps):
     time.sleep(0.15)
     recorder.terminate()
     recorder.wait(30)
-    return events_of(name)
+    return name
 
 
 def real_takes():
@@ -64,34 +64,37 @@ def generated_take(name, rng):
     switches = ["\x1b7", f"\r{sets}\x1b[?1049h\x1b7", f"\r{sets}\x1b[?1049l\x1b7"]
     output = "".join(switches[which] + "".join(random_piece(rng) for _ in range(30)) for which in (0, 1, 2, 1, 2))
     ends = sorted(rng.sample(range(len(output)), 60)) + [len(output)]
-    with open(name, "w") as file:
-        print(json.dumps({"version": 2, "width": COLUMNS, "height": ROWS}), file=file)
-        for number, (start, end) in enumerate(zip([0] + ends, ends)):
-            print(json.dumps([number / 10, "o", output[start:end]]), file=file)
-    return events_of(name)
+    pieces = [output[start:end] for start, end in zip([0] + ends, ends)]
+    write_take(name, COLUMNS, ROWS, [(number / 10, piece) for number, piece in enumerate(pieces)])
+    return name
+
+
+def times_in(name):
+    return [event.micros for event in read_take(name)[1]]
 
 
 def check_splice(rng, first, second):
-    (first_name, first_events), (second_name, second_events) = first, second
-    leave, enter = rng.choice(first_events)[0], rng.choice(second_events[:-1])[0]
-    edits = f"take {first_name}\nsplice at {leave / 1e6:.6f}s into {second_name} from {enter / 1e6:.6f}s\n"
+    times = times_in(second)
+    leave, enter = rng.choice(times_in(first)), rng.choice(times[:-1])
+    edits = f"take {first}\nsplice at {leave / 1e6:.6f}s into {second} from {enter / 1e6:.6f}s\n"
     open("list", "w").write(edits)
-    assert "UNSURE" not in run(PROGRAM, "edit", "list", "-o", "film.cast")
-    film = events_of("film.cast")
-    assert film[-1][0] == leave + second_events[-1][0] - enter, edits
-    later = [at for at, _ in second_events if at > enter]
+    assert "UNSURE" not in printed_by("edit", "list", "-o", "film.cast")
+    assert times_in("film.cast")[-1] == leave + times[-1] - enter, edits
+    later = [at for at in times if at > enter]
     for moment in {enter, *later[:2], *later[5:6], *later[-1:]}:
-        expected = picture(output_until(second_events, moment), COLUMNS, ROWS)
-        found = picture(output_until(film, leave + moment - enter), COLUMNS, ROWS)
+        expected = picture(output_in(second, moment), COLUMNS, ROWS)
+        found = picture(output_in("film.cast", leave + moment - enter), COLUMNS, ROWS)
         assert found == expected, (edits, moment, first_difference(found, expected))
-        shown = run(PROGRAM, "show", second_name, f"{moment / 1e6:.6f}s").split("\n", 1)[1]
-        assert shown.rstrip() == text_of(expected[1]), f"{second_name} at {moment}:\n{shown}---\n{text_of(expected[1])}"
+        text = shown(second, f"{moment / 1e6:.6f}s")
+        assert text.rstrip() == text_of(expected[1]), f"{second} at {moment}:\n{text}---\n{text_of(expected[1])}"
 
 
-with tmux_server():
-    recorded = list(zip(["shell.cast", "vim.cast"], real_takes()))
+def test_splices_of_real_and_generated_takes_show_what_the_takes_do():
+    recorded = real_takes()
     for seed in range(ROUNDS):
         rng = random.Random(seed)
         check_splice(rng, rng.choice(recorded), recorded[seed % 2])
-        generated = [(name, generated_take(name, rng)) for name in ("a.cast", "b.cast")]
-        check_splice(rng, *generated)
+        check_splice(rng, generated_take("a.cast", rng), generated_take("b.cast", rng))
+
+
+run_tests(around=tmux_server)

@@ -1,10 +1,10 @@
 #!/usr/bin/env python3
 """Whatever a take sends, the editor has to say UNSURE, or else tmux has to show the same for the film as
 for the take. against_tmux.py checks that ordinary output isn't flagged."""
-import ctypes, itertools, json, locale, os, random, re
-from viewer import events_of, first_difference, picture, run, tmux_server
+import ctypes, itertools, locale, os, random, re
+from harness import output_in, printed_by, run_tests, write_take
+from viewer import first_difference, picture, tmux_server
 
-PROGRAM = os.environ["PROGRAM"]
 ROUNDS = int(os.environ.get("ROUNDS", "150"))
 COLUMNS, ROWS = 10, 5  # Small, so that output keeps running into the edges.
 
@@ -13,36 +13,33 @@ def escaped(pieces):
     return [piece.replace("^", "\x1b") for piece in pieces]
 
 
-def write_take(name, pieces):
+def write_pieces(name, pieces):
     """Each piece is printed at the second that is its number, counting from 1."""
-    with open(name, "w") as file:
-        print(json.dumps({"version": 2, "width": COLUMNS, "height": ROWS}), file=file)
-        for number, piece in enumerate(escaped(pieces) + [""], 1):
-            print(json.dumps([number, "o", piece]), file=file)
+    write_take(name, COLUMNS, ROWS, enumerate(escaped(pieces) + [""], 1))
 
 
 def edit(lines):
     """Returns the indexes of the pieces that are flagged."""
     open("list", "w").write(lines)
-    report = run(PROGRAM, "edit", "list", "-o", "film.cast")
+    report = printed_by("edit", "list", "-o", "film.cast")
     return [int(second) - 1 for second in re.findall(r"^UNSURE: \S+ at (\d+)s", report, re.M)]
 
 
 def splice(left, skipped, kept):
     """Plays `left`, and goes on in a take of `skipped` and `kept`. Returns whether that's flagged."""
-    write_take("a.cast", left)
-    write_take("b.cast", skipped + kept)
+    write_pieces("a.cast", left)
+    write_pieces("b.cast", skipped + kept)
     return bool(edit(f"take a.cast\nsplice at end into b.cast from {len(skipped)}.5s"))
 
 
 def difference_from(pieces):
     """Compares the end of the last film with the end of its take."""
-    found = picture("".join(text for _, text in events_of("film.cast")), COLUMNS, ROWS)
+    found = picture(output_in("film.cast"), COLUMNS, ROWS)
     expected = picture("".join(escaped(pieces)), COLUMNS, ROWS)
     return None if found == expected else first_difference(found, expected)
 
 
-def what_tmux_shows_differently_is_flagged():
+def test_what_tmux_shows_differently_is_flagged():
     full = "0123456789"
     for skipped in ["abc^[?3l", full + "\b", full + "\n", full + "^[D", full + "a\r\b", "a^[L", "ab^[?1049l",
                     "👨\u200d💻^[m", "☰^[m", "^(0+^(B", "^[?6h^7^c^8^[2;5r^[1d"]:
@@ -50,12 +47,12 @@ def what_tmux_shows_differently_is_flagged():
         assert difference_from([skipped, "x"]), f"tmux now agrees on {skipped!r}"
 
 
-def a_saved_cursor_is_bridged_even_if_a_switch_of_screens_saved_the_same_one():
+def test_a_saved_cursor_is_bridged_even_if_a_switch_of_screens_saved_the_same_one():
     assert not splice(["^[2;2H^[?1049h^[?1049l"], ["^[2;2H^7"], ["^[H^8x"])
     assert not (difference := difference_from(["^[2;2H^7^[H^8x"])), difference
 
 
-def takes_that_reach_one_picture_by_different_ways_go_on_as_they_should():
+def test_takes_that_reach_one_picture_by_different_ways_go_on_as_they_should():
     here, elsewhere, enter, leave = "^[2;2H", "^[4;4H", "^[?1049h", "^[?1049l"
     saves = ["", here + "^7", elsewhere + "^7"]
     ways = [save + here + rest + here for save in saves
@@ -68,14 +65,14 @@ def takes_that_reach_one_picture_by_different_ways_go_on_as_they_should():
     assert compared == 15 * 12, compared  # Six ways may restore the cursor, and six may leave.
 
 
-def a_shell_that_was_left_out_is_drawn_at_the_join_before_it_is_uncovered():
+def test_a_shell_that_was_left_out_is_drawn_at_the_join_before_it_is_uncovered():
     pieces = ["^[31m$ vi\r\n", "^[?1049h^[m^[H~", " one", " two", "^[?1049l$ "]
-    write_take("a.cast", pieces)
+    write_pieces("a.cast", pieces)
     assert not edit("take a.cast from 2s\ncut from 3.25s to 3.75s")
     assert not (difference := difference_from(pieces)), difference
 
 
-def a_reset_forgets_whatever_was_set_or_saved():
+def test_a_reset_forgets_whatever_was_set_or_saved():
     states = ["^[?6h", "^[?7l", "^[4h", "^[?25l", "^[1;44m", "^(0", "^)0\x0e", "^[3;3H", "^[2;3r", "^[3g"]
     saves = ["", "^7", "^7^[?6l^[?1049h^[?1049l"]
     after = "^[2;5r^[1dlq\tk wraps\rx"
@@ -88,7 +85,7 @@ def a_reset_forgets_whatever_was_set_or_saved():
     assert compared > 40, compared
 
 
-def every_sequence_is_followed_or_flagged():
+def test_every_sequence_is_followed_or_flagged():
     finals = [chr(code) for code in range(0x40, 0x7f)]
     sequences = [chr(code) for code in range(0x20) if code != 0x1b] + [chr(code) for code in range(0x7f, 0xa0)]
     sequences += [f"^{middle}{chr(code)}" for middle in ["", "(", "#"] for code in range(0x30, 0x7f)]
@@ -120,7 +117,7 @@ def every_sequence_is_followed_or_flagged():
     assert compared > 200, compared  # An editor that flagged everything would pass otherwise.
 
 
-def every_character_is_drawn_the_same_or_flagged():
+def test_every_character_is_drawn_the_same_or_flagged():
     # tmux takes its widths from the C library. These are the ends of each run that has one width there.
     locale.setlocale(locale.LC_CTYPE, "C.UTF-8")
     codes = itertools.chain(range(0xa0, 0xd800), range(0xe000, 0x110000))
@@ -131,9 +128,9 @@ def every_character_is_drawn_the_same_or_flagged():
 
     # Each has a take of its own, since a take is flagged only for the first.
     for number, text in enumerate(texts):
-        write_take(f"{number}.cast", [text])
+        write_pieces(f"{number}.cast", [text])
     open("list", "w").write("take " + "\nsplice at end into ".join(f"{n}.cast" for n in range(len(texts))))
-    flagged = set(re.findall(r"^UNSURE: (\d+)", run(PROGRAM, "edit", "list", "-o", "film.cast"), re.M))
+    flagged = set(re.findall(r"^UNSURE: (\d+)", printed_by("edit", "list", "-o", "film.cast"), re.M))
     trusted = [text for number, text in enumerate(texts) if str(number) not in flagged]
     assert len(trusted) > 1500 and {"❤\ufe0f", "👍🏽", "🇫🇷", "^(0q^(B"} <= set(trusted), len(trusted)
 
@@ -144,7 +141,7 @@ def every_character_is_drawn_the_same_or_flagged():
         assert not (difference := difference_from([rows])), (ascii(rows), difference)
 
 
-def a_take_may_stop_inside_any_sequence():
+def test_a_take_may_stop_inside_any_sequence():
     starts = ["^", "^(", "^[", "^[1;", "^[?", "^]0;", "^P$q", "^_", *map(chr, range(0x80, 0xa0))]
     compared = 0
     for start, rest in itertools.product(starts, ["", " ", "\r\n", "\b", "\t"]):
@@ -174,13 +171,13 @@ def unflagged_pieces(rng, count):
     """Generates output, and drops only the pieces that the editor flags."""
     pieces = [random_piece(rng) for _ in range(count)]
     while True:
-        write_take("a.cast", pieces)
+        write_pieces("a.cast", pieces)
         if not (flagged := edit("take a.cast")):
             return pieces
         del pieces[min(flagged)]
 
 
-def what_is_not_flagged_is_shown_the_same():
+def test_what_is_not_flagged_is_shown_the_same():
     survivors = 0
     for seed in range(ROUNDS):
         rng = random.Random(seed)
@@ -192,13 +189,4 @@ def what_is_not_flagged_is_shown_the_same():
     assert survivors > 0.8 * 50 * ROUNDS, survivors
 
 
-with tmux_server():
-    a_reset_forgets_whatever_was_set_or_saved()
-    what_tmux_shows_differently_is_flagged()
-    takes_that_reach_one_picture_by_different_ways_go_on_as_they_should()
-    a_saved_cursor_is_bridged_even_if_a_switch_of_screens_saved_the_same_one()
-    a_shell_that_was_left_out_is_drawn_at_the_join_before_it_is_uncovered()
-    every_sequence_is_followed_or_flagged()
-    every_character_is_drawn_the_same_or_flagged()
-    a_take_may_stop_inside_any_sequence()
-    what_is_not_flagged_is_shown_the_same()
+run_tests(around=tmux_server)

@@ -1,5 +1,6 @@
-"""Shows output on tmux, for the scripts that compare a film with its take there."""
-import contextlib, json, os, re, shutil, subprocess, sys, time
+"""Shows output on tmux, for the scripts that compare a film with its take there. A script
+that imports this is skipped if tmux isn't installed."""
+import contextlib, os, re, shutil, subprocess, sys, time
 
 ENVIRONMENT = {"PATH": os.environ["PATH"], "HOME": os.getcwd(), "LANG": "C.UTF-8", "SHELL": "/bin/sh"}
 LINE_DRAWING = dict(zip("+,-.0`abcdefghijklmnopqrstuvwxyz{|}~", "→←↑↓▮◆▒␉␌␍␊°±␤␋┘┐┌└┼⎺⎻─⎼⎽├┤┴┬│≤≥π≠£·"))
@@ -10,14 +11,9 @@ if not shutil.which("tmux"):
     sys.exit(0)
 
 
-def run(*command):
-    done = subprocess.run(command, env=ENVIRONMENT, capture_output=True, timeout=60)
-    assert done.returncode == 0, done
-    return done.stdout.decode()
-
-
 def tmux(*arguments):
-    return run("tmux", "-u", "-S", "socket", "-f", "tmux.conf", *arguments)
+    command = ["tmux", "-u", "-S", "socket", "-f", "tmux.conf", *arguments]
+    return subprocess.check_output(command, env=ENVIRONMENT, timeout=60).decode()
 
 
 @contextlib.contextmanager
@@ -83,14 +79,6 @@ def picture(output, columns, rows):
     bars = "".join(f"\x1b[{row + 1};{columns}H|" for row in range(rows))
     state, cells = capture(output, columns, rows)
     return state, cells, capture(output + END_SEQUENCE + "\x1b[m\x1b(B\x0f\x1b[4l\x1b[?6l" + bars, columns, rows)[1]
-
-
-def events_of(name):
-    return [(round(at * 1e6), text) for at, _, text in map(json.loads, list(open(name, encoding="utf-8"))[1:])]
-
-
-def output_until(events, micros):
-    return "".join(text for at, text in events if at <= micros)
 
 
 def text_of(rows):
