@@ -51,7 +51,11 @@ pub fn Row.put(edit self, column: Size, take cell: Cell) {
   @part_at(end)
   @cells.grow_to(end, blank)
   if cell.width == 2 { @cells[column + 1] = Cell { width: 0 } }
-  if @cells[column].glyph == cell.glyph { cell.sighting = @cells[column].sighting.reprinted() }
+  earlier = @cells[column].sighting
+  if earlier.was_seen() and @cells[column].glyph == cell.glyph {
+    cell.sighting = earlier.reprinted()
+  }
+
   @cells[column] = cell
   @trim()
 }

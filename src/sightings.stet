@@ -19,10 +19,10 @@ pub type State = unseen | seen | redrawn
 
 pub data Sighting { state: State = :unseen, starts_copy: Bool = false }
 
-// What's known of a cell once the character that it has is printed over it.
-pub fn Sighting.reprinted(self) -> Sighting {
-  if @state is :unseen { Sighting {} } else { Sighting { ..self, state: :redrawn } }
-}
+pub fn Sighting.was_seen(self) -> Bool { @state is not :unseen }
+
+// What's known of a cell that was seen, once the same character is printed over it.
+pub fn Sighting.reprinted(self) -> Sighting { Sighting { ..self, state: :redrawn } }
 
 // Whether the copy whose characters have these sightings was drawn since the last look. One that's
 // printed over itself may arrive in several pieces, so only its end counts.
