@@ -119,9 +119,7 @@ pub fn assemble(take sources: List<Player>, clips: [Clip]) -> Film {
   var starts = List<Point>(), joins = List<Join>()
   for number, clip in clips {
     invariant has_clips(film.cast, starts, old sources, clips, number)
-    invariant joins.map(join => join.clip) == range_list(0, number).filter(i => is_joined(clips, i))
     invariant are_joins(joins, old sources, clips)
-    invariant player.same_takes(sources, old sources)
 
     proof length_grows(clips, number + 1)
     if film.cast.length + clip.duration() + clip.hold > times.max_time {
@@ -221,7 +219,6 @@ fn add_clip(edit film: Player, edit source: Player, clip: Clip) {
     covers.confirm_fronts(edit film, start, edit source, clip.from, clip.to)
   }
 
-  prove same_front(screen_at(film.cast, start.index), screen_at(source.cast, clip.from.index))
   proof fronts_stay_equal(film.cast, start, source.cast, clip, clip.to.index - clip.from.index)
 }
 

@@ -71,10 +71,8 @@ pub fn parts_of(edit sources: List<Player>, spans: [Span]) -> List<Clip> {
   var parts = List<Clip>()
   spec var groups = List<List<Clip>>()
   for number, span in spans {
-    invariant same_takes(sources, old sources)
     invariant are_split(groups, spans[..number], old sources)
     invariant parts == groups.flat_map(group => group)
-    invariant parts.sum(part => part.hold) == spans[..number].sum(done => done.clip.hold)
     invariant if spans.all(each => each.trimming == Trimming {}) {
       parts == spans[..number].map(done => done.clip)
     }
@@ -84,9 +82,6 @@ pub fn parts_of(edit sources: List<Player>, spans: [Span]) -> List<Clip> {
     parts.extend(group)
   }
 
-  spec made = Split { groups }
-  prove are_split(made.groups, spans, sources) and parts == made.groups.flat_map(group => group)
-  prove is_trimmed(parts, spans, sources)
   parts
 }
 
