@@ -86,3 +86,13 @@ test "the first take's title and theme are kept, and another theme or size is fl
     expect saved.starts_with(header) and saved.contains(`[1.000000,"r","20x4"]`)
   })
 }
+
+test "a last instant is flagged if the list skips to it, and not if it cuts to the end"
+    with scenarios {
+  with_tool(() => {
+    pieces: [(F64, Str)] = [(0.0, "$ "), (2.0, "^Pq~^\\done")]
+    report = report_on(pieces, "cut from 1s to 'done'", exit_code: 3)
+    expect report[0].starts_with("UNSURE: a.cast at 2s draws a picture")
+    expect report_on(pieces, "cut from 1s to end") == ["wrote out.cast: 1s = 1s kept + 0s held"]
+  })
+}
