@@ -1,25 +1,11 @@
 # takes
 
-Records terminal sessions on Linux, cuts the mistakes out, and splices takes into one recording.
-At each join it draws whatever the following output depends on, such as the screen's contents, the
-colors and the cursor. It flags the joins where the picture jumps. Takes and results are asciicast
-version 2 files, which the asciinema player reads.
+`takes` records terminal sessions on Linux and edits them, so that a fumbled command doesn't mean
+recording a whole clip again. You list what to cut out, where to pause and where to go on in another
+attempt. It writes one recording that still displays correctly, and tells you where the picture jumps.
 
-    stet build -o tmp/takes
-
-    tmp/takes record -o tmp/mine.cast --size 80x24       # your shell, until you exit it
-    tmp/takes record -o tmp/list.cast -- ls --color /    # or one command
-    tmp/takes show demo/first.cast '"not found"'         # the time and the screen at a place
-    tmp/takes edit demo/hello.edits -o tmp/hello.cast
-    tmp/takes play tmp/hello.cast                        # q stops it
-
-A recorder that's killed can leave part of a line at the end of its take. So a last line is left out if
-it follows the header, has no line feed, and is neither blank nor whole JSON. `show`, `play` and `edit`
-then warn that the take is `cut short`, which `play` does after playing, and `--strict` doesn't count
-that as a flag. Any other bad line is refused.
-
-## Edit lists
-This is demo/hello.edits. Each line carries on from the moment where the one before it left off.
+## An example
+The folder demo/ has two attempts at one session, and this list of edits, demo/hello.edits:
 
     take first.cast
     cut from before "eh" to gone "eh"   # a typo that was rubbed out
@@ -27,6 +13,46 @@ This is demo/hello.edits. Each line carries on from the moment where the one bef
     splice at before "sq" into retake.cast from before "se"
     hold 2s at "$ "                     # the next prompt
     cut from here to end
+
+From the top of a checkout, build the program and apply the list:
+
+    stet build -o tmp/takes
+    tmp/takes edit demo/hello.edits -o tmp/hello.cast
+
+It prints this report:
+
+    join at 0.677323s (line 2): nothing changes
+    join at 4.482399s (line 4): nothing changes
+    wrote tmp/hello.cast: 6.837383s = 3.837383s kept + 3s held
+
+So a viewer can see neither the cut on line 2 nor the splice on line 4. To watch the result, run
+`tmp/takes play tmp/hello.cast`, and press q to stop early. The asciinema player reads the file too.
+
+## The words used here
+- A **take** is one recorded session. Takes and finished recordings are asciicast version 2 files. The
+  code calls a finished recording a *film*.
+- A **piece of output** is what the recorded program printed at one moment. A take is a series of
+  those, each with its time, and may also have resizes and **markers**, which name its chapters.
+- A **span** is the stretch of a take that a list keeps from one of its lines to the next.
+- A **join** is where the finished recording goes on from another moment than the one that it had
+  reached, because of a cut or a splice.
+- A **bridge** is output that the editor adds at a join. Later output depends on the screen's contents,
+  the colors and the cursor, so the bridge sets those to what they were in the take.
+- A **still** is one screen of the finished recording, saved as plain text.
+
+## Recording and looking at a take
+    tmp/takes record -o tmp/mine.cast --size 80x24       # your shell, until you exit it
+    tmp/takes record -o tmp/list.cast -- ls --color /    # or one command
+    tmp/takes show demo/first.cast '"not found"'         # the time and the screen at a place
+
+A recorder that's killed can leave part of a line at the end of its take. So a last line is left out if
+it follows the header, has no line feed, and is neither blank nor whole JSON. `show`, `play` and `edit`
+then warn that the take is `cut short`, which `play` does after playing, and `--strict` doesn't count
+that as a flag. Any other bad line is refused.
+
+## Edit lists
+Each line of a list carries on from the moment where the one before it left off. A line names a moment
+by a place, which the second table explains.
 
 | Line | What it does |
 |-|-|
@@ -48,17 +74,18 @@ This is demo/hello.edits. Each line carries on from the moment where the one bef
 | `gone "text"` | Just after the text has left the screen |
 | `PLACE + 1s`, `PLACE - 200ms` | That much later or earlier |
 
-Text is found on the screen, whatever its colors, even if it wraps. Single quotes work too. Text that
-leaves and comes back is drawn again, but text that stays in its place across a join isn't.
+Text is found on the screen, whatever its colors, even if it wraps. Single quotes work too.
+NOTES.md says just when a text counts as drawn again.
 
 A cut removes time, and not what that time left on the screen. If a failed command is still showing
 when the cut ends, it's in the result, and the join is flagged. Splice to a retake instead.
 
-A full-screen program covers the shell's screen. The opening or a join writes that covered screen only
-if the output that's kept up to the next join uncovers it. A piece of output that leaves the program,
-and also clears that screen or covers it again, doesn't count. So a clip that starts and ends inside
-`vi` doesn't hold what you typed before. But kept output is copied as it is, and in a finished recording
-that includes its joins. To take a shell out of one that uncovers it, edit the original takes again.
+A full-screen program covers the shell's screen. A bridge, at the start or at a join, writes that
+covered screen only if the output that's kept up to the next join uncovers it. A piece of output that
+leaves the program, and also clears that screen or covers it again, doesn't count. So a clip that starts
+and ends inside `vi` doesn't hold what you typed before. But kept output is copied as it is, and in a
+finished recording that includes its joins. To take a shell out of one that uncovers it, edit the
+original takes again.
 
 ## Letting the editor find the cuts
     take first.cast
@@ -93,9 +120,8 @@ pace is the retake's. If there's no picture in common, the edit fails. The whole
 so a clock in the prompt or a window of another size prevents it.
 
 ## The report
-    join at 0.677323s (line 2): nothing changes
-    join at 4.482399s (line 4): nothing changes
-    wrote tmp/hello.cast: 6.837383s = 3.837383s kept + 3s held
+The report has a line for each join, which gives its time in the finished recording, the line of the list
+that led to it, and what changes on the screen. It ends with the recording's length.
 
 Trimmed time doesn't count as kept. Cuts that touch make one join, whose line is that of the last `cut`
 or `splice` among them, or else of `trim typos`, or else of `trim pauses`. If the editor found any of
@@ -113,7 +139,7 @@ A line starts with `UNSURE` if a take has something that a join can't be trusted
 - any other sequence that the editor neither follows nor knows to be harmless
 - something on which terminals differ, which NOTES.md lists
 
-It exits with 1 if it fails, and with 2 for a wrong command line. With `--strict`, it writes the
+`edit` exits with 1 if it fails, and with 2 for a wrong command line. With `--strict`, it writes the
 recording and exits with 3 if there's any `JUMP` or `UNSURE`.
 
 ## Saving a still
@@ -155,77 +181,111 @@ killed edit releases it.
   first size. If a recording ends on a question to the terminal, the answer can be typed at your prompt.
 
 ## What's proved, checked and tested
-**Proved,** of an edit that succeeds, from the parsed lines of its list to the bytes that it saves:
-- The spans and holds are those that the lines ask for, in their order. A time, `start`, `end`, `here`
-  and an offset each give exactly that moment. For text, the proof says only that the moment is just
-  before or just after a piece of output from `here` on. Which piece is only tested.
-- `splice by` leaves between `here` and its first place, and goes on at the retake's first moment, from
-  its own place on, with the picture that it left. That it picks the last picture in common, one with
-  text, and the moment when that appeared, is only tested.
-- Trimming cuts only where the lines turn it on, and never shortens a hold. Below, a span is what
-  trimming leaves.
-- What trimming cuts out has no marker, and ends on the picture that it starts with. Unless typos are
-  being trimmed, it has no other picture. That's **checked on every cut**: if it's not so, the program
-  stops and writes nothing.
-- The recording's length is the kept spans plus the holds, to the microsecond. Assembling it fails
-  only if that's over 31 years.
-- The spans follow one another in order, and the recording ends on the last one's last screen. Every
-  moment of a span, and of its hold, has the screen that it had in the take, apart from any rows that a
-  full-screen program covers. For a span's first moment that's **checked on every join**: the program
-  plays what it has drawn there, the bridge, and if the screen is wrong it stops and writes nothing.
-  Where covered rows were left out, it's **checked** in the same way after each resize, and each piece
-  of output that leaves the program.
-- Every piece of output ends between characters and outside any control sequence, and cuts fall only
-  between pieces. Regrouping a take into such pieces loses and reorders nothing, though a sequence
-  that the take never finishes is left out. That a bridge is such a piece is checked on every join.
-- The saved file has a header that starts with the recording's size, and then a line for each of its
-  events, with the exact time and text. Its last line is at the recording's length.
-- Every join is measured between the last screen before it and the first after it, and gets a line of
-  the report. That starts with `JUMP` just if the joins at its instant are over the limits above, and
-  `--strict` then exits with 3. So at an instant that isn't flagged, the joins change no more cells of
-  text than the tolerance. The rest of the report, including `UNSURE`, is only tested.
-- A still is taken from the saved recording's screen at its place. Parsing that place, finding its
-  text, reading the recording back and turning the screen into plain text are only tested.
-- `--still` changes no byte of the recording.
+A rule is **proved** if the compiler has shown that it holds for every input. It's **checked** if the
+program tests it as it runs, and stops without writing anything if it's broken. It's **only tested** if
+it has just been tried on examples, many of them generated.
 
-**Proved,** of the files that it changes:
-- `edit` saves only its `-o` file and, if asked, its still, and each only after the system has said that
-  it isn't the list or one of its takes. That the still gets the right name is only tested.
-- `edit` prints no report until its files are saved, and fails if the system says that the still and the
-  recording are one file. That the old recording is then left as it was is only tested.
+The proofs are about one run at a time, and an edit that succeeds. "Screen" and "control sequence" in
+them mean what this program's own terminal emulator and parser make of them.
+
+### The three promises of SPEC.md
+**1. After a join, every kept moment shows exactly the screen that it showed in its take.** The first
+moment is checked on every join: the program plays its bridge, and compares the screen with the take's.
+It's proved that every later moment up to the next join then matches too, even in a hold. Rows that a
+full-screen program covers may differ, since nobody sees them. Where they do, the screens are checked
+again after each resize, and each piece of output that leaves the program. That a right bridge is
+always found is only tested, and so is that a real terminal agrees with the emulator.
+
+**2. No cut lands inside a character or a control sequence.** This is proved. A take is regrouped as
+it's read, so that every piece of output ends between characters and outside any sequence, and cuts
+fall only between pieces. Regrouping loses and reorders nothing, though it leaves out a sequence that
+the take never finishes. That a bridge is such a piece is checked on every join.
+
+**3. The finished length equals the kept spans plus the added holds.** This is proved, to the
+microsecond, and so is that the saved file's last line is at that time. Time that's trimmed doesn't count
+as kept. Putting the spans together fails only if they come to over 31 years.
+
+### What else is proved
+**The list is obeyed.** The spans and holds are those that its parsed lines ask for. They follow one
+another in order, and the recording ends on the last one's last screen. A time, `start`, `end`, `here`
+and an offset each give exactly that moment. For text, the proof says only that the moment is just before
+or just after a piece of output from `here` on.
+
+**Trimming stays within its bounds.** It cuts only where the lines turn it on, and never shortens a hold.
+Each cut is checked to have no marker, and to end on the picture that it starts with. Unless typos are
+being trimmed, it's also checked to have no other picture.
+
+**`splice by` keeps the picture.** It leaves between `here` and its first place. It goes on at the
+retake's first moment with that picture, from the retake's own place on.
+
+**Jumps are flagged.** Every join is measured between the last screen before it and the first after it,
+and gets a line of the report. That starts with `JUMP` just if the joins at its instant are over the
+limits, and `--strict` then exits with 3. So at an instant that isn't flagged, the joins change no more
+cells of text than the tolerance.
+
+**What's saved is what was made.** The file has a header that starts with the recording's size, and then
+a line for each event, with its exact time and text. `--still` changes no byte of it. A still is taken
+from the saved recording's screen at its place.
+
+**Your other files are left alone.**
+- `edit` saves only its `-o` file and, if asked, its still. It saves each only after the system has said
+  that it isn't the list or one of its takes.
+- `edit` prints no report until its files are saved. It fails if the system says that the still and the
+  recording are one file.
 - `record` writes or removes only a file that it has just created, though the recorded program can do
   anything. `show` and `play` change no file.
 
-**Only those proofs confine what it writes.** Its limits in package.stet let it edit any file that its
-user can, and nothing checks more as it runs. A limit can name the `-o` file or a fixed folder, but not
-a still beside an `-o` in any folder. The limits do keep the use of files to two modules.
+Only those proofs confine what the program writes. Its limits in package.stet let it edit any file that
+its user can, since a limit can't name a still beside an `-o` in any folder. The limits do keep the use
+of files to two modules.
 
-"Screen" and "control sequence" there mean what this program's own emulator and parser make of them.
-The proofs are about one run at a time.
+### What's only tested
+- **Real terminals.** Recordings are compared with their takes on tmux, cell by cell, and have to match
+  unless the edit says `UNSURE`. The takes are of bash, less, top and vim, of sweeps through controls,
+  sequences, modes and characters, and of generated output that runs into the edges. No xterm or web
+  player has been tried.
+- **Reading.** Parsing a list or a place, loading the take that a name means, and reading it are only
+  tested. That includes a take that's cut off at any byte after its header. So is accepting a good
+  list, though a plain time that's in range is proved to be accepted.
+- **Finding text.** Tests decide whether a place means the right piece of output. On generated takes and
+  lists, a finished recording has to count text as its takes do, plus what its joins bring.
+- **The cuts that the editor finds.** A slow model says which stretches are typos and pauses, how much of
+  a pause stays, which picture and moment `splice by` picks, and which line and places the report gives.
+  The editor is compared with it on generated takes and lists.
+- **Covered shells.** On generated takes and lists, a shell that no viewer sees has to make no difference
+  to the file.
+- **The rest of the report.** All but the lines' `join` or `JUMP` is only tested, including `UNSURE`.
+- **Stills.** A still has to get the right name, and its text and refusals have to match what `show`
+  prints. Reading the recording back and turning a screen into text are only tested.
+- **Saving.** An edit has to save all of its recording or none, and recognize a take through a link. If
+  it can't write the still or the recording, or they're one file, the old files have to stay. Two edits
+  to one `-o` have to leave a still and a recording from the same edit, wherever one is paused for the
+  other, and a killed edit mustn't block the next.
+- **Recording.** It's tried on real pseudo-terminals, with floods, resizes, signals and a file that can't
+  grow, and on generated bytes that are split anywhere.
 
-**Only tested:**
-- That a real terminal agrees, or else the edit says `UNSURE`. Films are compared with their takes on
-  tmux, cell by cell: bash, less, top and vim, sweeps of controls, sequences, modes and characters, and
-  generated output that runs into the edges. No xterm or web player has been tried.
-- Which stretches are typos and pauses, how much of a pause stays, and the line and the places that the
-  report gives for the joins that they make. These and `splice by` are compared with a slow model, on
-  generated takes and lists.
-- That a right bridge is always found, on generated screens.
-- That a covered shell which no viewer sees makes no difference to the file, and that a film counts
-  text as its takes do, plus what its joins bring. Both are tried on generated takes and lists.
-- That a take which is cut off at any byte after its header is read as its whole lines are.
-- That two edits with `--still` to one `-o` leave a still and a recording from the same edit, wherever
-  one is paused for the other, and that a killed edit doesn't block the next.
-- Parsing an edit list, reading a take, loading the one that a name means, and finding text. That a
-  good list is accepted is only tested too, though a plain time is proved to be if it's in range.
-- Recording, on real pseudo-terminals, with floods, resizes, signals and a file that can't grow, and
-  on generated bytes that are split anywhere.
-- That a take is recognized through a link, and that an edit saves all of its recording or none.
-- That a still and its refusals match what `show` prints, and that if the still or the recording can't
-  be written, the other stays as it was.
-
+## Speed
 A 25 MB take with 2,000 cuts takes about 6 seconds. Trimming 20,000 pieces of output, or each
 `splice by` between two such takes, takes about a second on a full 80x24 screen, and 4 to 7 on a full
 200x60 one. Memory is about three times the takes' size, and 80 bytes for each cell in use on a screen.
 A still adds the time that `show` would take, and about the recording's size in memory.
 A list that starts inside a long full-screen program can take about twice as long as one that doesn't.
+
+## Working on it
+`stet prove --thorough` proves the claims, and `stet test --thorough --scripts` runs the tests. NOTES.md
+has the rules that this page doesn't give.
+
+An edit starts at `apply_edits` in src/main.stet, and goes through these modules in src/:
+
+| Module | What it does |
+|-|-|
+| `files`, `cast` | Read and save the files. |
+| `edits` | Parses the list. |
+| `plans`, `places`, `search` | Turn its lines into spans, by finding their places. |
+| `trims`, `retakes` | Find the typos and the pauses, and where a retake matches. |
+| `film`, `bridge`, `covers` | Put what's left together, with a bridge at each join. |
+| `screen`, `player` | Emulate a terminal, to tell what a take shows at any moment. |
+| `jumps`, `unsupported`, `report` | Work out what to flag, and word the report. |
+
+A module's tests are beside it. Those in src/scenes/ run whole commands on a simulated machine, and the
+scripts in test/ run the built program. The two scripts that need tmux are skipped without it.
